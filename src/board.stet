@@ -1,0 +1,109 @@
+// The board: who holds each cell, what touches what, and what a player has enclosed.
+
+// A board of 19 still fits on a terminal of 80 by 24.
+pub type Side = Int where 5 <= it <= 19
+
+// Each player starts in a corner, so there are four seats.
+pub type Seat = Int where 0 <= it < 4
+pub type PlayerCount = Int where 2 <= it <= 4
+
+// A cell as a player names it, which may be off the board. a1 is at the top left.
+pub data Cell { column: Size, row: Size } where column < 26
+
+// Reads a name such as "c4" or "C4".
+pub fn Cell.parse(name: Str) -> Cell? {
+  letter = (try name.get(0)).lower_ascii()
+  if letter is not 'a'..='z' { return none }
+  number = try name.bytes[1..].parse_digits(10)
+  Cell { column: Int(letter - 'a'), row: try Size.of(number - 1) }
+}
+
+pub fn Cell.name(self) -> Text { "{column_letter(@column)}{@row + 1}" }
+
+pub fn column_letter(column: Size) -> Char { Char(u8('a' + column)) }
+
+// `owners` has the cells row by row.
+pub type Board { pub readonly side: Side, pub readonly owners: List<Seat?> }
+  where owners.size == side * side
+
+// The first two players start in opposite corners.
+pub fn Board.new(side: Side, players: PlayerCount) -> Board {
+  var owners = List<Seat?>.filled(side * side, none)
+  corners = [0, side * side - 1, side - 1, side * side - side]
+  for seat in 0..players { owners[corners[seat]] = seat }
+  Board { side, owners }
+}
+
+pub fn Board.has(self, cell: Cell) -> Bool { cell.column < @side and cell.row < @side }
+
+pub fn Board.owner(self, cell: Cell) -> Seat? {
+  require @has(cell)
+
+  @owners[@index_of(cell)]
+}
+
+fn Board.index_of(self, cell: Cell) -> Size { cell.row * @side + cell.column }
+
+pub fn Board.score(self, seat: Seat) -> Size { @owners.count(owner => owner == seat) }
+
+pub fn Board.claimed_count(self) -> Size { @owners.count(owner => owner is not none) }
+
+// Whether the seat holds this cell or one of the eight around it.
+pub fn Board.touches(self, cell: Cell, seat: Seat) -> Bool {
+  require @has(cell)
+
+  for row in max(cell.row - 1, 0)..min(cell.row + 2, @side) {
+    for column in max(cell.column - 1, 0)..min(cell.column + 2, @side) {
+      if @owners[row * @side + column] == seat { return true }
+    }
+  }
+
+  false
+}
+
+pub fn Board.can_move(self, seat: Seat) -> Bool {
+  for row in 0..@side {
+    for column in 0..@side {
+      cell = Cell { column, row }
+      if @owner(cell) is none and @touches(cell, seat) { return true }
+    }
+  }
+
+  false
+}
+
+// Returns the board on which the seat holds this cell, and all that it then encloses.
+pub fn Board.after_claim(self, cell: Cell, seat: Seat) -> Board {
+  require @has(cell)
+
+  var owners = copy @owners
+  owners[@index_of(cell)] = seat
+  for index, is_open in open_cells(@side, owners, seat) {
+    if not is_open { owners[index] = seat }
+  }
+
+  Board { side: @side, owners }
+}
+
+// Marks each cell that has a way to the edge, by steps across sides, that avoids `wall`'s cells.
+fn open_cells(side: Side, owners: [Seat?], wall: Seat) -> List<Bool> {
+  var is_open = List.filled(owners.size, false), to_visit = List<Int>()
+  for index in 0..owners.size {
+    if is_on_edge(side, index) { to_visit.push(index) }
+  }
+
+  // A step sideways off the board lands on the opposite edge, which is visited anyway.
+  while to_visit.pop() is some(index) {
+    if 0 <= index < owners.size and owners[index] != wall and not is_open[index] {
+      is_open[index] = true
+      to_visit.extend([index - 1, index + 1, index - side, index + side])
+    }
+  }
+
+  is_open
+}
+
+fn is_on_edge(side: Side, index: Size) -> Bool {
+  (row, column) = (index / side, index % side)
+  row == 0 or column == 0 or row == side - 1 or column == side - 1
+}
