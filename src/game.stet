@@ -1,0 +1,85 @@
+// The course of a game: whose turn it is, which moves are accepted, and every version of the board.
+import ./board { Board, Cell, PlayerCount, Seat, Side }
+
+// `version` is the version of the board that the move was made against.
+pub data Move { seat: Seat, version: Size, cell: Cell }
+
+pub type Foul = game_over | wrong_version | out_of_turn | off_board | taken | not_touching
+
+// `turn` is none once the game is over.
+pub data Position { board: Board, turn: Seat? }
+
+// `positions[n]` is version n, and `moves[n]` is the move that was accepted against it.
+pub type Game {
+  pub readonly side: Side,
+  pub readonly player_count: PlayerCount,
+  pub readonly moves: List<Move>,
+  pub readonly positions: List<Position>,
+} where positions.size == moves.size + 1
+
+pub fn Game.new(side: Side, player_count: PlayerCount) -> Game {
+  Game { side, player_count, moves: [], positions: [opening(side, player_count)] }
+}
+
+fn opening(side: Side, player_count: PlayerCount) -> Position {
+  Position { board: Board.new(side, player_count), turn: 0 }
+}
+
+pub fn Game.version(self) -> Size { @moves.size }
+
+pub fn Game.current(self) -> read Position { @positions[@version()] }
+
+// Makes the move, or else returns why it can't be made.
+pub fn Game.play(edit self, move: Move) -> Foul? {
+  if @foul(move) is some(foul) { return foul }
+  next = @current().after(move, @player_count)
+  @positions.push(next)
+  @moves.push(move)
+  none
+}
+
+// The version comes before the turn, since a player with an old board can't know whose turn it is.
+fn Game.foul(self, move: Move) -> Foul? {
+  Position { board, turn } = @current()
+  if turn is none { return :game_over }
+  if move.version != @version() { return :wrong_version }
+  if turn != move.seat { return :out_of_turn }
+  if not board.has(move.cell) { return :off_board }
+  if board.owner(move.cell) is not none { return :taken }
+  if not board.touches(move.cell, move.seat) { return :not_touching }
+  none
+}
+
+fn Position.after(self, move: Move, player_count: PlayerCount) -> Position {
+  board = @board.after_claim(move.cell, move.seat)
+  Position { board, turn: next_turn(board, move.seat, player_count) }
+}
+
+// A player with nothing to claim is passed over.
+fn next_turn(board: Board, last: Seat, player_count: PlayerCount) -> Seat? {
+  for step in 1..=player_count {
+    seat = (last + step) % player_count
+    if board.can_move(seat) { return seat }
+  }
+
+  none
+}
+
+// How many cells changed hands in the move against this version, besides the one that it claimed.
+pub fn Game.enclosed_by(self, version: Size) -> Size {
+  require version < @version()
+
+  seat = @moves[version].seat
+  @positions[version + 1].board.score(seat) - @positions[version].board.score(seat) - 1
+}
+
+// The seats that have the highest score.
+pub fn Game.leaders(self) -> List<Seat> {
+  scores = List.filled_by(@player_count, seat => @current().board.score(seat))
+  var seats = List<Seat>()
+  for seat, score in scores {
+    if score == scores.max() { seats.push(seat) }
+  }
+
+  seats
+}

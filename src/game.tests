@@ -1,0 +1,72 @@
+import random
+
+fn move_of(seat: Seat, version: Size, name: Str) -> Move {
+  Move { seat, version, cell: Cell.parse(name) else panic("{name} isn't a cell") }
+}
+
+// Plays these cells on a small board, each for whoever has the turn.
+fn game_after(names: Str) -> Game {
+  var game = Game.new(5, 2)
+  for name in names.words() {
+    seat = game.current().turn else panic("the game is over")
+    expect game.play(move_of(seat, game.version(), name)) is none
+  }
+
+  game
+}
+
+test "an accepted move raises the version and passes the turn" {
+  game = game_after("b2")
+  expect game.version() == 1 and game.current().turn == 1 and game.current().board.score(0) == 2
+}
+
+test "each foul is named, and changes nothing" {
+  var game = game_after("b2 d4")
+  expect game.play(move_of(0, each(0, 1, 3), "c3")) == :wrong_version
+  expect game.play(move_of(each(1, 2), 2, "c3")) == :out_of_turn
+  expect game.play(move_of(0, 2, each("f1", "a6"))) == :off_board
+  expect game.play(move_of(0, 2, each("b2", "d4"))) == :taken
+  expect game.play(move_of(0, 2, "d2")) == :not_touching
+  expect game == game_after("b2 d4")
+}
+
+test "an opponent's cell changes hands" {
+  game = game_after("b2 d4 c2 c3 b3 e4 d3 d5 c4")
+  expect game.enclosed_by(8) == 1 and game.enclosed_by(7) == 0
+  expect game.current().board.owner(Cell { column: 2, row: 2 }) == 0
+}
+
+test "a player who is walled in is passed over, and the game ends on a full board" {
+  walled_in = "b2 d5 c3 e4 c4 d4 c5 e3 d3 e2 d2 e1 d1"
+  expect game_after(walled_in).current().turn == 0
+
+  var game = game_after("{walled_in} b1 c1 a2 a3 b3 a4 b4 a5 b5")
+  expect game.current().turn is none and game.leaders() == [0]
+  expect game.play(move_of(0, game.version(), "a1")) == :game_over
+}
+
+test "equal scores share the lead" { expect game_after("b2 d4").leaders() == [0, 1] }
+
+test "a random game keeps the rules to its end" (player_count: PlayerCount, seed: u32) {
+  var rng = random.new(seed), game = Game.new(6, player_count)
+  while game.current().turn is some(turn) {
+    before = copy game
+    cell = Cell { column: rng.below(7), row: rng.below(7) }
+    move = Move { seat: rng.below(4), version: game.version() + rng.below(2), cell }
+    if game.play(move) is none {
+      expect move.seat == turn and move.version == before.version()
+      expect game.version() == before.version() + 1
+    } else {
+      expect game == before
+    }
+
+    board = game.current().board
+    expect List.filled_by(player_count, seat => board.score(seat)).sum() == board.claimed_count()
+  }
+
+  expect game.current().board.claimed_count() == 36
+
+  var replay = Game.new(6, player_count)
+  for move in game.moves { expect replay.play(move) is none }
+  expect replay == game
+}
