@@ -46,11 +46,36 @@ fn Board.index_of(self, cell: Cell) -> Size { cell.row * @side + cell.column }
 
 pub fn Board.score(self, seat: Seat) -> Size { @owners.count(owner => owner == seat) }
 
+pub fn Board.scores(self, players: PlayerCount) -> List<Size> {
+  proved require every owner in @owners { (owner else 0) < players }
+  claim result.size == players
+  claim every seat, score in result { score == @score(seat) }
+  claim result.sum() == @claimed_count()
+
+  var scores = List<Size>.filled(players, 0)
+  for index, owner in @owners {
+    invariant scores.size == players
+    invariant every seat, score in scores { score == @owners[..index].count(each => each == seat) }
+    invariant scores.sum() == @owners[..index].count(each => each is not none)
+
+    if owner is some(seat) { scores[seat] += 1 }
+  }
+
+  scores
+}
+
 pub fn Board.claimed_count(self) -> Size { @owners.count(owner => owner is not none) }
 
 // Whether the seat holds this cell or one of the eight around it.
 pub fn Board.touches(self, cell: Cell, seat: Seat) -> Bool {
   require @has(cell)
+  claim result == any row in 0..@side {
+    any column in 0..@side {
+      (row - cell.row).abs() <= 1
+        and (column - cell.column).abs() <= 1
+        and @owners[row * @side + column] == seat
+    }
+  }
 
   for row in max(cell.row - 1, 0)..min(cell.row + 2, @side) {
     for column in max(cell.column - 1, 0)..min(cell.column + 2, @side) {
@@ -75,6 +100,10 @@ pub fn Board.can_move(self, seat: Seat) -> Bool {
 // Returns the board on which the seat holds this cell, and all that it then encloses.
 pub fn Board.after_claim(self, cell: Cell, seat: Seat) -> Board {
   require @has(cell)
+  claim result.side == @side and result.owner(cell) == seat
+
+  // No cell is freed, or goes to anyone else.
+  claim every index, owner in result.owners { owner == seat or owner == @owners[index] }
 
   var owners = copy @owners
   owners[@index_of(cell)] = seat

@@ -16,6 +16,21 @@ pub type Game {
   pub readonly moves: List<Move>,
   pub readonly positions: List<Position>,
 } where positions.size == moves.size + 1
+  // Each version is what replaying the accepted moves from the start gives.
+  claim @positions[0] == opening(@side, @player_count)
+  claim every n, move in @moves {
+    @positions[n + 1] == @positions[n].after(move, @player_count)
+  }
+
+  // Each of those was made in turn, and against the version that was then current.
+  claim every n, move in @moves { move.version == n and @positions[n].turn == move.seat }
+
+  // Only the players hold cells, or have the turn.
+  claim every position in @positions { position.is_for(@player_count) }
+
+spec fn Position.is_for(self, player_count: Int) -> Bool {
+  (@turn else 0) < player_count and every owner in @board.owners { (owner else 0) < player_count }
+}
 
 pub fn Game.new(side: Side, player_count: PlayerCount) -> Game {
   Game { side, player_count, moves: [], positions: [opening(side, player_count)] }
@@ -31,6 +46,20 @@ pub fn Game.current(self) -> read Position { @positions[@version()] }
 
 // Makes the move, or else returns why it can't be made.
 pub fn Game.play(edit self, move: Move) -> Foul? {
+  spec before = old @positions[@moves.size]
+  claim (result is none)
+    == (before.turn == move.seat
+      and move.version == old @version()
+      and before.board.has(move.cell)
+      and before.board.owner(move.cell) is none
+      and before.board.touches(move.cell, move.seat))
+  claim if result is none {
+    @version() == old @version() + 1 and @moves == old @moves + [move]
+  }
+
+  claim if result is not none { self == old self }
+  claim @side == old @side and @player_count == old @player_count
+
   if @foul(move) is some(foul) { return foul }
   next = @current().after(move, @player_count)
   @positions.push(next)
@@ -73,9 +102,19 @@ pub fn Game.enclosed_by(self, version: Size) -> Size {
   @positions[version + 1].board.score(seat) - @positions[version].board.score(seat) - 1
 }
 
+// Each player's score in this version.
+pub fn Game.scores(self, version: Size) -> List<Size> {
+  require version <= @version()
+  claim result.size == @player_count
+  claim every seat, score in result { score == @positions[version].board.score(seat) }
+  claim result.sum() == @positions[version].board.claimed_count()
+
+  @positions[version].board.scores(@player_count)
+}
+
 // The seats that have the highest score.
 pub fn Game.leaders(self) -> List<Seat> {
-  scores = List.filled_by(@player_count, seat => @current().board.score(seat))
+  scores = @scores(@version())
   var seats = List<Seat>()
   for seat, score in scores {
     if score == scores.max() { seats.push(seat) }

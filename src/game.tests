@@ -60,8 +60,7 @@ test "a random game keeps the rules to its end" (player_count: PlayerCount, seed
       expect game == before
     }
 
-    board = game.current().board
-    expect List.filled_by(player_count, seat => board.score(seat)).sum() == board.claimed_count()
+    expect game.scores(game.version()).sum() == game.current().board.claimed_count()
   }
 
   expect game.current().board.claimed_count() == 36
