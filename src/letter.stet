@@ -1,0 +1,96 @@
+// Reads an email: who it's from, what it answers, and its text.
+import codec
+import html
+import sha256
+import smtp
+import extra/mbox
+import extra/mime
+
+pub data Letter {
+  key: Text,  // the same for every copy of one message, however the mailbox is rewritten
+  sender: smtp.Address?,
+  message_id: Text?,
+  references: List<Text>,
+  subject: Text,
+  text: Text,
+  is_automatic_reply: Bool,
+}
+
+pub fn Letter.read(message: mbox.Message) -> Letter {
+  // A malformed message is read as far as it can be, so that it still gets its reply.
+  (root, _) = mime.parse(message.bytes, mime.Limits {})
+  headers = root.headers
+  sender = sender_of(headers)
+  message_id: Text? = ids_in(headers, "message-id").first()
+  references = ids_in(headers, "references")
+  subject = headers.get_text("subject") else ""
+  text = root.body_parts("text/plain").map(part => plain_text(part)).join("\n")
+
+  // The sender is part of the key, so that nobody can use up another's Message-ID.
+  var identity: List<Text> = [sender?.as_str().lower_ascii() else ""]
+  if message_id is some(id) {
+    identity.push(id)
+  } else {
+    arrival = message.received_at.map(moment => "{moment}") else ""
+    identity.extend([arrival, headers.get_text("date") else "", subject, text])
+  }
+
+  Letter {
+    key: codec.hex(sha256.sha256(identity.join("\n"))[..16]),
+    sender,
+    message_id,
+    references: if references.is_empty() { ids_in(headers, "in-reply-to") } else { references },
+    subject,
+    text,
+    is_automatic_reply: is_automatic_reply(headers),
+  }
+}
+
+// A message with several authors has no sender, since mail programs disagree about who that is.
+fn sender_of(headers: mime.Headers) -> smtp.Address? {
+  [field] = headers.get_all("from") else return none
+  mailboxes = mime.parse_mailboxes_strict(field) catch _ { return none }
+  [mailbox] = mailboxes else return none
+  smtp.Address.parse_international(mailbox.address)
+}
+
+fn ids_in(headers: mime.Headers, field: Str) -> List<Text> {
+  mime.parse_message_ids(headers.get(field) else []).filter(id => not id.is_empty())
+}
+
+// A bounce, an out-of-office note or a referee's own reply (RFC 3834).
+fn is_automatic_reply(headers: mime.Headers) -> Bool {
+  (headers.get("auto-submitted") else []).lower_ascii().starts_with("auto-replied")
+    or headers.get_text("return-path") == "<>"
+    or headers.content_type() == "multipart/report"
+}
+
+fn plain_text(part: mime.Part) -> Text {
+  text = part.text_lossy()
+  plain = if part.headers.content_type() == "text/html" { without_markup(text) } else { text }
+  plain.lines().join("\n").trim_end()
+}
+
+// Some phones send only HTML. This keeps its words and line breaks, and leaves out what it quotes.
+fn without_markup(source: Str) -> Text {
+  line_breaks: List<Text> = ["br", "p", "div", "li", "tr", "pre", "blockquote"]
+  left_out: List<Text> = ["blockquote", "style", "script", "title"]
+
+  var text = "", hidden_depth = 0
+  for token in html.tokenizer(source) {
+    match token {
+      :start(tag) => {
+        if line_breaks.has(tag.name) { text.add("\n") }
+        if left_out.has(tag.name) { hidden_depth += 1 }
+      }
+      :end(name) => {
+        if line_breaks.has(name) { text.add("\n") }
+        if left_out.has(name) and hidden_depth > 0 { hidden_depth -= 1 }
+      }
+      :text(words) => if hidden_depth == 0 { text.add(words) }
+      :comment(_) => {}
+    }
+  }
+
+  text
+}

@@ -1,0 +1,75 @@
+fn letter_of(raw: Str) -> Letter { Letter.read(mbox.Message { bytes: copy raw.bytes }) }
+
+test "the sender, the thread and the text are read" {
+  letter = letter_of("""
+    From: =?utf-8?Q?Ann=C3=A9?= <ann@example.org>
+    Subject: =?utf-8?Q?caf=C3=A9?=
+    Message-ID: <3@x>
+    References: <1@x>
+     <2@x>
+    Content-Transfer-Encoding: base64
+
+    b25lDQp0d28NCg==
+    """)
+  expect letter.sender?.as_str() == "ann@example.org" and letter.subject == "café"
+  expect letter.message_id == "3@x" and letter.references == ["1@x", "2@x"]
+  expect letter.text == "one\ntwo" and not letter.is_automatic_reply
+  expect letter_of("In-Reply-To: <2@x>\n\n").references == ["2@x"]
+}
+
+test "plain text is preferred to HTML" {
+  letter = letter_of("""
+    Content-Type: multipart/alternative; boundary=b
+
+    --b
+
+    plain
+    --b
+    Content-Type: text/html
+
+    <p>rich</p>
+    --b--
+    """)
+  expect letter.text == "plain"
+}
+
+test "HTML by itself is read without its markup or its quotations" {
+  page = "<style>p</style>a <b>&amp;</b> b<br>c<blockquote>old</blockquote>"
+  expect letter_of("Content-Type: text/html\n\n{page}").text == "a & b\nc"
+}
+
+test "an unclear From field gives no sender" {
+  from = each(
+    "",
+    "From: ann\n",
+    "From: <a@x.org\n",
+    "From: a@x.org, b@x.org\n",
+    "From: a@x.org\nFrom: b@x.org\n",
+  )
+  expect letter_of("{from}Subject: hello\n\n").sender is none
+}
+
+test "a message keeps its key when a mail program marks it as read" {
+  header = each("From: a@x.org\nMessage-ID: <1@x>\n", "From: a@x.org\n")
+  expect letter_of("{header}\nhello\n").key == letter_of("{header}Status: RO\n\nhello\r\n\r\n").key
+}
+
+test "different messages have different keys" {
+  keys = [
+    "From: a@x.org\nMessage-ID: <1@x>\n\nhello",
+    "From: b@x.org\nMessage-ID: <1@x>\n\nhello",
+    "From: a@x.org\nMessage-ID: <2@x>\n\nhello",
+    "From: a@x.org\nMessage-ID: <>\n\nhello",
+    "From: a@x.org\nMessage-ID: <>\n\ngoodbye",
+    "From: a@x.org\nDate: today\n\nhello",
+  ].map(raw => letter_of(raw).key)
+  expect Set.of(keys).size == keys.size
+}
+
+test "bounces and automatic replies are recognized" {
+  header = each("Auto-Submitted: Auto-Replied", "Return-Path: <>", "Content-Type: multipart/report")
+  expect letter_of("{header}\n\n").is_automatic_reply
+  expect not letter_of("Auto-Submitted: auto-generated\n\n").is_automatic_reply
+}
+
+test "any bytes can be read" (bytes: List<u8>) { _ = Letter.read(mbox.Message { bytes }) }
