@@ -1,0 +1,50 @@
+import extra/mbox
+
+const c4 = Request { game: "harbour", wish: :claims(3, Cell { column: 2, row: 3 }) }
+
+fn request_in(text: Str, header: Str = "Subject: hello") -> Request? {
+  Request.find(Letter.read(mbox.Message { bytes: copy "{header}\n\n{text}".bytes }), "harbour")
+}
+
+fn flaw_in(text: Str) -> Flaw? {
+  if request_in("Game: harbour\n{text}")?.wish is some(:unclear(flaw)) { flaw } else { none }
+}
+
+test "a move is three lines, in any order and among other text" {
+  expect request_in("Game: harbour\nVersion: 3\nClaim: c4") == c4
+  expect request_in("Take that!\n  CLAIM : C4 \r\n\u{a0}version:3\ngame:\tHarbour\n-- \nAnn") == c4
+}
+
+test "the subject can name this game, but a Game line comes first" {
+  expect request_in("Version: 3\nClaim: c4", "Subject: Re: [Harbour] go") == c4
+  expect request_in("Game: meadow", "Subject: [harbour]")?.game == "meadow"
+}
+
+test "other mail names no game" {
+  expect request_in(each("", "Game on!", "Game:", "Version: 3\nClaim: c4")) is none
+  expect request_in("", "Subject: [chess-club] the harbour") is none
+  expect request_in("Game: harbour", "Auto-Submitted: auto-replied") is none
+}
+
+test "a quoted move isn't a move" {
+  quoted = each(
+    "> Game: harbour\n> Version: 2\n> Claim: b2",
+    "From: Bob\nSent: Monday\n\nGame: harbour\nVersion: 2\nClaim: b2",
+  )
+  expect request_in("Thanks\n{quoted}") is none
+  expect request_in("Game: harbour\nVersion: 3\nClaim: c4\n{quoted}") == c4
+}
+
+test "nothing is guessed about an unclear move" {
+  version = each("", "Version: three", "Version: -1", "Version: 99999999999999999999")
+  expect flaw_in("{version}\nClaim: c4") == :no_version
+  expect flaw_in("Version: 3\n{each("", "Claim: c4 c5", "Claim: 4c")}") == :no_cell
+  expect flaw_in("Version: 3\nClaim: c4\n{each("Claim: c5", "Version: 4", "Game: x")}")
+    == :conflicting
+  expect flaw_in("Version: 3\nClaim: c4\nclaim: C4") is none
+}
+
+test "any move reads back" (version: Size, cell: Cell) {
+  text = "Game: harbour\nVersion: {version}\nClaim: {cell.name()}"
+  expect request_in(text)?.wish == :claims(version, cell)
+}
