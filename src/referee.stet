@@ -1,0 +1,106 @@
+// Rules on each letter, and keeps the log of those rulings. Nothing here reads or writes a file.
+import ./game { Foul, Game, Move }
+import ./letter { Letter }
+import ./request { Flaw, Request }
+import ./setup { Setup }
+
+// Anyone can send a huge message, so the log keeps only this much of its subject and its text.
+const excerpt_bytes = 8192
+
+// A rejection keeps the words that its sender was given.
+pub type Verdict = accepted(Move) | rejected(reason: Text)
+
+// One message that named a game, and the ruling on it. `version` is the board's after that ruling.
+pub data Entry {
+  key: Text,
+  judged_at: Moment,
+  sender: Text?,
+  subject: Text,
+  text: Text,
+  verdict: Verdict,
+  version: Size,
+}
+
+fn Entry.move(self) -> Move? {
+  if @verdict is :accepted(move) { move } else { none }
+}
+
+pub type Referee {
+  pub readonly setup: Setup,
+  pub readonly game: Game,
+  pub readonly log: List<Entry>,
+  judged: Set<Text>,
+}
+
+pub fn Referee.new(take setup: Setup) -> Referee {
+  Referee { game: Game.new(setup.side, setup.players.size), setup, log: [], judged: Set() }
+}
+
+// Whether the letter names a game, and hasn't been ruled on.
+pub fn Referee.owes_reply(self, letter: Letter) -> Bool {
+  not @judged.has(letter.key) and Request.find(letter, @setup.name) is not none
+}
+
+// Rules on the letter and returns the log's new entry, unless no reply is owed.
+pub fn Referee.judge(edit self, letter: Letter, now: Moment) -> Entry? {
+  if @judged.has(letter.key) { return none }
+  request = try Request.find(letter, @setup.name)
+  verdict = rule_on(edit @game, @setup, letter.sender?.as_str(), request)
+  entry = Entry {
+    key: letter.key,
+    judged_at: now,
+    sender: letter.sender?.as_str(),
+    subject: excerpt(letter.subject),
+    text: excerpt(letter.text),
+    verdict,
+    version: @game.version(),
+  }
+
+  @judged.add(letter.key)
+  @log.push(entry)
+  entry
+}
+
+fn excerpt(text: Str) -> Text {
+  if text.size <= excerpt_bytes { text } else { "{text.first_bytes(excerpt_bytes)}…" }
+}
+
+// Makes the move if it's allowed.
+fn rule_on(edit game: Game, setup: Setup, sender: Str?, request: Request) -> Verdict {
+  if request.game != setup.name {
+    return :rejected("There's no game called \"{excerpt(request.game)}\" here.")
+  }
+
+  address = sender else return :rejected("The message isn't from a single, valid address.")
+  seat = setup.seat_of(address) else return :rejected("{address} isn't playing in this game.")
+  match request.wish {
+    :unclear(flaw) => :rejected(explain_flaw(flaw))
+    :claims(version, cell) => {
+      move = Move { seat, version, cell }
+      foul = game.play(move) else return :accepted(move)
+      :rejected(explain_foul(foul, move, game, setup))
+    }
+  }
+}
+
+table explain_flaw(flaw: Flaw) -> Str {
+  :no_version  => `The move names no board version. It needs a line such as "Version: 3".`
+  :no_cell     => `The move names no cell. It needs a line such as "Claim: c4".`
+  :conflicting => "The message names more than one game, version or cell."
+}
+
+fn explain_foul(foul: Foul, move: Move, game: Game, setup: Setup) -> Text {
+  cell = move.cell.name()
+  match foul {
+    :game_over => "The game is over."
+    :wrong_version =>
+      "The move names version {move.version}, but the board is at version {game.version()}."
+    :out_of_turn => {
+      turn = game.current().turn else panic("only a game that's going on has turns")
+      "It's {setup.players[turn].name}'s turn."
+    }
+    :off_board => "{cell} isn't on the board."
+    :taken => "{cell} is already claimed."
+    :not_touching => "{cell} doesn't touch your territory."
+  }
+}

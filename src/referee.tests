@@ -1,0 +1,68 @@
+import ./samples { email, letter_of, move_text, noon, referee_after, whole_game }
+
+// The reason that this message gets once Ann has claimed b2.
+fn reason_for(who: Str, text: Str) -> Text {
+  var referee = referee_after("b2")
+  entry = referee.judge(letter_of(email(99, who, text)), noon)
+  expect referee.game == referee_after("b2").game
+  if entry?.verdict is some(:rejected(reason)) { reason } else { "not rejected" }
+}
+
+test "a fair move is accepted, however the address is capitalized" {
+  var referee = referee_after("b2")
+  entry = referee.judge(letter_of(email(1, "BOB", move_text(1, "d4"))), noon)
+  expect entry?.move()?.seat == 1 and entry?.version == 2 and referee.log.size == 2
+}
+
+test "each rejection says why" {
+  expect reason_for("ann", move_text(1, "c3")) == "It's Bob's turn."
+  expect reason_for("bob", move_text(0, "d4"))
+    == "The move names version 0, but the board is at version 1."
+  expect reason_for("bob", move_text(1, "f5")) == "f5 isn't on the board."
+  expect reason_for("bob", move_text(1, "b2")) == "b2 is already claimed."
+  expect reason_for("bob", move_text(1, "c3")) == "c3 doesn't touch your territory."
+  expect reason_for("bob", move_text(1, "here")).starts_with("The move names no cell.")
+  expect reason_for("bob", "Game: meadow\nVersion: 1\nClaim: d4")
+    == `There's no game called "meadow" here.`
+  expect reason_for("eve", move_text(1, "d4")) == "eve@example.org isn't playing in this game."
+}
+
+test "a player's name or address in the display name fools nobody" {
+  var referee = referee_after("")
+  _ = referee.judge(
+    letter_of("From: \"ann@example.org\" <eve@example.org>\n\n{move_text(0, "b2")}"),
+    noon,
+  )
+  _ = referee.judge(
+    letter_of("From: ann@example.org, eve@example.org\n\n{move_text(0, "b2")}"),
+    noon,
+  )
+  expect referee.log.size == 2 and referee.game.version() == 0
+}
+
+test "a move after the end is rejected" {
+  var referee = referee_after(whole_game)
+  entry = referee.judge(letter_of(email(99, "bob", move_text(22, "a1"))), noon)
+  expect entry?.verdict == :rejected("The game is over.")
+}
+
+test "a move that came too early isn't played when its time comes" {
+  var referee = referee_after("")
+  early = letter_of(email(1, "bob", move_text(1, "d4")))
+  expect referee.judge(early, noon) is not none
+  expect referee.judge(letter_of(email(2, "ann", move_text(0, "b2"))), noon) is not none
+  expect not referee.owes_reply(early) and referee.judge(early, noon) is none
+  expect referee.game.version() == 1
+}
+
+test "mail that names no game is left alone" {
+  var referee = referee_after("")
+  chat = letter_of(email(1, "ann", "Lunch?"))
+  expect not referee.owes_reply(chat) and referee.judge(chat, noon) is none and referee.log == []
+}
+
+test "a move is found at the end of a huge message, of which only the start is kept" {
+  var referee = referee_after("")
+  entry = referee.judge(letter_of(email(1, "ann", "é\n".repeat(9000) + move_text(0, "b2"))), noon)
+  expect entry?.version == 1 and referee.log[0].text.size < 8200
+}

@@ -1,0 +1,45 @@
+// A game and its mail, for the other tests.
+import extra/mbox
+import ./letter { Letter }
+import ./referee { Referee }
+import ./setup { Person, Setup }
+
+pub const noon = Moment.from_ms(1_799_323_200_000)
+
+// A whole game on the sample's board, which Ann wins by walling Bob in.
+pub const whole_game = "b2 d5 c3 e4 c4 d4 c5 e3 d3 e2 d2 e1 d1 b1 c1 a2 a3 b3 a4 b4 a5 b5"
+
+pub fn harbour() -> Setup {
+  Setup {
+    name: "harbour",
+    side: 5,
+    referee: Person { name: "Referee", address: "referee@example.org" },
+    players: [
+      Person { name: "Ann", address: "ann@example.org" },
+      Person { name: "Bob", address: "bob@example.org" },
+    ],
+  }
+}
+
+pub fn move_text(version: Int, cell: Str) -> Text {
+  "Game: harbour\nVersion: {version}\nClaim: {cell}"
+}
+
+// `who` is the part of the sender's address before the @.
+pub fn email(id: Int, who: Str, text: Str) -> Text {
+  "From: {who}@example.org\nMessage-ID: <{id}@example.org>\nSubject: my move\n\n{text}\n"
+}
+
+pub fn letter_of(raw: Str) -> Letter { Letter.read(mbox.Message { bytes: copy raw.bytes }) }
+
+// Mails each of these cells from whoever has the turn.
+pub fn referee_after(cells: Str) -> Referee {
+  var played = Referee.new(harbour())
+  for version, cell in cells.words().list() {
+    who = played.setup.players[played.game.current().turn else panic("the game is over")].name
+    _ = played.judge(letter_of(email(version, who, move_text(version, cell))), noon)
+    expect played.game.version() == version + 1
+  }
+
+  played
+}

@@ -1,0 +1,53 @@
+// What the host chooses for a game: its name, its size, its players and the referee's address.
+import json { Json }
+import smtp
+import extra/mime
+import ./board { Seat, Side }
+
+const name_bytes = ascii_set_where(c => c is 'a'..='z' | '0'..='9' | '-')
+
+pub type GameName = Text
+  where not it.is_empty() and it.bytes.all(c => name_bytes.has(c)),
+    "needs lower-case letters, digits and hyphens"
+
+type Address = Text where smtp.Address.parse_international(it) is not none
+type DisplayName = Text where not it.chars.any(c => c.is_unsafe_to_print())
+
+pub data Person { name: DisplayName, address: Address }
+
+// Reads "Ann <ann@example.org>", or a bare address.
+pub fn Person.parse(text: Str) -> Person? {
+  mailboxes = mime.parse_mailboxes_strict(text) catch _ { return none }
+  [mime.Mailbox { name, address }] = mailboxes else return none
+  Person {
+    name: try DisplayName.of(if name.is_empty() { address.cut('@').0 } else { name }),
+    address: try Address.of(address),
+  }
+}
+
+pub fn Person.mailbox(self) -> smtp.Mailbox {
+  address = smtp.Address.parse_international(@address) else panic("an Address always parses")
+  smtp.Mailbox { name: @name, address }
+}
+
+// The players are in the order of their seats.
+pub data Setup { name: GameName, side: Side, referee: Person, players: List<Person> }
+  where 2 <= players.size <= 4, "a game has 2 to 4 players"
+
+pub Setup is Json
+
+pub fn Setup.seat_of(self, address: Str) -> Seat? {
+  claim if result is some(seat) {
+    seat < @players.size and @players[seat].address.equals_no_case_ascii(address)
+  } else {
+    every player in @players { not player.address.equals_no_case_ascii(address) }
+  }
+
+  @players.find_where(player => player.address.equals_no_case_ascii(address)).map(at => Seat(at))
+}
+
+test "a person is an address, with or without a name" {
+  expect Person.parse("Ann Lee <ann@x.org>") == Person { name: "Ann Lee", address: "ann@x.org" }
+  expect Person.parse("bob@x.org") == Person { name: "bob", address: "bob@x.org" }
+  expect Person.parse(each("", "ann", "a@x.org, b@x.org", "=?utf-8?Q?=1B?= <a@x.org>")) is none
+}
