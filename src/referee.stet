@@ -31,6 +31,13 @@ pub type Referee {
   pub readonly log: List<Entry>,
   judged: Set<Text>,
 }
+  // No message is ruled on twice.
+  claim every entry in @log { @judged.has(entry.key) }
+  claim every key in @judged { @log.count(entry => entry.key == key) == 1 }
+
+  // The game has exactly the moves that the log shows as accepted.
+  claim @game.moves == @log.filter_map(entry => entry.move())
+  claim @game.side == @setup.side and @game.player_count == @setup.players.size
 
 pub fn Referee.new(take setup: Setup) -> Referee {
   Referee { game: Game.new(setup.side, setup.players.size), setup, log: [], judged: Set() }
@@ -43,6 +50,23 @@ pub fn Referee.owes_reply(self, letter: Letter) -> Bool {
 
 // Rules on the letter and returns the log's new entry, unless no reply is owed.
 pub fn Referee.judge(edit self, letter: Letter, now: Moment) -> Entry? {
+  claim (result is not none) == (old self).owes_reply(letter)
+  claim if result is some(entry) {
+    entry.key == letter.key and @log == old @log + [entry]
+  } else {
+    @log == old @log
+  }
+
+  // Nobody can move for someone else, or against an old board.
+  claim if @game != old @game {
+    (old @game).current().turn is some(turn)
+      and letter.sender is some(sender)
+      and @setup.players[turn].address.equals_no_case_ascii(sender.as_str())
+      and Request.find(letter, @setup.name)?.wish is some(:claims(version, cell))
+      and version == (old @game).version()
+      and @game.moves == old @game.moves + [Move { seat: turn, version, cell }]
+  }
+
   if @judged.has(letter.key) { return none }
   request = try Request.find(letter, @setup.name)
   verdict = rule_on(edit @game, @setup, letter.sender?.as_str(), request)
