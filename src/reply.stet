@@ -1,0 +1,99 @@
+// Writes the reply to a letter, ready to be added to the outgoing mailbox.
+import json { Json }
+import printf
+import smtp
+import extra/mbox
+import ./letter { Letter }
+import ./referee { Entry, Referee }
+import ./request { subject_tag }
+import ./wording
+
+// The longest ID that smtp can cite in a header.
+const max_id_bytes = 898
+
+// `key` is that of the letter that it answers, and `text` is the reply as a mailbox holds it.
+pub data Reply { key: Text, text: Text }
+
+pub Reply is Json
+
+// Call this straight after `judge` has returned the entry, since it describes the game as it is.
+pub fn Reply.compose(referee: Referee, letter: Letter, entry: Entry) -> Reply {
+  own = referee.setup.referee.mailbox()
+
+  // If there's nobody to write back to, the host gets the reply.
+  to = if letter.sender is some(address) { smtp.Mailbox { name: "", address } } else { own }
+  mail = smtp.Mail {
+    sender: own,
+    to: [to],
+    cc: copied_players(referee, entry),
+    subject: subject_for(entry.subject, referee.setup.name),
+    text: body(referee, entry),
+    headers: thread_headers(letter)
+      + [smtp.Header { name: "Auto-Submitted", value: "auto-replied" }],
+  }
+
+  var written = "", stored = List<u8>()
+  mail.write(entry.judged_at, unique_id(entry.key), edit written) catch e {
+    panic("a reply's fields are all cleaned, but {e}")
+  }
+
+  message = mbox.Message {
+    bytes: written.replace("\r\n", "\n").into_bytes(),
+    sender: own.address.as_str(),
+    received_at: entry.judged_at,
+  }
+
+  mbox.write(message, edit stored)
+  Reply { key: entry.key, text: stored.into_text() else panic("a reply is written from text") }
+}
+
+fn unique_id(key: Str) -> Text { "reply-{key}" }
+
+// The other players need the new board too.
+fn copied_players(referee: Referee, entry: Entry) -> List<smtp.Mailbox> {
+  :accepted(move) = entry.verdict else return []
+  var others = referee.setup.players.map(player => player.mailbox())
+  _ = others.remove(move.seat)
+  others
+}
+
+// With the tag, a player who answers the reply names the game even without a Game line.
+fn subject_for(original: Str, game: Str) -> Text {
+  var subject = printf.replace_control_chars(original.replace("\t", " "))
+  if subject.lower_ascii().starts_with("re:") { subject = subject[3..].trim() }
+  tag = subject_tag(game)
+  if subject.lower_ascii().contains(tag) { "Re: {subject}" } else { "Re: {tag} {subject}".trim() }
+}
+
+fn body(referee: Referee, entry: Entry) -> Text {
+  match entry.verdict {
+    :accepted(move) =>
+      "Accepted: {wording.account_of_move(referee, move.version)}.\n\n{wording.report(referee)}"
+    :rejected(reason) => {
+      is_player = entry.sender is some(address) and referee.setup.seat_of(address) is not none
+      if is_player {
+        "Rejected: {reason}\n\n{wording.prompt(referee)}"
+      } else {
+        "Rejected: {reason}\n"
+      }
+    }
+  }
+}
+
+fn thread_headers(letter: Letter) -> List<smtp.Header> {
+  var headers = List<smtp.Header>(), thread = letter.references.filter(id => can_cite(id))
+  if letter.message_id is some(id) and can_cite(id) {
+    headers.push(smtp.Header { name: "In-Reply-To", value: "<{id}>" })
+    thread.push(id)
+  }
+
+  if not thread.is_empty() {
+    headers.push(smtp.Header { name: "References", value: thread.map(id => "<{id}>").join(" ") })
+  }
+
+  headers
+}
+
+fn can_cite(id: Str) -> Bool {
+  id.size <= max_id_bytes and id.bytes.all(c => c is '!'..='~') and not id.contains("=?")
+}

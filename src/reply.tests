@@ -1,0 +1,99 @@
+import ./samples { email, harbour, letter_of, move_text, noon, referee_after }
+import ./setup { Person, Setup }
+
+// The reply to this message, once Ann has claimed b2.
+fn reply_to(raw: Str) -> Text {
+  var played = referee_after("b2")
+  received = letter_of(raw)
+  entry = played.judge(received, noon) else panic("it names a game")
+  Reply.compose(played, received, entry).text
+}
+
+fn read_back(reply: Str) -> Letter {
+  [message] = mbox.parse(reply) else panic("a reply is one message")
+  Letter.read(message)
+}
+
+test "an accepted move is answered with the new board, which the other players get too" {
+  reply = reply_to(email(7, "bob", move_text(1, "d4")))
+  expect reply.contains("\nTo: bob@example.org\n")
+    and reply.contains("\nCc: Ann <ann@example.org>\n")
+  expect read_back(reply).text == """
+    Accepted: Bob claimed d4.
+
+       a b c d e
+     1 X . . . .
+     2 . X . . .
+     3 . . . . .
+     4 . . . O .
+     5 . . . . O
+
+    X Ann: 2
+    O Bob: 2
+
+    Version 2. Ann to move, by mailing these lines to referee@example.org:
+
+    Game: harbour
+    Version: 2
+    Claim: (a cell, such as b2)
+    """
+}
+
+test "a rejection goes only to its sender, and tells a stranger nothing more" {
+  reply = reply_to(email(7, "ann", move_text(1, "c3")))
+  expect reply.contains("\nTo: ann@example.org\n") and not reply.contains("Cc:")
+  expect read_back(reply).text.starts_with("Rejected: It's Bob's turn.\n\nVersion 1. Bob to move")
+  expect read_back(reply_to(email(7, "eve", move_text(1, "c3")))).text
+    == "Rejected: eve@example.org isn't playing in this game."
+}
+
+test "a reply joins the move's thread, and is marked as automatic" {
+  reply = reply_to("References: <5@x> <6@x>\n" + email(7, "bob", move_text(1, "d4")))
+  expect reply.contains("\nIn-Reply-To: <7@example.org>\n")
+  expect read_back(reply).references == ["5@x", "6@x", "7@example.org"]
+  expect read_back(reply).subject == "Re: [harbour] my move" and read_back(reply).is_automatic_reply
+  expect subject_for("RE: [Harbour] go", "harbour") == "Re: [Harbour] go"
+}
+
+test "the host gets the reply to a message that has no sender" {
+  expect reply_to("\n{move_text(1, "d4")}").contains("\nTo: Referee <referee@example.org>\n")
+}
+
+test "a subject can't add a header" {
+  reply =
+    reply_to("Subject: =?utf-8?Q?a=0D=0ABcc:_eve@x.org?=\n" + email(7, "bob", move_text(1, "d4")))
+  expect not reply.contains("\nBcc:")
+}
+
+test "an ID of any length gets a reply" {
+  id = "a".repeat(each(max_id_bytes, max_id_bytes + 1) - 2) + "@x"
+  reply = reply_to("Message-ID: <{id}>\n" + email(7, "bob", move_text(1, "d4")))
+  expect reply.contains(id) == (id.size <= max_id_bytes)
+}
+
+test "any address that the referee may have can send a reply" {
+  address = each("zoë@müller.de", "a..b@[192.0.2.1]", "r@localhost")
+  var played = Referee.new(Setup { ..harbour(), referee: Person { name: "Zoë, \"Z\"", address } })
+  received = letter_of(email(1, "ann", move_text(0, "b2")))
+  entry = played.judge(received, noon) else panic("it names a game")
+  expect read_back(Reply.compose(played, received, entry).text).text.starts_with("Accepted")
+}
+
+test "whatever a letter holds, its reply is one message" (
+  ids: List<Text>,
+  subject: Text,
+  game: Text,
+) {
+  var played = referee_after("")
+  plain = letter_of(email(1, "ann", ""))
+  received = Letter {
+    ..plain,
+    message_id: ids.first(),
+    references: ids,
+    subject,
+    text: "Game: x{game}",
+  }
+
+  entry = played.judge(received, noon) else panic("it names a game")
+  expect read_back(Reply.compose(played, received, entry).text).text.starts_with("Rejected")
+}

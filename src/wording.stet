@@ -1,0 +1,70 @@
+// How a game is put into words, for the mail and the screen.
+import ./board { Board, Cell, Seat, column_letter }
+import ./referee { Referee }
+
+pub table mark(owner: Seat?) -> Str {
+  none => "."
+  0    => "X"
+  1    => "O"
+  2    => "#"
+  else => "%"
+}
+
+pub fn drawing(board: Board) -> Text {
+  var text = "  "
+  for column in 0..board.side { text.add(" {column_letter(column)}") }
+  for row in 0..board.side {
+    text.add("\n" + "{row + 1}".pad_start(2))
+    for column in 0..board.side { text.add(" {mark(board.owner(Cell { column, row }))}") }
+  }
+
+  text
+}
+
+// Whose turn it is in this version, or who has won.
+pub fn standing(referee: Referee, version: Size) -> Text {
+  players = referee.setup.players
+  if referee.game.positions[version].turn is some(seat) { return "{players[seat].name} to move" }
+  names = referee.game.leaders().map(seat => players[seat].name)
+  if names is [winner] {
+    "Game over: {winner} wins"
+  } else {
+    "Game over: {names.join(" and ")} tie"
+  }
+}
+
+// The move that was accepted against this version.
+pub fn account_of_move(referee: Referee, version: Size) -> Text {
+  move = referee.game.moves[version]
+  account = "{referee.setup.players[move.seat].name} claimed {move.cell.name()}"
+  enclosed = referee.game.enclosed_by(version)
+  if enclosed == 0 {
+    account
+  } else {
+    "{account} and enclosed {enclosed.with_noun("cell", "cells")}"
+  }
+}
+
+// The current board and the scores, followed by how to make the next move.
+pub fn report(referee: Referee) -> Text {
+  var text = drawing(referee.game.current().board) + "\n\n"
+  for seat, score in referee.game.scores(referee.game.version()) {
+    text.add("{mark(seat)} {referee.setup.players[seat].name}: {score}\n")
+  }
+
+  "{text}\n{prompt(referee)}"
+}
+
+pub fn prompt(referee: Referee) -> Text {
+  version = referee.game.version()
+  headline = "Version {version}. {standing(referee, version)}"
+  if referee.game.current().turn is none { return "{headline}.\n" }
+  """
+    {headline}, by mailing these lines to {referee.setup.referee.address}:
+
+    Game: {referee.setup.name}
+    Version: {version}
+    Claim: (a cell, such as b2)
+
+    """
+}
