@@ -11,8 +11,8 @@ import ./wording
 // The longest ID that smtp can cite in a header.
 const max_id_bytes = 898
 
-// `key` is that of the letter that it answers, and `text` is the reply as a mailbox holds it.
-pub data Reply { key: Text, text: Text }
+// `text` is the reply as a mailbox holds it.
+pub data Reply { text: Text }
 
 pub Reply is Json
 
@@ -33,7 +33,7 @@ pub fn Reply.compose(referee: Referee, letter: Letter, entry: Entry) -> Reply {
   }
 
   var written = "", stored = List<u8>()
-  mail.write(entry.judged_at, unique_id(entry.key), edit written) catch e {
+  mail.write(entry.judged_at, "reply-{entry.key}", edit written) catch e {
     panic("a reply's fields are all cleaned, but {e}")
   }
 
@@ -44,10 +44,8 @@ pub fn Reply.compose(referee: Referee, letter: Letter, entry: Entry) -> Reply {
   }
 
   mbox.write(message, edit stored)
-  Reply { key: entry.key, text: stored.into_text() else panic("a reply is written from text") }
+  Reply { text: stored.into_text() else panic("a reply is written from text") }
 }
-
-fn unique_id(key: Str) -> Text { "reply-{key}" }
 
 // The other players need the new board too.
 fn copied_players(referee: Referee, entry: Entry) -> List<smtp.Mailbox> {

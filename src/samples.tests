@@ -43,3 +43,6 @@ pub fn referee_after(cells: Str) -> Referee {
 
   played
 }
+
+// The message as a mailbox holds it.
+pub fn stored(raw: Str) -> Text { "From someone@example.org Thu Jan  7 12:00:00 2027\n{raw}\n" }

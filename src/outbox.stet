@@ -1,0 +1,72 @@
+// Adds replies to the outgoing mailbox, each once, even if an earlier attempt was cut short.
+import io
+import json { Json }
+import extra/mbox
+import ./letter { Letter }
+import ./reply { Reply }
+
+// The replies that aren't known to be in the mailbox. `attempt_at` is the mailbox's size when the
+// last attempt to add them began.
+pub data Pending { replies: List<Reply> = [], attempt_at: Size? = none }
+
+pub Pending is Json
+
+pub data NotAMailbox { path: Text }
+
+// Empties `pending` into the mailbox. Before any reply is written, `note` has to save what it's
+// given, which is what a later run needs to finish the job.
+pub fn deliver<E>(
+  path: Path,
+  edit pending: Pending,
+  note: fn(Pending) fails E | io.Error | NotAMailbox,
+) fails E | io.Error | NotAMailbox {
+  // The screen stands still during a wait, so a busy mailbox is left for the next try.
+  var mailbox = io.open_appender(path, wait: 0s)
+  if pending.attempt_at is some(start) { undo_attempt(edit mailbox, start, pending.batch()) }
+  if mailbox.size > 0 and mailbox.file.read_exact(0, 5) != "From " {
+    fail NotAMailbox { path: path.display() }
+  }
+
+  // The host may have changed the mailbox since that attempt, and so moved what it wrote.
+  if pending.attempt_at is not none {
+    stored = mbox.parse(mailbox.file.read_all()) catch _ {
+      fail NotAMailbox { path: path.display() }
+    }
+
+    letters = stored.map(message => Letter.read(message))
+    pending.replies.retain(reply => not is_among(reply, letters))
+  }
+
+  if mailbox.size > 0 and mailbox.file.read_exact(mailbox.size - 1, 1) != "\n" {
+    mailbox.add("\n")
+    mailbox.sync()
+  }
+
+  pending.attempt_at = mailbox.size
+  note(pending)
+  mailbox.add(pending.batch())
+  mailbox.sync()
+  pending = Pending {}
+}
+
+fn Pending.batch(self) -> Text { @replies.map(reply => reply.text).join("") }
+
+// Removes the end of the mailbox if that's all or part of the batch. Even a whole one is written
+// again, since it may never have reached the disk.
+fn undo_attempt(edit mailbox: io.Appender, start: Size, batch: [u8]) {
+  if not start < mailbox.size <= start + batch.size { return }
+  tail = mailbox.file.read_exact(start, mailbox.size - start) else fail mailbox.file.error(:changed)
+  for at, byte in tail {
+    // A power cut can leave zeros in place of what was written.
+    if byte != batch[at] and byte != 0 { return }
+  }
+
+  mailbox.cut_to(start)
+}
+
+// A reply's key comes from its Message-ID, and its text shows that it's whole.
+fn is_among(reply: Reply, letters: [Letter]) -> Bool {
+  messages = mbox.parse(reply.text) catch _ { panic("a reply is stored as a mailbox") }
+  sent = Letter.read(messages[0])
+  letters.any(letter => letter.key == sent.key and letter.text == sent.text)
+}

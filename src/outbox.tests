@@ -1,0 +1,50 @@
+import system { FakeDisk }
+import ./samples { email, stored }
+
+with Fs, Disk, FileInfo, FileControl = FakeDisk.new()
+
+fn message(id: Int) -> Text { stored(email(id, "referee", "reply {id}")) }
+
+// Delivers replies 2 and 3 to a mailbox that holds `contents`, and returns what it holds then.
+fn after_delivery(contents: Str, attempt_at: Size?) -> Text {
+  io.save("out", contents)
+  var pending = Pending { replies: [2, 3].map(id => Reply { text: message(id) }), attempt_at }
+  deliver("out", edit pending, noted => { expect noted.attempt_at == io.read("out").size })
+  expect pending == Pending {}
+  io.read_text("out")
+}
+
+test "replies go after what's there, on a new line" {
+  expect after_delivery("", none) == message(2) + message(3)
+  expect after_delivery(message(1), none) == message(1) + message(2) + message(3)
+  expect after_delivery("From a@x\nhi", none) == "From a@x\nhi\n" + message(2) + message(3)
+}
+
+test "an attempt that was cut short anywhere is finished" {
+  batch = message(2) + message(3)
+  earlier = each("", message(1))
+  for size in 0..=batch.size {
+    expect after_delivery(earlier + batch[..size], earlier.size) == earlier + batch
+    expect after_delivery(earlier + "\0".repeat(size), earlier.size) == earlier + batch
+  }
+}
+
+test "what the host did after an attempt is kept, and no reply is added again" {
+  start = message(1).size
+  marked = message(2).replace("Subject:", "Status: RO\nSubject:")
+  expect after_delivery(message(1) + marked, start) == message(1) + marked + message(3)
+  expect after_delivery(message(2), start) == message(2) + message(3)
+  expect after_delivery(message(1) + message(4), start)
+    == [1, 4, 2, 3].map(id => message(id)).join("")
+}
+
+test "a file that isn't a mailbox is left alone" {
+  expect after_delivery("shopping list", each(none, 13)) fails NotAMailbox { .. }
+  expect io.read_text("out") == "shopping list"
+}
+
+test "nothing is written unless the attempt has been noted" {
+  var pending = Pending { replies: [Reply { text: message(2) }] }
+  expect deliver("out", edit pending, _ => fail io.error("game", :full)) fails io.Error { .. }
+  expect io.read_text("out") == "" and pending.replies.size == 1
+}
