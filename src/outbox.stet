@@ -13,6 +13,10 @@ pub Pending is Json
 
 pub data NotAMailbox { path: Text }
 
+pub NotAMailbox is Shown {
+  fn text(self) -> LogLine { "{@path} isn't a mailbox in mbox format" }
+}
+
 // Empties `pending` into the mailbox. Before any reply is written, `note` has to save what it's
 // given, which is what a later run needs to finish the job.
 pub fn deliver<E>(

@@ -1,0 +1,68 @@
+// Watches the incoming mailbox, which is only ever read.
+import io
+import system
+import extra/mbox
+import ./letter { Letter }
+import ./outbox { NotAMailbox }
+
+// The host may still be writing the last message, so that's held back until the file has been still
+// for a while. Half a line gets much longer, since "c1" may be the start of "c12".
+const patience = 2s
+const mid_line_patience = 1m
+
+type Progress = nothing | all_but_last | everything
+
+// The file as it has been since `since`, and how much of that has been handled.
+type Sighting { stat: io.Stat, since: MonotonicTime, handled: Progress }
+
+pub type Inbox { path: Path, sighting: Sighting? }
+
+pub fn Inbox.new(take path: Path) -> Inbox { Inbox { path, sighting: none } }
+
+// If there may be new letters, passes all those that are wanted to `handle`, in the mailbox's
+// order. If that fails, they're offered again at the next check.
+pub fn Inbox.check<E>(
+  edit self,
+  is_wanted: fn(Letter) -> Bool,
+  handle: fn([Letter]) fails E | io.Error | NotAMailbox,
+) fails E | io.Error | NotAMailbox {
+  file = io.open(@path)
+  (stat, now) = (file.stat(), Clock.monotonic())
+  if @sighting?.stat != stat { @sighting = Sighting { stat, since: now, handled: :nothing } }
+  edit sighting = @sighting else panic("it has just been set")
+
+  ends_line = stat.size == 0 or file.read_exact(stat.size - 1, 1) == "\n"
+  is_settled = now - sighting.since >= if ends_line { patience } else { mid_line_patience }
+  goal: Progress = if is_settled { :everything } else { :all_but_last }
+  if sighting.handled == goal { return }
+
+  letters = read_letters(file, is_settled, is_wanted)
+  if file.stat() != stat { return }  // What was read may be a mix of old and new.
+  handle(letters)
+  sighting.handled = goal
+}
+
+// This starts from the top each time, since a mail program may have rewritten any of the file.
+fn read_letters(file: io.File, includes_last: Bool, is_wanted: fn(Letter) -> Bool) -> List<Letter> {
+  var reader = mbox.Reader.new(), at: Size = 0
+  reader.max_message_bytes = system.no_limit
+  reader.trusts_content_length = false  // A sender could use it to swallow the next message.
+
+  var letters = List<Letter>(), is_last_wanted = false
+  loop {
+    message = reader.next(() => file.next_at(edit at)) catch e {
+      match e {
+        io.Error(problem) => fail problem
+        mbox.FormatError(_) => fail NotAMailbox { path: file.name }
+        mbox.TooLargeError(_) => panic("no limit was set")
+      }
+    }
+
+    letter = Letter.read(message else break)
+    is_last_wanted = is_wanted(letter)
+    if is_last_wanted { letters.push(letter) }
+  }
+
+  if is_last_wanted and not includes_last { _ = letters.pop() }
+  letters
+}

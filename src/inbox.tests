@@ -1,0 +1,63 @@
+import system { FakeDisk }
+import tasks
+import ./samples { email, stored }
+
+with Fs, Disk, FileInfo, FileControl = FakeDisk.new()
+
+fn mailbox_of(texts: [Str]) -> Text { texts.map(text => stored(email(1, "ann", text))).join("") }
+
+// The texts that the inbox offers once this much time has passed, or none if it offers nothing.
+fn offered(edit inbox: Inbox, after: Duration) -> List<Text>? {
+  _ = tasks.sleep(after)
+  var texts: List<Text>? = none
+  inbox.check(
+    letter => letter.text != "spam",
+    letters => texts = letters.map(letter => letter.text),
+  )
+  texts
+}
+
+test "the last message waits until the file is still, and then the file isn't read again" {
+  var inbox = Inbox.new("in")
+  io.save("in", mailbox_of(["one", "spam", "two"]))
+  expect offered(edit inbox, 0s) == ["one"]
+  expect offered(edit inbox, 1s) is none
+  expect offered(edit inbox, 1s) == ["one", "two"]
+  expect offered(edit inbox, 1h) is none
+
+  io.save("in", mailbox_of(["three", "spam"]))
+  expect offered(edit inbox, 0s) == ["three"]
+}
+
+test "half a line isn't taken for a whole one" {
+  var inbox = Inbox.new("in")
+  whole = mailbox_of(["Claim: c12"])
+  io.save("in", whole.trim_end().trim_suffix("2"))
+  expect offered(edit inbox, 0s) == [] and offered(edit inbox, 30s) is none
+
+  io.save("in", whole.trim_end())
+  expect offered(edit inbox, 0s) == [] and offered(edit inbox, 1m) == ["Claim: c12"]
+}
+
+test "letters that couldn't be handled are offered again" {
+  var inbox = Inbox.new("in")
+  io.save("in", mailbox_of(["one", "two"]))
+  expect inbox.check(_ => true, _ => fail io.error("game", :full)) fails io.Error { .. }
+  expect offered(edit inbox, 0s) == ["one"]
+}
+
+test "a Content-Length can't hide the next message" {
+  var inbox = Inbox.new("in")
+  rest = mailbox_of(["two"])
+  io.save("in", stored("Content-Length: {rest.size + 4}\n\none\n") + rest + mailbox_of(["spam"]))
+  expect offered(edit inbox, 0s) == ["one", "two"]
+}
+
+test "an empty file has no mail, and a missing or a foreign one is reported" {
+  var inbox = Inbox.new("in")
+  expect offered(edit inbox, 0s) fails io.Error { reason: :missing, .. }
+  io.save("in", "")
+  expect offered(edit inbox, 0s) == []
+  io.save("in", "shopping list\n")
+  expect offered(edit inbox, 0s) fails NotAMailbox { .. }
+}
