@@ -12,34 +12,29 @@ const mid_line_patience = 1m
 
 type Progress = nothing | all_but_last | everything
 
-// The file as it has been since `since`, and how much of that has been handled.
-type Sighting { stat: io.Stat, since: MonotonicTime, handled: Progress }
+// The file as it has been since `since`, and how much of that has been fetched.
+type Sighting { stat: io.Stat, since: MonotonicTime, fetched: Progress }
 
 pub type Inbox { path: Path, sighting: Sighting? }
 
 pub fn Inbox.new(take path: Path) -> Inbox { Inbox { path, sighting: none } }
 
-// If there may be new letters, passes all those that are wanted to `handle`, in the mailbox's
-// order. If that fails, they're offered again at the next check.
-pub fn Inbox.check<E>(
-  edit self,
-  is_wanted: fn(Letter) -> Bool,
-  handle: fn([Letter]) fails E | io.Error | NotAMailbox,
-) fails E | io.Error | NotAMailbox {
+// Returns all the letters that are wanted, in the mailbox's order, unless none of them can be new.
+pub fn Inbox.fetch(edit self, is_wanted: fn(Letter) -> Bool) -> List<Letter> {
   file = io.open(@path)
   (stat, now) = (file.stat(), Clock.monotonic())
-  if @sighting?.stat != stat { @sighting = Sighting { stat, since: now, handled: :nothing } }
+  if @sighting?.stat != stat { @sighting = Sighting { stat, since: now, fetched: :nothing } }
   edit sighting = @sighting else panic("it has just been set")
 
   ends_line = stat.size == 0 or file.read_exact(stat.size - 1, 1) == "\n"
   is_settled = now - sighting.since >= if ends_line { patience } else { mid_line_patience }
   goal: Progress = if is_settled { :everything } else { :all_but_last }
-  if sighting.handled == goal { return }
+  if sighting.fetched == goal { return [] }
 
   letters = read_letters(file, is_settled, is_wanted)
-  if file.stat() != stat { return }  // What was read may be a mix of old and new.
-  handle(letters)
-  sighting.handled = goal
+  if file.stat() != stat { return [] }  // What was read may be a mix of old and new.
+  sighting.fetched = goal
+  letters
 }
 
 // This starts from the top each time, since a mail program may have rewritten any of the file.

@@ -6,24 +6,19 @@ with Fs, Disk, FileInfo, FileControl = FakeDisk.new()
 
 fn mailbox_of(texts: [Str]) -> Text { texts.map(text => stored(email(1, "ann", text))).join("") }
 
-// The texts that the inbox offers once this much time has passed, or none if it offers nothing.
-fn offered(edit inbox: Inbox, after: Duration) -> List<Text>? {
+// The texts that the inbox offers once this much time has passed.
+fn offered(edit inbox: Inbox, after: Duration) -> List<Text> {
   _ = tasks.sleep(after)
-  var texts: List<Text>? = none
-  inbox.check(
-    letter => letter.text != "spam",
-    letters => texts = letters.map(letter => letter.text),
-  )
-  texts
+  inbox.fetch(letter => letter.text != "spam").map(letter => letter.text)
 }
 
 test "the last message waits until the file is still, and then the file isn't read again" {
   var inbox = Inbox.new("in")
   io.save("in", mailbox_of(["one", "spam", "two"]))
   expect offered(edit inbox, 0s) == ["one"]
-  expect offered(edit inbox, 1s) is none
+  expect offered(edit inbox, 1s) == []
   expect offered(edit inbox, 1s) == ["one", "two"]
-  expect offered(edit inbox, 1h) is none
+  expect offered(edit inbox, 1h) == []
 
   io.save("in", mailbox_of(["three", "spam"]))
   expect offered(edit inbox, 0s) == ["three"]
@@ -33,17 +28,10 @@ test "half a line isn't taken for a whole one" {
   var inbox = Inbox.new("in")
   whole = mailbox_of(["Claim: c12"])
   io.save("in", whole.trim_end().trim_suffix("2"))
-  expect offered(edit inbox, 0s) == [] and offered(edit inbox, 30s) is none
+  expect offered(edit inbox, 0s) == [] and offered(edit inbox, 30s) == []
 
   io.save("in", whole.trim_end())
   expect offered(edit inbox, 0s) == [] and offered(edit inbox, 1m) == ["Claim: c12"]
-}
-
-test "letters that couldn't be handled are offered again" {
-  var inbox = Inbox.new("in")
-  io.save("in", mailbox_of(["one", "two"]))
-  expect inbox.check(_ => true, _ => fail io.error("game", :full)) fails io.Error { .. }
-  expect offered(edit inbox, 0s) == ["one"]
 }
 
 test "a Content-Length can't hide the next message" {

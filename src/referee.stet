@@ -1,4 +1,5 @@
 // Rules on each letter, and keeps the log of those rulings. Nothing here reads or writes a file.
+import json { Json }
 import ./game { Foul, Game, Move }
 import ./letter { Letter }
 import ./request { Flaw, Request }
@@ -21,6 +22,8 @@ pub data Entry {
   version: Size,
 }
 
+pub Entry is Json
+
 fn Entry.move(self) -> Move? {
   if @verdict is :accepted(move) { move } else { none }
 }
@@ -41,6 +44,26 @@ pub type Referee {
 
 pub fn Referee.new(take setup: Setup) -> Referee {
   Referee { game: Game.new(setup.side, setup.players.size), setup, log: [], judged: Set() }
+}
+
+// Replays a saved log. Returns none if no referee could have written it.
+pub fn Referee.restore(take setup: Setup, log: [Entry]) -> Referee? {
+  claim if result is some(referee) { referee.log == log and referee.setup == old setup }
+
+  var referee = Referee.new(setup)
+  for entry in log {
+    if not referee.replay(entry) or entry.version != referee.game.version() { return none }
+  }
+
+  referee
+}
+
+fn Referee.replay(edit self, entry: Entry) -> Bool {
+  if @judged.has(entry.key) { return false }
+  if entry.move() is some(move) and @game.play(move) is not none { return false }
+  @judged.add(entry.key)
+  @log.push(entry)
+  true
 }
 
 // Whether the letter names a game, and hasn't been ruled on.

@@ -66,3 +66,13 @@ test "a move is found at the end of a huge message, of which only the start is k
   entry = referee.judge(letter_of(email(1, "ann", "é\n".repeat(9000) + move_text(0, "b2"))), noon)
   expect entry?.version == 1 and referee.log[0].text.size < 8200
 }
+
+test "a log is restored only if it replays" {
+  played = referee_after("b2 d4 c3")
+  expect Referee.restore(played.setup, played.log) == played
+
+  [first, second, third] = played.log else panic("there were three moves")
+  expect Referee.restore(played.setup, [first, third]) is none
+  expect Referee.restore(played.setup, [first, Entry { ..second, key: first.key }]) is none
+  expect Referee.restore(played.setup, [first, Entry { ..second, version: 7 }]) is none
+}

@@ -46,3 +46,12 @@ pub fn referee_after(cells: Str) -> Referee {
 
 // The message as a mailbox holds it.
 pub fn stored(raw: Str) -> Text { "From someone@example.org Thu Jan  7 12:00:00 2027\n{raw}\n" }
+
+// For each reply in the mailbox, the Message-ID that it answers and its first line.
+pub fn answers_in(mailbox: Str) -> List<Text> {
+  messages = mbox.parse(mailbox) catch _ { panic("it isn't a mailbox: {mailbox}") }
+  messages.map(message => {
+    reply = Letter.read(message)
+    "{(reply.references.last() else "").cut('@').0} {reply.text.cut('\n').0}"
+  })
+}

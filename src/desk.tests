@@ -1,0 +1,85 @@
+import system { FakeDisk }
+import tasks
+import ./samples { answers_in, email, harbour, move_text, stored }
+
+with Fs, Disk, FileInfo, FileControl = FakeDisk.new()
+
+fn new_desk() -> Desk {
+  create("game", harbour())
+  io.save("in", "")
+  Desk.open("game", "in", "out")
+}
+
+fn post(id: Int, who: Str, text: Str) { io.append_lines("in", stored(email(id, who, text))) }
+
+fn Desk.catch_up(edit self) {
+  @check_mail()
+  _ = tasks.sleep(2s)
+  @check_mail()
+}
+
+fn answers() -> List<Text> { answers_in(io.read_text("out")) }
+
+test "each message that names a game is answered once, in order" {
+  var desk = new_desk()
+  post(1, "ann", move_text(0, "b2"))
+  post(1, "ann", move_text(0, "b2"))
+  post(2, "bob", "Lunch?")
+  post(3, "ann", move_text(1, "c3"))
+  desk.catch_up()
+  post(4, "bob", move_text(1, "d4"))
+  desk.catch_up()
+  expect answers() == [
+    "1 Accepted: Ann claimed b2.",
+    "3 Rejected: It's Bob's turn.",
+    "4 Accepted: Bob claimed d4.",
+  ]
+}
+
+test "the game outlasts a restart, and the emptying of either mailbox" {
+  var first = new_desk()
+  post(1, "ann", move_text(0, "b2"))
+  first.catch_up()
+  _ = take first
+
+  io.remove("out")
+  if each(false, true) { io.save("in", "") }
+  post(2, "bob", move_text(1, "d4"))
+  var second = Desk.open("game", "in", "out")
+  second.catch_up()
+  expect answers() == ["2 Accepted: Bob claimed d4."] and second.referee.game.version() == 2
+}
+
+test "a reply waits while the host has the outgoing mailbox locked" {
+  var desk = new_desk()
+  lock = io.lock("out")
+  post(1, "ann", move_text(0, "b2"))
+  expect desk.catch_up() fails io.Error { reason: :busy, .. }
+  _ = take lock
+  desk.catch_up()
+  expect answers() == ["1 Accepted: Ann claimed b2."]
+}
+
+test "whichever write fails, the same run still answers once, though the host keeps sending" {
+  var desk = new_desk(), sent = List<Text>()
+  post(1, "ann", move_text(0, "b2"))
+  Fs.failing_changes = [each(0..25)]
+  for _ in 0..3 {
+    desk.catch_up() catch _ {}
+    if Fs.files.has("out") {
+      sent.extend(answers())
+      Fs.files["out"] = []
+    }
+  }
+
+  expect sent == ["1 Accepted: Ann claimed b2."]
+}
+
+test "a game is never replaced, opened twice or guessed at" {
+  desk = new_desk()
+  expect create("game", harbour()) fails io.Error { reason: :exists, .. }
+  expect Desk.open("game", "in", "out") fails io.Error { reason: :busy, .. }
+  _ = take desk
+  io.save("game/game.json", "\{}")
+  expect Desk.open("game", "in", "out") fails Damaged { .. }
+}
