@@ -68,3 +68,15 @@ pub fn prompt(referee: Referee) -> Text {
 
     """
 }
+
+// For the host to send to the players.
+pub fn invitation(referee: Referee) -> Text {
+  """
+    Take turns to claim a free cell that touches your territory by a side or a
+    corner. You also take every cell, free or not, that then has no way to the
+    edge by steps up, down, left and right without crossing your territory.
+    When the board is full, whoever has the most cells wins.
+
+    {report(referee)}
+    """
+}
