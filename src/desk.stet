@@ -22,7 +22,7 @@ pub type Desk {
   pub readonly referee: Referee,
   waiting: List<Letter>,  // fetched, but not yet ruled on
   pending: Pending,
-  is_delivery_saved: Bool,  // false if the saved game still has replies that have been delivered
+  is_durable: Bool,  // false if a power cut could bring back replies that have been delivered
   folder: Path,
   inbox: Inbox,
   outbox: Path,
@@ -48,7 +48,7 @@ pub fn Desk.open(take folder: Path, take inbox: Path, take outbox: Path) -> Desk
     referee,
     waiting: [],
     pending: saved.pending,
-    is_delivery_saved: true,
+    is_durable: false,  // The last run's final save may not have reached the disk.
     folder,
     inbox: Inbox.new(inbox),
     outbox,
@@ -83,12 +83,12 @@ fn Desk.judge_waiting(edit self) {
 fn Desk.deliver(edit self) {
   if not @pending.replies.is_empty() {
     outbox.deliver(@outbox, edit @pending, noted => save(@folder, @referee, noted))
-    @is_delivery_saved = false
+    @is_durable = false
   }
 
-  if not @is_delivery_saved {
+  if not @is_durable {
     save(@folder, @referee, @pending)
-    @is_delivery_saved = true
+    @is_durable = true
   }
 }
 

@@ -1,7 +1,7 @@
 // These tests run the real main on a simulated machine, where waiting takes no time.
 import extra/tui
 import server/scenarios {
-  HostProcess, becomes_true, read_file, run_command, start_command, wait, write_file,
+  HostProcess, becomes_true, power_loss, read_file, run_command, start_command, wait, write_file,
 }
 import ./samples { answers_in, email, move_text, stored }
 
@@ -104,5 +104,44 @@ test "each mistake in starting is explained" with scenarios {
     expect is_refused(run_game, 1, "can't use the terminal")
     write_file("game/game.json", "[")
     expect is_refused(run_game, 1, "damaged")
+  })
+}
+
+test "whatever fails, each message gets exactly one reply" with scenarios {
+  with_game(() => {
+    post(1, "ann", 0, "b2")
+    post(2, "ann", 1, "c3")
+    post(3, "bob", 1, "f6")
+    simulate(() => {
+      process = start_referee()
+      wait(4s)
+      process.signal(:kill)
+    })
+
+    // The host sends what it finds once the referee has recovered. No power cut may bring it back.
+    expect comes_to_show(start_referee(), "Version 2")
+    wait(2s)
+    power_loss()
+    expect answers() == [
+      "1 Accepted: ann claimed b2.",
+      "2 Rejected: It's bob's turn.",
+      "3 Accepted: bob claimed f6.",
+    ]
+
+    write_file("out", "")
+    post(4, "ann", 2, "c3")
+    expect comes_to_show(start_referee(), "Version 3")
+    expect answers() == ["4 Accepted: ann claimed c3."]
+  })
+}
+
+test "a SIGTERM ends the referee, and the game carries on afterward" with scenarios {
+  with_game(() => {
+    post(1, "ann", 0, "b2")
+    process = start_referee()
+    expect comes_to_show(process, "Version 1")
+    process.signal(:term)
+    expect process.wait_for_exit(5s) == 143
+    expect comes_to_show(start_referee(), "Version 1") and answers().size == 1
   })
 }
