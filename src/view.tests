@@ -1,12 +1,36 @@
 // A Session runs the view with no terminal.
-import ./samples { harbour, referee_after }
+import ./samples { email, harbour, letter_of, move_text, noon, referee_after, whole_game }
 import ./setup { Setup }
+
+const up = "\x1b[A"
+const right = "\x1b[C"
+const left = "\x1b[D"
+const home = "\x1b[H"
+const end = "\x1b[F"
+
+fn View.render(edit self, edit session: ui.Session, referee: Referee) -> Text {
+  session.render((edit provider) => with ui.View = edit provider { @show(referee) }).text()
+}
 
 // Returns the text on the screen after these keys are typed.
 fn screen_after(referee: Referee, keys: Str) -> Text {
   var state = View {}, session = ui.Session.new((80, 24))
   session.send_keys(keys)
-  session.render((edit provider) => with ui.View = edit provider { state.show(referee) }).text()
+  state.render(edit session, referee)
+}
+
+fn mail(edit referee: Referee, who: Str, version: Int, cell: Str) {
+  _ = referee.judge(letter_of(email(referee.log.size, who, move_text(version, cell))), noon)
+}
+
+// Three moves, with a rejection after the first and another after the second.
+fn with_rejections() -> Referee {
+  var referee = referee_after("b2")
+  mail(edit referee, "ann", 1, "c3")
+  mail(edit referee, "bob", 1, "d4")
+  mail(edit referee, "eve", 2, "a5")
+  mail(edit referee, "ann", 2, "c3")
+  referee
 }
 
 test "p pauses and resumes" {
@@ -25,4 +49,60 @@ test "the screen has the board, the scores and whose turn it is" {
 test "the largest board fits on a terminal of 80 by 24" {
   largest = Referee.new(Setup { ..harbour(), side: 19 })
   expect screen_after(largest, "").contains("19 {"· ".repeat(18)}O")
+}
+
+test "the log has every ruling, and keeps the latest in view" {
+  screen = screen_after(with_rejections(), "")
+  expect screen.contains("2 O d4       Bob") and screen.contains("! rejected eve@example.org")
+  expect screen_after(referee_after(whole_game), "").contains("22 X b5")
+  expect screen_after(referee_after(whole_game), "").contains("15 X c1  +1")
+}
+
+test "left and right step through the versions, and stop at each end" {
+  referee = with_rejections()
+  expect screen_after(referee, left).contains("Version 2 of 3")
+  expect screen_after(referee, left).contains("4 of 25 claimed")
+  expect screen_after(referee, left.repeat(2)).contains("Version 1 of 3")
+  expect screen_after(referee, left.repeat(5)).contains("Version 0 of 3")
+  expect screen_after(referee, home + right).contains("Version 1 of 3")
+  expect screen_after(referee, home + each(end, right.repeat(5))) == screen_after(referee, "")
+}
+
+test "a new move is followed, unless the host is looking back" {
+  var referee = referee_after("b2"), state = View {}, session = ui.Session.new((80, 24))
+  _ = state.render(edit session, referee)
+  mail(edit referee, "bob", 1, "d4")
+  expect state.render(edit session, referee).contains("Version 2:")
+
+  session.send_keys(up)
+  _ = state.render(edit session, referee)
+  mail(edit referee, "ann", 2, "c3")
+  expect state.render(edit session, referee).contains("Version 1 of 3")
+}
+
+// The marks in the board's panel, row by row.
+fn marks_on(screen: Str) -> List<u8> {
+  rows = screen.lines()[1..21].map(line => line.split_text("│").get(1) else "")
+  rows.join("").bytes.filter(byte => byte is 'X' | 'O' | '+')
+}
+
+test "the screen's board at each step is the one that those moves give" {
+  cells = whole_game.words().list()
+  count = each(0..=cells.size)
+  replayed = referee_after(cells[..count].join(" "))
+  looking_back = screen_after(referee_after(whole_game), left.repeat(cells.size - count))
+  expect marks_on(looking_back) == marks_on(screen_after(replayed, ""))
+  expect marks_on(looking_back).count(mark => mark == 'X') == replayed.game.scores(count)[0]
+}
+
+test "no keys or clicks break a screen of any size" (columns: u8, rows: u8, choices: List<u8>) {
+  referee = with_rejections()
+  var state = View {}, session = ui.Session.new((Int(columns), Int(rows)))
+  _ = state.render(edit session, referee)
+  for choice in choices {
+    events = session.active_events()
+    session.send_event(events[choice % events.size])
+    _ = state.render(edit session, referee)
+    expect state.selected_row(referee) <= referee.log.size
+  }
 }
