@@ -1,8 +1,9 @@
 // What the screen shows, and what each key does.
+import time
 import extra/term_ui as ui
 import extra/tui { Run, Style }
 import ./board_picture
-import ./referee { Referee }
+import ./referee { Entry, Referee }
 import ./wording
 
 // This leaves room for the largest board on a terminal of 80 by 24.
@@ -12,6 +13,7 @@ pub data View {
   // The log's first row is the start of the game, and row n is its nth entry. While this is none,
   // the last row is selected, and so the screen follows the game.
   row: Size? = none,
+  rejection: Size? = none,  // where the rejected message that's open is in the log
   is_paused: Bool = false,
   problem: Text? = none,  // why the last check for mail failed
 }
@@ -38,6 +40,14 @@ fn View.go_to_version(edit self, referee: Referee, version: Int) {
   }
 }
 
+// Opens the selected rejection, or else the nearest one before it, or else the first.
+fn View.open_rejection(edit self, referee: Referee) {
+  @rejection = referee.log[..@selected_row(referee)].find_last_where(entry => is_rejected(entry))
+    else referee.log.find_where(entry => is_rejected(entry))
+}
+
+fn is_rejected(entry: Entry) -> Bool { entry.verdict is :rejected(_) }
+
 // This runs again after every key or timer, so the state changes only inside a handler.
 pub fn View.show(edit self, referee: Referee) {
   version = @shown_version(referee)
@@ -52,12 +62,22 @@ pub fn View.show(edit self, referee: Referee) {
   @status_line()
   if ui.is_pressed(:left, help: "back") { @go_to_version(referee, version - 1) }
   if ui.is_pressed(:right, help: "forward") { @go_to_version(referee, version + 1) }
+  if referee.log.any(entry => is_rejected(entry))
+      and ui.is_pressed(:char('r'), help: "rejected mail") {
+    @open_rejection(referee)
+  }
+
+  @pause_and_quit_keys()
+  ui.key_help()
+  if @rejection is some(at) { @rejection_dialog(referee.log, at) }
+}
+
+fn View.pause_and_quit_keys(edit self) {
   if ui.is_pressed(:char('p'), help: if @is_paused { "resume" } else { "pause" }) {
     @is_paused = not @is_paused
   }
 
   if ui.is_pressed(:char('q'), help: "quit") { ui.quit() }
-  ui.key_help()
 }
 
 fn board_panel(referee: Referee, version: Size) {
@@ -122,6 +142,39 @@ fn log_row(referee: Referee, row: Size) {
     :rejected(_) =>
       ui.label("    ! rejected {entry.sender else "(no sender)"}", style: Style { dim: true })
   }
+}
+
+fn View.rejection_dialog(edit self, log: [Entry], at: Size) {
+  entry = log[at]
+  :rejected(reason) = entry.verdict else panic("only a rejection is opened")
+  number = log[..=at].count(each => is_rejected(each))
+  title = "Rejected message {number} of {log.count(each => is_rejected(each))}"
+  ui.dialog("rejection {at}", title, width: :percent(90), height: :percent(80), () => {
+    ui.scroll("message", () => {
+      ui.text(reason, style: Style { color: :red, bold: true })
+      ui.separator()
+      ui.label("From:    {entry.sender else "(no sender)"}")
+      ui.text("Subject: {entry.subject}")
+      ui.label("Judged:  {time.format_http(entry.judged_at)}, at version {entry.version}")
+      ui.separator()
+      ui.text(entry.text)
+    })
+
+    if ui.is_pressed(:left, help: "earlier")
+        and log[..at].find_last_where(each => is_rejected(each)) is some(earlier) {
+      @rejection = earlier
+    }
+
+    if ui.is_pressed(:right, help: "later")
+        and log[at + 1..].find_where(each => is_rejected(each)) is some(offset) {
+      @rejection = at + 1 + offset
+    }
+
+    if ui.is_pressed(:escape, help: "close") or ui.is_pressed(:char('r')) { @rejection = none }
+
+    // A dialog takes every key.
+    @pause_and_quit_keys()
+  })
 }
 
 fn View.status_line(self) {

@@ -80,6 +80,36 @@ test "a new move is followed, unless the host is looking back" {
   expect state.render(edit session, referee).contains("Version 1 of 3")
 }
 
+test "r shows the latest rejected message and its reason" {
+  screen = screen_after(with_rejections(), "r")
+  for part in [
+    "message 2 of 2",
+    "eve@example.org isn't playing",
+    "Subject: my move",
+    "Claim: a5",
+    "escape close",
+  ] {
+    expect screen.contains(part)
+  }
+
+  expect screen_after(with_rejections(), each("rr", "r\x1b")) == screen_after(with_rejections(), "")
+  expect screen_after(with_rejections(), "rp").contains("Paused")
+  expect screen_after(referee_after("b2"), "r") == screen_after(referee_after("b2"), "")
+}
+
+test "every rejected message can be reached" {
+  referee = with_rejections()
+  to_first = each("r" + left, "r" + left + left, up + up + "r", home + "r")
+  expect screen_after(referee, to_first).contains("It's Bob's turn.")
+  expect screen_after(referee, to_first + right + right).contains("message 2 of 2")
+}
+
+test "a message can't send escape codes to the host's terminal" {
+  var referee = referee_after("")
+  mail(edit referee, "ann", 0, "\x1b[2Jb2")
+  expect screen_after(referee, "r").contains("Claim: ?[2Jb2")
+}
+
 // The marks in the board's panel, row by row.
 fn marks_on(screen: Str) -> List<u8> {
   rows = screen.lines()[1..21].map(line => line.split_text("│").get(1) else "")
