@@ -1,6 +1,6 @@
 #!/usr/bin/env python3
 """Runs the built program on a terminal, and checks its replies with Python's own mail reader."""
-import fcntl, mailbox, os, pty, select, struct, subprocess, termios, time
+import fcntl, mailbox, os, pty, random, select, struct, subprocess, termios, time
 from email.message import EmailMessage
 
 PROGRAM = os.environ["PROGRAM"]
@@ -45,20 +45,80 @@ def has_answered(number):
         return f"In-Reply-To: <{number}@example.org>" in outbox.read()
 
 
-subprocess.run(
-    [PROGRAM, "new", "game", "--name", "harbour", "--from", "referee@example.org",
-     "Ann <ann@example.org>", "Bob <bob@example.org>"], check=True, stdout=subprocess.DEVNULL)
+def new_game(size, players):
+    """Sets up a game in a folder of its own, and returns its incoming mailbox."""
+    os.mkdir(f"size-{size}")
+    os.chdir(f"size-{size}")
+    subprocess.run(
+        [PROGRAM, "new", "game", "--name", "harbour", "--from", "referee@example.org",
+         "--size", str(size), *(f"{name} <{name.lower()}@example.org>" for name in players)],
+        check=True, stdout=subprocess.DEVNULL)
+    return mailbox.mbox("in.mbox")
 
-inbox = mailbox.mbox("in.mbox")
-post(inbox, 0, "ann", "Game: harbour\nVersion: 0\nClaim: b2")
-inbox.flush()
-referee_until(lambda: has_answered(0))
 
-post(inbox, 1, "bob", "Game: harbour\nVersion: 0\nClaim: f6")
-inbox.flush()
-referee_until(lambda: has_answered(1))
+def check_two_runs():
+    inbox = new_game(7, ["Ann", "Bob"])
+    post(inbox, 0, "ann", "Game: harbour\nVersion: 0\nClaim: b2")
+    inbox.flush()
+    referee_until(lambda: has_answered(0))
 
-first, second = mailbox.mbox("out.mbox")
-assert first["To"] == "ann@example.org" and first["Cc"] == "Bob <bob@example.org>"
-assert " 2 . X . . . . ." in first.get_payload(decode=True).decode()
-assert second.get_payload(decode=True).startswith(b"Rejected: The move names version 0")
+    post(inbox, 1, "bob", "Game: harbour\nVersion: 0\nClaim: f6")
+    inbox.flush()
+    referee_until(lambda: has_answered(1))
+
+    first, second = mailbox.mbox("out.mbox")
+    assert first["To"] == "ann@example.org" and first["Cc"] == "Bob <bob@example.org>"
+    assert " 2 . X . . . . ." in first.get_payload(decode=True).decode()
+    assert second.get_payload(decode=True).startswith(b"Rejected: The move names version 0")
+
+
+def random_game(size):
+    """Plays four seats to the end by README.md's rules. Returns the moves and the final owners."""
+    cells = [(x, y) for y in range(size) for x in range(size)]
+    last = size - 1
+    owners = {(0, 0): 0, (last, last): 1, (last, 0): 2, (0, last): 3}
+    moves, seat, rng = [], 0, random.Random(1)
+    while len(owners) < len(cells):
+        choices = [(x, y) for x, y in cells if (x, y) not in owners and any(
+            owners.get((x + dx, y + dy)) == seat for dx in (-1, 0, 1) for dy in (-1, 0, 1))]
+        if choices:
+            cell = rng.choice(choices)
+            moves.append((seat, cell))
+            owners[cell] = seat
+            outside, to_visit = set(), [(-1, -1)]
+            while to_visit:
+                x, y = at = to_visit.pop()
+                if -1 <= min(at) and max(at) <= size and at not in outside and owners.get(at) != seat:
+                    outside.add(at)
+                    to_visit += [(x - 1, y), (x + 1, y), (x, y - 1), (x, y + 1)]
+            owners.update({each: seat for each in cells if each not in outside})
+        seat = (seat + 1) % 4
+    return moves, owners
+
+
+def check_largest_game():
+    """A whole game on the largest board, among stale moves, other mail and one huge message."""
+    players = ["ann", "bob", "cy", "di"]
+    inbox = new_game(19, players)
+    moves, owners = random_game(19)
+    post(inbox, "huge", "eve", "Game: harbour\n" + "words: and more words\n" * 500_000)
+    for version, (seat, (x, y)) in enumerate(moves):
+        for attempt in range(10):
+            post(inbox, f"chat-{version}-{attempt}", "eve", "Lunch?")
+            post(inbox, f"{version}-{attempt}", players[seat],
+                 f"Game: harbour\nVersion: {version}\nClaim: {chr(97 + x)}{y + 1}")
+    inbox.flush()
+    referee_until(lambda: has_answered(f"{len(moves) - 1}-9"))
+
+    replies = list(mailbox.mbox("out.mbox"))
+    assert len(replies) == len({reply["In-Reply-To"] for reply in replies}) == 10 * len(moves) + 1
+    texts = [reply.get_payload(decode=True).decode() for reply in replies]
+    accepted = [text for text in texts if text.startswith("Accepted")]
+    assert len(accepted) == len(moves) and "Game over" in accepted[-1]
+    for y in range(19):
+        row = " ".join("XO#%"[owners[x, y]] for x in range(19))
+        assert f"\n{y + 1:2} {row}\n" in accepted[-1]
+
+
+check_two_runs()
+check_largest_game()
