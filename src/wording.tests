@@ -1,4 +1,5 @@
-import ./samples { referee_after, whole_game }
+import ./samples { email, harbour, letter_of, move_text, noon, referee_after, whole_game }
+import ./setup { Setup }
 
 test "the standing says whose turn it is, or who has won" {
   finished = referee_after(whole_game)
@@ -16,4 +17,19 @@ test "a large board's rows line up" {
   rows = drawing(Board.new(19, 4))
   expect rows.lines().all(row => row.size == 40)
   expect rows.lines()[1].ends_with(". #") and rows.lines()[19].starts_with("19 % .")
+}
+
+test "equal territories are a tie" {
+  var played = Referee.new(Setup { ..harbour(), side: 6 })
+  for n in 1..18 {
+    for (who, index) in [("ann", n), ("bob", 35 - n)] {
+      cell = Cell { column: index % 6, row: index / 6 }
+      _ = played.judge(
+        letter_of(email(index, who, move_text(played.game.version(), cell.name()))),
+        noon,
+      )
+    }
+  }
+
+  expect standing(played, 34) == "Game over: Ann and Bob tie"
 }
