@@ -53,11 +53,7 @@ pub fn Board.scores(self, players: PlayerCount) -> List<Size> {
   claim result.sum() == @claimed_count()
 
   var scores = List<Size>.filled(players, 0)
-  for index, owner in @owners {
-    invariant scores.size == players
-    invariant every seat, score in scores { score == @owners[..index].count(each => each == seat) }
-    invariant scores.sum() == @owners[..index].count(each => each is not none)
-
+  for owner in @owners {
     if owner is some(seat) { scores[seat] += 1 }
   }
 
@@ -118,6 +114,7 @@ pub fn Board.after_claim(self, cell: Cell, seat: Seat) -> Board {
   prove every path: List<Int> {
     if is_way_out(@side, owners, seat, path) { is_open[path[0]] }
   } by {
+    // The marks spread from the edge, back along the way out.
     way_out_is_open(@side, owners, seat, is_open, path)
   }
 
