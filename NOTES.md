@@ -5,6 +5,10 @@
   territory and that enclosed cells change hands. Here a claim may touch by a side or a corner, and
   the edge of the board is no wall. If only sides touched, every territory would stay joined to its
   corner, and no opponent's cell could ever be enclosed.
+- **Should a bounce or an out-of-office note get a reply if it names a game?** SPEC.md says that every
+  such message does. Here they get none, since two programs could answer each other for ever. That
+  means mail with `Auto-Submitted: auto-replied`, `Return-Path: <>` or the type multipart/report.
+- **Should one referee run several games?** Here it runs one, and rejects mail that names another.
 
 ## Rules that must always hold
 1. Only the player whose turn it is can move, and only against the current board version.
@@ -14,3 +18,22 @@
    read and whenever the referee is stopped.
 5. The scores add up to the number of claimed cells.
 6. Replaying the accepted moves from the start gives the board on screen.
+
+## Other rules
+- Messages are ruled on in the mailbox's order. A move that comes too early is rejected, not kept.
+- Two messages are the same if they have the same sender and Message-ID. Without a Message-ID, they
+  need the same sender, arrival time, date, subject and text.
+- Addresses, game names, labels and cells are compared without regard to ASCII case.
+- A message that names two different games, versions or cells is rejected.
+- A message that has only HTML is read without its markup.
+- A reply goes to the From address, or to the referee's own if there isn't a single valid one. An
+  accepted move's reply is copied to the other players.
+- The mailbox's last message is read once the file has been still for 2 seconds, or for a minute if
+  it ends in the middle of a line.
+- The log keeps the first 8 KB of a message's subject and text, though a move may be anywhere in it.
+- A pause ends when the referee quits. Looking back through the history doesn't pause the game.
+- If a file can't be read or written, the screen says so and the referee keeps trying. No more mail
+  is ruled on while a reply is waiting to be written.
+- If the referee dies while it's adding replies, and the host takes them away before it has run again,
+  it can't tell, and adds them again with the same Message-IDs.
+- Only one referee can run a game at a time.
