@@ -57,6 +57,10 @@ pub fn Game.play(edit self, move: Move) -> Foul? {
     @version() == old @version() + 1 and @moves == old @moves + [move]
   }
 
+  claim if result is none {
+    @current().board == before.board.after_claim(move.cell, move.seat)
+  }
+
   claim if result is not none { self == old self }
   claim @side == old @side and @player_count == old @player_count
 
