@@ -125,7 +125,10 @@ test "the screen's board at each step is the one that those moves give" {
   expect marks_on(looking_back).count(mark => mark == 'X') == replayed.game.scores(count)[0]
 }
 
-test "no keys or clicks break a screen of any size" (columns: u8, rows: u8, choices: List<u8>) {
+// Each choice draws the whole screen, which may be huge.
+type Choices = List<u8> where it.size <= 30
+
+test "no keys or clicks break a screen of any size" (columns: u8, rows: u8, choices: Choices) {
   referee = with_rejections()
   var state = View {}, session = ui.Session.new((Int(columns), Int(rows)))
   _ = state.render(edit session, referee)
