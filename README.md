@@ -57,14 +57,14 @@ Proved:
   and claims a free cell that touches their territory. It then raises the version by one, and
   otherwise the game is unchanged.
 - A message changes the game only if its sender has the address of the player whose turn it is.
-- A claim frees no cell, gives none to anyone else, and takes no other cell that still has a way to
-  the edge.
+- A claim takes its own cell and every cell that then has no way to the edge. All the others stay as
+  they were.
 - A message that names a game is ruled on if it's new, and the log never has two rulings on one.
 - The scores add up to the number of claimed cells, in every version.
 - Every version of the board is what replaying the log's accepted moves from the start gives.
 
 Only tested:
-- That every enclosed cell is taken (against two separate models), who moves next, and who wins.
+- Who moves next, and who wins.
 - Reading a message's sender and move, and telling whether two messages are the same one.
 - That each ruling's reply reaches the outgoing mailbox exactly once, with a kill, a power cut or a
   failing disk at each write.

@@ -1,4 +1,5 @@
 // The board: who holds each cell, what touches what, and what a player has enclosed.
+part proofs/enclosure
 
 // A board of 19 still fits on a terminal of 80 by 24.
 pub type Side = Int where 5 <= it <= 19
@@ -101,32 +102,67 @@ pub fn Board.after_claim(self, cell: Cell, seat: Seat) -> Board {
   // No cell is freed, or goes to anyone else.
   claim every index, owner in result.owners { owner == seat or owner == @owners[index] }
 
-  // Nobody loses a cell that has a way out.
-  claim every path: List<Int> {
-    if is_way_out(@side, @owners, seat, path) and not path.has(@index_of(cell)) {
-      result.owners[path[0]] == @owners[path[0]]
+  // A cell that has a way out stays as it was, and every other one is taken.
+  spec walled = @owners.with_item_at(cell.row * @side + cell.column, seat)
+  claim every row in 0..@side {
+    every column in 0..@side {
+      result.owners[row * @side + column]
+        == if has_way_out(@side, walled, seat, row, column) {
+          @owners[row * @side + column]
+        } else {
+          seat
+        }
     }
   }
 
   var owners = copy @owners
   owners[@index_of(cell)] = seat
+  prove owners == walled
   is_open = open_cells(@side, owners, seat)
-  prove every path: List<Int> {
-    if is_way_out(@side, owners, seat, path) { is_open[path[0]] }
-  } by {
-    // The marks spread from the edge, back along the way out.
-    way_out_is_open(@side, owners, seat, is_open, path)
-  }
-
   Board {
     side: @side,
     owners: List.filled_by(owners.size, i => if is_open[i] { owners[i] } else { seat }),
   }
 }
 
+// Whether a walk from this cell can leave the board, by steps up, down, left and right, without
+// meeting any of `wall`'s cells.
+spec fn has_way_out(side: Side, owners: [Seat?], wall: Seat, row: Int, column: Int) -> Bool {
+  any limit: Steps { leaves_within(side, owners, wall, row, column, limit.count) }
+}
+
+// Unlike an Int, this has no upper limit.
+spec data Steps { count: Int }
+
+spec fn leaves_within(
+  side: Side,
+  owners: [Seat?],
+  wall: Seat,
+  row: Int,
+  column: Int,
+  steps: Int,
+) -> Bool {
+  decreases steps
+
+  if not (0 <= row < side and 0 <= column < side) { return true }
+  steps > 0
+    and owners.get(row * side + column) is some(owner)
+    and owner != wall
+    and (leaves_within(side, owners, wall, row - 1, column, steps - 1)
+      or leaves_within(side, owners, wall, row + 1, column, steps - 1)
+      or leaves_within(side, owners, wall, row, column - 1, steps - 1)
+      or leaves_within(side, owners, wall, row, column + 1, steps - 1))
+}
+
 // Marks each cell that has a way to the edge, by steps across sides, that avoids `wall`'s cells.
 fn open_cells(side: Side, owners: [Seat?], wall: Seat) -> List<Bool> {
-  claim has_spread(side, owners, wall, result, [])
+  proved require owners.size == side * side
+  claim result.size == owners.size
+  claim every row in 0..side {
+    every column in 0..side {
+      result[row * side + column] == has_way_out(side, owners, wall, row, column)
+    }
+  }
 
   var is_open = List.filled(owners.size, false), to_visit = List<Int>()
   for index in 0..owners.size {
@@ -134,60 +170,36 @@ fn open_cells(side: Side, owners: [Seat?], wall: Seat) -> List<Bool> {
       if is_on_edge(side, earlier) { to_visit.has(earlier) }
     }
 
-    if is_on_edge(side, index) { to_visit.push(index) }
+    invariant every waiting in to_visit { is_way_in(side, owners, wall, waiting) }
+
+    if is_on_edge(side, index) {
+      proof edge_is_way_in(side, owners, wall, index)
+      to_visit.push(index)
+    }
   }
 
   // A step sideways off the board lands on the opposite edge, which is visited anyway.
   while to_visit.pop() is some(index) {
     invariant has_spread(side, owners, wall, is_open, to_visit)
+    invariant every waiting in to_visit { is_way_in(side, owners, wall, waiting) }
+    invariant every marked in 0..owners.size {
+      if is_open[marked] {
+        has_way_out(side, owners, wall, marked / side, marked % side)
+      }
+    }
 
     if 0 <= index < owners.size and owners[index] != wall and not is_open[index] {
+      proof neighbors_are_ways_in(side, owners, wall, index)
       is_open[index] = true
       to_visit.extend([index - 1, index + 1, index - side, index + side])
     }
   }
 
+  proof marks_are_exact(side, owners, wall, is_open)
   is_open
 }
 
 fn is_on_edge(side: Side, index: Size) -> Bool {
   (row, column) = (index / side, index % side)
   row == 0 or column == 0 or row == side - 1 or column == side - 1
-}
-
-// A walk across the sides of cells that ends on the edge, and avoids `wall`'s cells.
-spec fn is_way_out(side: Side, owners: [Seat?], wall: Seat, path: [Int]) -> Bool {
-  path.size > 0
-    and (every index in path { 0 <= index < owners.size and owners[index] != wall })
-    and (every n in 1..path.size { are_beside(side, path[n - 1], path[n]) })
-    and is_on_edge(side, path[path.size - 1])
-}
-
-// This also allows a step that wraps around the edge, which only makes the claim stronger.
-spec fn are_beside(side: Side, a: Int, b: Int) -> Bool {
-  a == b - 1 or a == b + 1 or a == b - side or a == b + side
-}
-
-// Every cell that's on the edge or beside an open one is a wall, is open, or is yet to be visited.
-spec fn has_spread(
-  side: Side,
-  owners: [Seat?],
-  wall: Seat,
-  is_open: [Bool],
-  to_visit: [Int],
-) -> Bool {
-  is_open.size == owners.size and every index in 0..owners.size {
-    if owners[index] != wall and not is_open[index] and not to_visit.has(index) {
-      not is_on_edge(side, index) and every other in 0..owners.size {
-        if are_beside(side, index, other) { not is_open[other] }
-      }
-    }
-  }
-}
-
-proof fn way_out_is_open(side: Side, owners: [Seat?], wall: Seat, is_open: [Bool], path: [Int]) {
-  require has_spread(side, owners, wall, is_open, []), is_way_out(side, owners, wall, path)
-  claim is_open[path[0]]
-
-  if path.size > 1 { way_out_is_open(side, owners, wall, is_open, path[1..]) }
 }
