@@ -59,12 +59,14 @@ Proved:
 - A message changes the game only if its sender has the address of the player whose turn it is.
 - A claim takes its own cell and every cell that then has no way to the edge. All the others stay as
   they were.
+- The first player starts, and the turn always passes to the next one who has a cell to claim.
+- The game is over exactly when the board is full. Until then the player whose turn it is has a move,
+  and each move uses up a free cell. The winners are those with the most cells.
 - A message that names a game is ruled on if it's new, and the log never has two rulings on one.
 - The scores add up to the number of claimed cells, in every version.
 - Every version of the board is what replaying the log's accepted moves from the start gives.
 
 Only tested:
-- Who moves next, and who wins.
 - Reading a message's sender and move, and telling whether two messages are the same one.
 - That each ruling's reply reaches the outgoing mailbox exactly once, with a kill, a power cut or a
   failing disk at each write.

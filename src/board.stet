@@ -1,5 +1,5 @@
 // The board: who holds each cell, what touches what, and what a player has enclosed.
-part proofs/enclosure
+part proofs/enclosure, proofs/frontier
 
 // A board of 19 still fits on a terminal of 80 by 24.
 pub type Side = Int where 5 <= it <= 19
@@ -29,10 +29,28 @@ pub type Board { pub readonly side: Side, pub readonly owners: List<Seat?> }
 
 // The first two players start in opposite corners.
 pub fn Board.new(side: Side, players: PlayerCount) -> Board {
+  claim result.side == side
+  claim result.claimed_count() == players
+  claim every seat in 0..players { result.score(seat) == 1 and result.has_move(seat) }
+
   var owners = List<Seat?>.filled(side * side, none)
   corners = [0, side * side - 1, side - 1, side * side - side]
   for seat in 0..players { owners[corners[seat]] = seat }
-  Board { side, owners }
+  board = Board { side, owners }
+  prove every seat in 0..players { board.has_move(seat) } by {
+    // Each can claim the cell that's diagonally next to their corner.
+    spec corner = Cell { column: corners[seat] % side, row: corners[seat] / side }
+    spec inner = Cell {
+      column: corner.column.clamp(1, side - 2),
+      row: corner.row.clamp(1, side - 2),
+    }
+
+    prove board.owner(corner) == seat by { cases side }
+    prove board.owner(inner) is none by { cases side }
+    next_to_territory(board, inner, corner, seat)
+  }
+
+  board
 }
 
 pub fn Board.has(self, cell: Cell) -> Bool { cell.column < @side and cell.row < @side }
@@ -83,9 +101,32 @@ pub fn Board.touches(self, cell: Cell, seat: Seat) -> Bool {
   false
 }
 
+pub spec fn Board.is_full(self) -> Bool {
+  every owner in @owners { owner is not none }
+}
+
+// Whether the cell is on the board, is free, and touches the seat's territory.
+pub spec fn Board.allows(self, cell: Cell, seat: Seat) -> Bool {
+  @has(cell) and @owner(cell) is none and @touches(cell, seat)
+}
+
+pub spec fn Board.has_move(self, seat: Seat) -> Bool {
+  any cell: Cell { @allows(cell, seat) }
+}
+
 pub fn Board.can_move(self, seat: Seat) -> Bool {
+  claim result == @has_move(seat)
+
   for row in 0..@side {
+    invariant every seen: Cell {
+      if seen.row < row { not @allows(seen, seat) }
+    }
+
     for column in 0..@side {
+      invariant every seen: Cell {
+        if seen.row == row and seen.column < column { not @allows(seen, seat) }
+      }
+
       cell = Cell { column, row }
       if @owner(cell) is none and @touches(cell, seat) { return true }
     }

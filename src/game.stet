@@ -1,5 +1,5 @@
 // The course of a game: whose turn it is, which moves are accepted, and every version of the board.
-import ./board { Board, Cell, PlayerCount, Seat, Side }
+import ./board { Board, Cell, PlayerCount, Seat, Side, is_full_or_has_move }
 
 // `version` is the version of the board that the move was made against.
 pub data Move { seat: Seat, version: Size, cell: Cell }
@@ -27,6 +27,36 @@ pub type Game {
 
   // Only the players hold cells, or have the turn.
   claim every position in @positions { position.is_for(@player_count) }
+
+  // The first seat starts, and then each move passes the turn to the next seat that has a move.
+  claim @positions[0].turn == 0
+  claim every n, move in @moves {
+    @positions[n + 1].passes_nobody_over(move.seat, @player_count)
+  }
+
+  // The game is over exactly when the board is full, and never waits for a player who can't move.
+  claim every position in @positions { position.goes_on_until_full() }
+
+  // Each move uses up a free cell, so no game goes on for ever.
+  claim @moves.size + @player_count <= @positions[@moves.size].board.claimed_count()
+
+spec fn Position.passes_nobody_over(self, last: Seat, player_count: PlayerCount) -> Bool {
+  every seat in 0..player_count {
+    if @board.has_move(seat) {
+      @turn is some(turn)
+        and places_after(last, turn, player_count) <= places_after(last, seat, player_count)
+    }
+  }
+}
+
+// How far round the table the seat is from `last`, which itself comes after all the others.
+spec fn places_after(last: Int, seat: Int, player_count: Int) -> Int {
+  if seat > last { seat - last } else { seat - last + player_count }
+}
+
+spec fn Position.goes_on_until_full(self) -> Bool {
+  (@turn is none) == @board.is_full() and if @turn is some(seat) { @board.has_move(seat) }
+}
 
 spec fn Position.is_for(self, player_count: Int) -> Bool {
   (@turn else 0) < player_count and every owner in @board.owners { (owner else 0) < player_count }
@@ -84,7 +114,12 @@ fn Game.foul(self, move: Move) -> Foul? {
 }
 
 fn Position.after(self, move: Move, player_count: PlayerCount) -> Position {
+  claim if @is_for(player_count) and move.seat < player_count {
+    result.passes_nobody_over(move.seat, player_count) and result.goes_on_until_full()
+  }
+
   board = @board.after_claim(move.cell, move.seat)
+  proof is_full_or_has_move(board, move.cell)
   Position { board, turn: next_turn(board, move.seat, player_count) }
 }
 
@@ -118,6 +153,17 @@ pub fn Game.scores(self, version: Size) -> List<Size> {
 
 // The seats that have the highest score.
 pub fn Game.leaders(self) -> List<Seat> {
+  spec board = @current().board
+  claim every seat: Seat {
+    result.count_of(seat)
+      == if seat < @player_count
+          and (every other in 0..@player_count { board.score(other) <= board.score(seat) }) {
+            1
+          } else {
+            0
+          }
+  }
+
   scores = @scores(@version())
   var seats = List<Seat>()
   for seat, score in scores {
