@@ -56,7 +56,9 @@ Proved:
 - A move is accepted exactly when it's from the player whose turn it is, names the current version,
   and claims a free cell that touches their territory. It then raises the version by one, and
   otherwise the game is unchanged.
-- A message changes the game only if its sender has the address of the player whose turn it is.
+- A new message changes the game exactly when it names this game and such a move, and its sender has
+  the address of the player whose turn it is. The log shows it as accepted just then. `new` never
+  gives two players one address.
 - A claim takes its own cell and every cell that then has no way to the edge. All the others stay as
   they were.
 - The first player starts, and the turn always passes to the next one who has a cell to claim.

@@ -9,7 +9,7 @@ import ./letter { Letter }
 import ./outbox { Pending }
 import ./referee { Entry, Referee }
 import ./reply { Reply }
-import ./setup { Setup }
+import ./setup { Setup, have_own_addresses }
 
 // The board isn't saved, since it's always replayed from the log.
 data Saved { setup: Setup, log: List<Entry>, pending: Pending }
@@ -33,6 +33,8 @@ fn game_file(folder: Path) -> Path { "{folder}/game.json" }
 
 // Fails with `exists` if the folder already has a game.
 pub fn create(folder: Path, setup: Setup) {
+  proved require have_own_addresses(setup.players)
+
   io.make_folders(folder)
   io.save_new(game_file(folder), json.encode(Saved { setup, log: [], pending: Pending {} }))
 }

@@ -3,7 +3,7 @@ import json { Json }
 import ./game { Foul, Game, Move }
 import ./letter { Letter }
 import ./request { Flaw, Request }
-import ./setup { Setup }
+import ./setup { Setup, have_own_addresses }
 
 // Anyone can send a huge message, so the log keeps only this much of its subject and its text.
 const excerpt_bytes = 8192
@@ -68,6 +68,10 @@ fn Referee.replay(edit self, entry: Entry) -> Bool {
 
 // Whether the letter names a game, and hasn't been ruled on.
 pub fn Referee.owes_reply(self, letter: Letter) -> Bool {
+  claim result
+    == (Request.find(letter, @setup.name) is not none
+      and not @log.any(entry => entry.key == letter.key))
+
   not @judged.has(letter.key) and Request.find(letter, @setup.name) is not none
 }
 
@@ -85,10 +89,32 @@ pub fn Referee.judge(edit self, letter: Letter, now: Moment) -> Entry? {
     (old @game).current().turn is some(turn)
       and letter.sender is some(sender)
       and @setup.players[turn].address.equals_no_case_ascii(sender.as_str())
-      and Request.find(letter, @setup.name)?.wish is some(:claims(version, cell))
+      and Request.find(letter, @setup.name) is some(Request { game, wish: :claims(version, cell) })
+      and game == @setup.name
       and version == (old @game).version()
       and @game.moves == old @game.moves + [Move { seat: turn, version, cell }]
   }
+
+  // A fair move in a new message is always accepted.
+  spec before = (old @game).current()
+  claim if have_own_addresses(@setup.players)
+      and not (old @log).any(entry => entry.key == letter.key)
+      and before.turn is some(turn)
+      and letter.sender is some(sender)
+      and @setup.players[turn].address.equals_no_case_ascii(sender.as_str())
+      and Request.find(letter, @setup.name) is some(Request { game, wish: :claims(version, cell) })
+      and game == @setup.name
+      and version == (old @game).version()
+      and before.board.allows(cell, turn) {
+    result?.verdict == :accepted(Move { seat: turn, version, cell })
+      and @game.version() == version + 1
+      and @game.current().board == before.board.after_claim(cell, turn)
+  }
+
+  // The entry tells the truth about what happened to the game.
+  claim (result?.verdict is some(:accepted(_))) == (@game != old @game)
+  claim if result is some(entry) { entry.version == @game.version() }
+  claim @setup == old @setup
 
   if @judged.has(letter.key) { return none }
   request = try Request.find(letter, @setup.name)

@@ -22,6 +22,9 @@ test "each rejection says why" {
   expect reason_for("bob", move_text(1, "b2")) == "b2 is already claimed."
   expect reason_for("bob", move_text(1, "c3")) == "c3 doesn't touch your territory."
   expect reason_for("bob", move_text(1, "here")).starts_with("The move names no cell.")
+  expect reason_for("bob", "Game: harbour\nClaim: d4")
+    .starts_with("The move names no board version.")
+  expect reason_for("bob", move_text(1, "d4\nClaim: d5")).contains("more than one")
   expect reason_for("bob", "Game: meadow\nVersion: 1\nClaim: d4")
     == `There's no game called "meadow" here.`
   expect reason_for("eve", move_text(1, "d4")) == "eve@example.org isn't playing in this game."

@@ -36,11 +36,26 @@ pub data Setup { name: GameName, side: Side, referee: Person, players: List<Pers
 
 pub Setup is Json
 
+// If two players shared an address, the second could never move.
+pub spec fn have_own_addresses(players: [Person]) -> Bool {
+  every at, player in players {
+    every earlier in 0..at {
+      not players[earlier].address.equals_no_case_ascii(player.address)
+    }
+  }
+}
+
 pub fn Setup.seat_of(self, address: Str) -> Seat? {
   claim if result is some(seat) {
     seat < @players.size and @players[seat].address.equals_no_case_ascii(address)
   } else {
     every player in @players { not player.address.equals_no_case_ascii(address) }
+  }
+
+  claim every seat, player in @players {
+    if have_own_addresses(@players) and player.address.equals_no_case_ascii(address) {
+      result == seat
+    }
   }
 
   @players.find_where(player => player.address.equals_no_case_ascii(address)).map(at => Seat(at))
