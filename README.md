@@ -66,7 +66,8 @@ Proved:
   and each move uses up a free cell. The winners are those with the most cells.
 - A message that names a game is ruled on if it's new, and the log never has two rulings on one.
 - The scores add up to the number of claimed cells, in every version.
-- Every version of the board is what replaying the log's accepted moves from the start gives.
+- Every version of the board is what replaying the log's accepted moves from the start gives. Any log
+  that the referee has made does replay, and gives the same game.
 
 Only tested:
 - Reading a message's sender and move, and telling whether two messages are the same one.

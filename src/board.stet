@@ -142,6 +142,7 @@ pub fn Board.after_claim(self, cell: Cell, seat: Seat) -> Board {
 
   // No cell is freed, or goes to anyone else.
   claim every index, owner in result.owners { owner == seat or owner == @owners[index] }
+  claim if @owner(cell) is none { result.claimed_count() > @claimed_count() }
 
   // A cell that has a way out stays as it was, and every other one is taken.
   spec walled = @owners.with_item_at(cell.row * @side + cell.column, seat)

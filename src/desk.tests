@@ -83,3 +83,12 @@ test "a game is never replaced, opened twice or guessed at" {
   io.save("game/game.json", "\{}")
   expect Desk.open("game", "in", "out") fails Damaged { .. }
 }
+
+test "a saved game whose moves have been altered is refused" {
+  var desk = new_desk()
+  post(1, "ann", move_text(0, "b2"))
+  desk.catch_up()
+  _ = take desk
+  io.save("game/game.json", io.read_text("game/game.json").replace(`"row":1`, `"row":3`))
+  expect Desk.open("game", "in", "out") fails Damaged { why: "its log doesn't replay" }
+}

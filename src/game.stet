@@ -24,6 +24,7 @@ pub type Game {
 
   // Each of those was made in turn, and against the version that was then current.
   claim every n, move in @moves { move.version == n and @positions[n].turn == move.seat }
+  claim every n, move in @moves { @positions[n].board.allows(move.cell, move.seat) }
 
   // Only the players hold cells, or have the turn.
   claim every position in @positions { position.is_for(@player_count) }
@@ -171,4 +172,13 @@ pub fn Game.leaders(self) -> List<Seat> {
   }
 
   seats
+}
+
+// The accepted moves alone decide every version of the board.
+pub proof fn same_moves_same_game(game: Game, longer: Game) {
+  require game.side == longer.side, game.player_count == longer.player_count
+  require game.moves.is_prefix_of(longer.moves)
+  claim game.positions.is_prefix_of(longer.positions)
+
+  prove every n in 0..game.positions.size { game.positions[n] == longer.positions[n] }
 }

@@ -1,6 +1,8 @@
 // Rules on each letter, and keeps the log of those rulings. Nothing here reads or writes a file.
+part proofs/restoring
+
 import json { Json }
-import ./game { Foul, Game, Move }
+import ./game { Foul, Game, Move, same_moves_same_game }
 import ./letter { Letter }
 import ./request { Flaw, Request }
 import ./setup { Setup, have_own_addresses }
@@ -39,8 +41,13 @@ pub type Referee {
   claim every key in @judged { @log.count(entry => entry.key == key) == 1 }
 
   // The game has exactly the moves that the log shows as accepted.
-  claim @game.moves == @log.filter_map(entry => entry.move())
+  claim @game.moves == moves_in(@log)
   claim @game.side == @setup.side and @game.player_count == @setup.players.size
+
+  // Each entry names the version that the accepted moves up to there give.
+  claim every n, entry in @log { entry.version == moves_in(@log[..=n]).size }
+
+spec fn moves_in(log: [Entry]) -> [Move] { log.filter_map(entry => entry.move()) }
 
 pub fn Referee.new(take setup: Setup) -> Referee {
   Referee { game: Game.new(setup.side, setup.players.size), setup, log: [], judged: Set() }
@@ -50,16 +57,39 @@ pub fn Referee.new(take setup: Setup) -> Referee {
 pub fn Referee.restore(take setup: Setup, log: [Entry]) -> Referee? {
   claim if result is some(referee) { referee.log == log and referee.setup == old setup }
 
+  // Whatever a referee saves can be restored, and gives the same game.
+  claim every saver: Referee {
+    if saver.setup == old setup and saver.log == log { result?.game == saver.game }
+  }
+
   var referee = Referee.new(setup)
-  for entry in log {
-    if not referee.replay(entry) or entry.version != referee.game.version() { return none }
+  for at, entry in log {
+    invariant referee.log == log[..at] and referee.setup == old setup
+
+    prove every saver: Referee {
+      if saver.setup == old setup and saver.log == log { referee.can_replay(entry) }
+    } by {
+      next_entry_replays(referee, saver, at)
+    }
+
+    if not referee.replay(entry) { return none }
+  }
+
+  prove every saver: Referee {
+    if saver.setup == old setup and saver.log == log { referee.game == saver.game }
+  } by {
+    same_moves_same_game(referee.game, saver.game)
   }
 
   referee
 }
 
 fn Referee.replay(edit self, entry: Entry) -> Bool {
+  claim result == (old self).can_replay(entry)
+  claim @setup == old @setup and if result { @log == old @log + [entry] }
+
   if @judged.has(entry.key) { return false }
+  if entry.version != @game.version() + if entry.move() is none { 0 } else { 1 } { return false }
   if entry.move() is some(move) and @game.play(move) is not none { return false }
   @judged.add(entry.key)
   @log.push(entry)

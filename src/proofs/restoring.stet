@@ -1,0 +1,28 @@
+// Why a log that a referee wrote always replays.
+part of referee
+
+spec fn Referee.can_replay(self, entry: Entry) -> Bool {
+  not @judged.has(entry.key)
+    and if entry.move() is some(move) {
+      entry.version == @game.version() + 1
+        and move.version == @game.version()
+        and @game.current().turn == move.seat
+        and @game.current().board.allows(move.cell, move.seat)
+    } else {
+      entry.version == @game.version()
+    }
+}
+
+proof fn next_entry_replays(partial: Referee, whole: Referee, at: Int) {
+  require 0 <= at < whole.log.size, partial.log == whole.log[..at], partial.setup == whole.setup
+  claim partial.can_replay(whole.log[at])
+
+  spec entry = whole.log[at]
+  prove whole.log == partial.log + [entry] + whole.log[at + 1..]
+  prove whole.log[..=at] == partial.log + [entry]
+  prove whole.game.moves == partial.game.moves + moves_in([entry]) + moves_in(whole.log[at + 1..])
+  prove whole.log.count(each => each.key == entry.key) == 1
+  prove partial.log.count(each => each.key == entry.key) == 0
+  same_moves_same_game(partial.game, whole.game)
+  if entry.move() is some(move) { prove whole.game.moves[partial.game.moves.size] == move }
+}
