@@ -138,6 +138,8 @@ pub fn Board.can_move(self, seat: Seat) -> Bool {
 // Returns the board on which the seat holds this cell, and all that it then encloses.
 pub fn Board.after_claim(self, cell: Cell, seat: Seat) -> Board {
   require @has(cell)
+  claim never panics
+  claim terminates
   claim result.side == @side and result.owner(cell) == seat
 
   // No cell is freed, or goes to anyone else.
@@ -222,6 +224,8 @@ fn open_cells(side: Side, owners: [Seat?], wall: Seat) -> List<Bool> {
 
   // A step sideways off the board lands on the opposite edge, which is visited anyway.
   while to_visit.pop() is some(index) {
+    decreases to_visit.size + 4 * is_open.count(is_marked => not is_marked)
+    invariant to_visit.size + 4 * is_open.count(is_marked => not is_marked) <= 5 * owners.size
     invariant has_spread(side, owners, wall, is_open, to_visit)
     invariant every waiting in to_visit { is_way_in(side, owners, wall, waiting) }
     invariant every marked in 0..owners.size {

@@ -16,15 +16,15 @@ pub type Game {
   pub readonly moves: List<Move>,
   pub readonly positions: List<Position>,
 } where positions.size == moves.size + 1
+  // Each move was made in turn, against the version that was then current, and on an allowed cell.
+  claim every n, move in @moves { move.version == n and @positions[n].turn == move.seat }
+  claim every n, move in @moves { @positions[n].board.allows(move.cell, move.seat) }
+
   // Each version is what replaying the accepted moves from the start gives.
   claim @positions[0] == opening(@side, @player_count)
   claim every n, move in @moves {
     @positions[n + 1] == @positions[n].after(move, @player_count)
   }
-
-  // Each of those was made in turn, and against the version that was then current.
-  claim every n, move in @moves { move.version == n and @positions[n].turn == move.seat }
-  claim every n, move in @moves { @positions[n].board.allows(move.cell, move.seat) }
 
   // Only the players hold cells, or have the turn.
   claim every position in @positions { position.is_for(@player_count) }
@@ -77,6 +77,10 @@ pub fn Game.current(self) -> read Position { @positions[@version()] }
 
 // Makes the move, or else returns why it can't be made.
 pub fn Game.play(edit self, move: Move) -> Foul? {
+  // No move can crash the referee, or hang it.
+  claim never panics
+  claim terminates
+
   spec before = old @positions[@moves.size]
   claim (result is none)
     == (before.turn == move.seat
@@ -115,6 +119,9 @@ fn Game.foul(self, move: Move) -> Foul? {
 }
 
 fn Position.after(self, move: Move, player_count: PlayerCount) -> Position {
+  require @board.has(move.cell)
+  claim never panics
+  claim terminates
   claim if @is_for(player_count) and move.seat < player_count {
     result.passes_nobody_over(move.seat, player_count) and result.goes_on_until_full()
   }

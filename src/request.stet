@@ -13,6 +13,9 @@ pub type Flaw = no_version | no_cell | conflicting
 
 // Returns none if the letter names no game. `[own_game]` in the subject stands in for a Game line.
 pub fn Request.find(letter: Letter, own_game: Str) -> Request? {
+  claim never panics
+  claim terminates
+
   // Answering one of these could set two programs writing to each other for ever.
   if letter.is_automatic_reply { return none }
 
