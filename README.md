@@ -65,6 +65,9 @@ Proved:
 - The game is over exactly when the board is full. Until then the player whose turn it is has a move,
   and each move uses up a free cell. The winners are those with the most cells.
 - A message that names a game is ruled on if it's new, and the log never has two rulings on one.
+- Each new ruling is saved together with exactly one reply, composed for its own message. A message
+  that has been fetched isn't dropped until that save has succeeded, and no mail is ruled on while a
+  reply is still to be written.
 - Looking for the move in a message's text, and making it, can't crash or hang the referee.
 - The scores add up to the number of claimed cells, in every version.
 - Every version of the board is what replaying the log's accepted moves from the start gives. Any log

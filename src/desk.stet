@@ -60,6 +60,10 @@ pub fn Desk.open(take folder: Path, take inbox: Path, take outbox: Path) -> Desk
 
 // Answers any new mail. After a failure, the next call carries on from where this one got to.
 pub fn Desk.check_mail(edit self) {
+  claim if succeeds {
+    @waiting.is_empty() and @pending.replies.is_empty() and @is_durable
+  }
+
   @deliver()
   if @waiting.is_empty() {
     @waiting = @inbox.fetch(letter => @referee.owes_reply(letter))
@@ -71,8 +75,29 @@ pub fn Desk.check_mail(edit self) {
 
 // This works on a copy, so that the screen never shows a ruling that couldn't be saved.
 fn Desk.judge_waiting(edit self) {
+  proved require @pending.replies.is_empty()
+
+  // The one save has each new ruling together with its reply, and has no other reply.
+  claim save.calls.size == 1
+  claim before save(folder, referee, pending) {
+    folder == old @folder
+      and answers_each_ruling(old @referee.log, referee.log, old @waiting, pending.replies)
+  }
+
+  // No letter is forgotten until it has a ruling on the disk.
+  claim if succeeds {
+    (any save(_, saved, noted) returned _ { saved.log == @referee.log and noted == @pending })
+      and @waiting.is_empty()
+      and every letter in old @waiting { not @referee.owes_reply(letter) }
+  } else {
+    @referee == old @referee and @pending == old @pending and @waiting == old @waiting
+  }
+
   var referee = copy @referee, pending = copy @pending
-  for letter in @waiting {
+  for at, letter in @waiting {
+    invariant answers_each_ruling(@referee.log, referee.log, @waiting, pending.replies)
+    invariant every done in @waiting[..at] { not referee.owes_reply(done) }
+
     // The mailbox may hold two copies of one message.
     entry = referee.judge(letter, Clock.now()) else continue
     pending.replies.push(Reply.compose(referee, letter, entry))
@@ -82,7 +107,29 @@ fn Desk.judge_waiting(edit self) {
   (@referee, @pending, @waiting) = (referee, pending, [])
 }
 
+// The nth reply answers the nth entry that `log` adds to `earlier`, and is for that entry's letter.
+spec fn answers_each_ruling(
+  earlier: [Entry],
+  log: [Entry],
+  letters: [Letter],
+  replies: [Reply],
+) -> Bool {
+  earlier.is_prefix_of(log)
+    and log.size == earlier.size + replies.size
+    and every n, reply in replies {
+      any letter in letters {
+        letter.key == log[earlier.size + n].key and any then: Referee {
+          then.log == log[..=earlier.size + n]
+            and reply == Reply.compose(then, letter, log[earlier.size + n])
+        }
+      }
+    }
+}
+
 fn Desk.deliver(edit self) {
+  claim @referee == old @referee and @waiting == old @waiting
+  claim if succeeds { @pending.replies.is_empty() and @is_durable }
+
   if not @pending.replies.is_empty() {
     outbox.deliver(@outbox, edit @pending, noted => save(@folder, @referee, noted))
     @is_durable = false
@@ -95,5 +142,13 @@ fn Desk.deliver(edit self) {
 }
 
 fn save(folder: Path, referee: Referee, pending: Pending) {
+  claim if succeeds {
+    any io.save(path, text, durable) returned _ {
+      path == game_file(folder)
+        and durable
+        and json.spells(text, Saved { setup: referee.setup, log: referee.log, pending })
+    }
+  }
+
   io.save(game_file(folder), json.encode(Saved { setup: referee.setup, log: referee.log, pending }))
 }

@@ -36,6 +36,9 @@ Mailboxes is cli.Cli
 
 type Failure { exit_code: u8 = 1, message: LogLine }
 
+// Rulings come only from the one function that's proved to save a reply with each.
+claim never uses Referee.judge except [Desk.judge_waiting]
+
 const mail_interval = 1s
 
 // How long the program has to finish after a signal such as SIGTERM.
