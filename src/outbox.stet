@@ -37,6 +37,8 @@ pub fn deliver<E>(
       fail NotAMailbox { path: path.display() }
     }
 
+    // What's found here won't be written again, and that attempt may have ended before its sync.
+    mailbox.sync()
     letters = stored.map(message => Letter.read(message))
     pending.replies.retain(reply => not is_among(reply, letters))
   }

@@ -48,3 +48,17 @@ test "nothing is written unless the attempt has been noted" {
   expect deliver("out", edit pending, _ => fail io.error("game", :full)) fails io.Error { .. }
   expect io.read_text("out") == "" and pending.replies.size == 1
 }
+
+test "a reply that's found in the mailbox isn't forgotten while a power cut could still lose it" {
+  // A referee was killed before its sync, and another program has added to the mailbox since.
+  io.open_to_write("out").add(message(2) + message(4))
+  var pending = Pending { replies: [Reply { text: message(2) }], attempt_at: 0 }, saved = Pending {}
+  expect deliver("out", edit pending, noted => {
+    saved = noted
+    fail io.error("the power", :closed)
+  }) fails io.Error { path: "the power", .. }
+
+  Disk.restart(each(0..9))
+  deliver("out", edit saved, _ => {})
+  expect io.read_text("out").count(message(2)) == 1
+}
