@@ -68,6 +68,8 @@ Proved:
 - Each new ruling is saved together with exactly one reply, composed for its own message. A message
   that has been fetched isn't dropped until that save has succeeded, and no mail is ruled on while a
   reply is still to be written.
+- A reply is written only once it has been saved with its ruling. It's owed until it has been added to
+  the outgoing mailbox and synced, or is found there after an attempt that was cut short.
 - Looking for the move in a message's text, and making it, can't crash or hang the referee.
 - The scores add up to the number of claimed cells, in every version.
 - Every version of the board is what replaying the log's accepted moves from the start gives. Any log

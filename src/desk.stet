@@ -130,6 +130,21 @@ fn Desk.deliver(edit self) {
   claim @referee == old @referee and @waiting == old @waiting
   claim if succeeds { @pending.replies.is_empty() and @is_durable }
 
+  // Replies are written only once they're on the disk with their rulings, and with where they go.
+  claim before outbox.add_batch(mailbox, batch) {
+    last save(_, saved, noted) returned _
+      and saved.log == (old @referee).log
+      and noted == batch
+      and noted.attempt_at == mailbox.size
+  }
+
+  // Once they've been written, the disk is told that they're no longer owed.
+  claim if succeeds and (old @pending.replies.size > 0 or not old @is_durable) {
+    last save(_, _, noted) returned _ and noted.replies.is_empty()
+  }
+
+  claim if fails and outbox.deliver returned _ { not @is_durable }
+
   if not @pending.replies.is_empty() {
     outbox.deliver(@outbox, edit @pending, noted => save(@folder, @referee, noted))
     @is_durable = false

@@ -36,8 +36,9 @@ Mailboxes is cli.Cli
 
 type Failure { exit_code: u8 = 1, message: LogLine }
 
-// Rulings come only from the one function that's proved to save a reply with each.
+// Rulings are made and replies are written only where it's proved that they're saved together.
 claim never uses Referee.judge except [Desk.judge_waiting]
+claim never uses io.open_appender except [Desk.deliver]
 
 const mail_interval = 1s
 

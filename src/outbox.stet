@@ -24,6 +24,20 @@ pub fn deliver<E>(
   edit pending: Pending,
   note: fn(Pending) fails E | io.Error | NotAMailbox,
 ) fails E | io.Error | NotAMailbox {
+  // A first attempt writes all of the replies. A later one leaves out only those that it has found
+  // in the mailbox, and synced.
+  claim if succeeds {
+    pending == Pending {}
+      and any add_batch(_, written) returned _ { is_rest_of(written, old pending) }
+  } else {
+    is_rest_of(pending, old pending)
+  }
+
+  claim add_batch.calls.size <= 1
+  claim before letters_in(_) {
+    old pending.attempt_at is not none and io.Appender.sync returned _
+  }
+
   // The screen stands still during a wait, so a busy mailbox is left for the next try.
   var mailbox = io.open_appender(path, wait: 0s)
   if pending.attempt_at is some(start) { undo_attempt(edit mailbox, start, pending.batch()) }
@@ -33,13 +47,9 @@ pub fn deliver<E>(
 
   // The host may have changed the mailbox since that attempt, and so moved what it wrote.
   if pending.attempt_at is not none {
-    stored = mbox.parse(mailbox.file.read_all()) catch _ {
-      fail NotAMailbox { path: path.display() }
-    }
-
     // What's found here won't be written again, and that attempt may have ended before its sync.
     mailbox.sync()
-    letters = stored.map(message => Letter.read(message))
+    letters = letters_in(mailbox.file)
     pending.replies.retain(reply => not is_among(reply, letters))
   }
 
@@ -50,12 +60,36 @@ pub fn deliver<E>(
 
   pending.attempt_at = mailbox.size
   note(pending)
-  mailbox.add(pending.batch())
-  mailbox.sync()
+  add_batch(edit mailbox, pending)
   pending = Pending {}
 }
 
-fn Pending.batch(self) -> Text { @replies.map(reply => reply.text).join("") }
+spec fn is_rest_of(rest: Pending, whole: Pending) -> Bool {
+  rest.replies == whole.replies or any letters_in(_) returned letters {
+    rest.replies == whole.replies.filter(reply => not is_among(reply, letters))
+  }
+}
+
+fn letters_in(mailbox: io.File) -> List<Letter> {
+  stored = mbox.parse(mailbox.read_all()) catch _ { fail NotAMailbox { path: mailbox.name } }
+  stored.map(message => Letter.read(message))
+}
+
+fn add_batch(edit mailbox: io.Appender, pending: Pending) {
+  claim if succeeds {
+    mailbox.added == old mailbox.added + pending.batch().bytes
+      and mailbox.synced_size == mailbox.size
+  }
+
+  mailbox.add(pending.batch())
+  mailbox.sync()
+}
+
+fn Pending.batch(self) -> Text {
+  claim result.bytes == @replies.flat_map(reply => reply.text.bytes)
+
+  @replies.map(reply => reply.text).join("")
+}
 
 // Removes the end of the mailbox if that's all or part of the batch. Even a whole one is written
 // again, since it may never have reached the disk.
