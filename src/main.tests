@@ -1,4 +1,5 @@
 // These tests run the real main on a simulated machine, where waiting takes no time.
+import sim
 import extra/tui
 import server/scenarios {
   HostProcess, becomes_true, power_loss, read_file, run_command, start_command, wait, write_file,
@@ -107,16 +108,14 @@ test "each mistake in starting is explained" with scenarios {
   })
 }
 
-test "whatever fails, each message gets exactly one reply" with scenarios {
+// `first_run` has to start a referee on three messages, and kill it. They're answered in two
+// rounds, since the last is held back for a while.
+fn check_recovery(first_run: fn()) {
   with_game(() => {
     post(1, "ann", 0, "b2")
     post(2, "ann", 1, "c3")
     post(3, "bob", 1, "f6")
-    simulate(() => {
-      process = start_referee()
-      wait(4s)
-      process.signal(:kill)
-    })
+    first_run()
 
     // The host sends what it finds once the referee has recovered. No power cut may bring it back.
     expect comes_to_show(start_referee(), "Version 2")
@@ -133,6 +132,49 @@ test "whatever fails, each message gets exactly one reply" with scenarios {
     expect comes_to_show(start_referee(), "Version 3")
     expect answers() == ["4 Accepted: ann claimed c3."]
   })
+}
+
+fn kill_after(process: HostProcess, time: Duration) {
+  wait(time)
+  process.signal(:kill)
+}
+
+// This has more faults than `--thorough` tries in one test. slow/faults.py combines them, and the
+// tests below take the run in parts, so that the gate tries each of them alone.
+test "whatever fails, each message gets exactly one reply" with scenarios {
+  check_recovery(() => simulate(() => kill_after(start_referee(), 5s)))
+}
+
+// Nothing has been written yet, so there's nothing for a crash to interrupt.
+test "no single fault as the referee starts loses or repeats a reply" with scenarios {
+  check_recovery(
+    () => simulate(except: [:crash, :power_loss], () => kill_after(start_referee(), 500ms))
+  )
+}
+
+// Tries faults in the second that follows `idle`, when the replies go from `had` to `has`.
+fn check_round(idle: Duration, had: Size, has: Size) {
+  check_recovery(() => {
+    process = start_referee()
+    wait(idle)
+    expect answers().size == had
+    sim.set_max_delay(1ms)  // So that the round fits in that second, unless something fails.
+    if each(true, false) {
+      simulate(only: [:error], () => kill_after(process, 1s))
+    } else {
+      simulate(except: [:error], () => kill_after(process, 1s))
+    }
+
+    if not Sim.has_faults() { expect answers().size == has }
+  })
+}
+
+test "no single fault in the first round loses or repeats a reply" with scenarios {
+  check_round(500ms, 0, 2)
+}
+
+test "no single fault in the second round loses or repeats a reply" with scenarios {
+  check_round(3500ms, 2, 3)
 }
 
 test "a SIGTERM ends the referee, and the game carries on afterward" with scenarios {
