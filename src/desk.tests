@@ -92,3 +92,38 @@ test "a saved game whose moves have been altered is refused" {
   io.save("game/game.json", io.read_text("game/game.json").replace(`"row":1`, `"row":3`))
   expect Desk.open("game", "in", "out") fails Damaged { why: "its log doesn't replay" }
 }
+
+test "players who post at once, while the host sends, get one reply for each message" {
+  var desk = new_desk()
+  io.save("sent", "")
+  _ = simulate(
+    only: [],
+    () => tasks.all(
+      () => for _ in 0..8 {
+        desk.check_mail() catch io.Error { reason: :busy, .. } {}
+        _ = tasks.sleep(1s)
+      },
+      () => tasks.map_index(3, id => {
+        _ = tasks.sleep(1s * (id / 2))
+        post(id, "ann", move_text(0, ["b1", "a2", "b2"][id]))
+      }),
+      () => for _ in 0..8 {
+        send_replies()
+        _ = tasks.sleep(1s)
+      },
+    ),
+  )
+
+  desk.catch_up()
+  send_replies()
+  sent = answers_in(io.read_text("sent"))
+  expect sent.map(answer => answer.cut(' ').0).sorted() == ["0", "1", "2"]
+  expect sent.count(answer => answer.contains("Accepted")) == 1 and desk.referee.game.version() == 1
+}
+
+// Takes the replies as README.md tells the host to.
+fn send_replies() {
+  var mailbox = io.open_appender("out")
+  io.append_lines("sent", mailbox.file.read_all())
+  mailbox.cut_to(0)
+}

@@ -187,3 +187,37 @@ test "a SIGTERM ends the referee, and the game carries on afterward" with scenar
     expect comes_to_show(start_referee(), "Version 1") and answers().size == 1
   })
 }
+
+const last_operation = 150
+
+test "wherever the host rewrites the incoming mailbox, each message is answered once"
+    with scenarios {
+  with_game(() => {
+    post(1, "ann", 0, "b2")
+    post(2, "bob", 1, "f6")
+    earlier = read_file("in") else ""
+    operation = each(1..=last_operation)
+    (_, rewrite) = sim.pause_at_file_operation(
+      operation,
+      1m,
+      () => {
+        _ = start_referee()
+        wait(5s)
+      },
+      // A mail program marks both as read, which moves them, and a third arrives.
+      _ => {
+        write_file("in", earlier.replace("Subject:", "Status: RO\nSubject:"))
+        post(3, "ann", 2, "c3")
+      },
+    )
+
+    if operation == last_operation { expect rewrite is none }  // So no operation was left out.
+    if rewrite is none { post(3, "ann", 2, "c3") }
+    wait(5s)
+    expect answers() == [
+      "1 Accepted: ann claimed b2.",
+      "2 Accepted: bob claimed f6.",
+      "3 Accepted: ann claimed c3.",
+    ]
+  })
+}
