@@ -97,3 +97,47 @@ test "whatever a letter holds, its reply is one message" (
   entry = played.judge(received, noon) else panic("it names a game")
   expect read_back(Reply.compose(played, received, entry).text).text.starts_with("Rejected")
 }
+
+// Bits of a header that mail libraries treat specially. Random text seldom has them.
+table Piece    | text: Str {
+  word         | "ann"
+  long_word    | "abcdefghijklmnopqrstuvwxyzabcdefghijklmnopqrstuvwxyzabcdefghij"
+  accent       | "ë"
+  dot          | "."
+  space        | " "
+  fold         | "\n\t"
+  quote        | "\""
+  open         | "<"
+  close        | ">"
+  at           | "@"
+  ip_address   | "[192.0.2.1]"
+  encoded      | "=?utf-8?Q?a=0D=0A=00?="
+  open_encoded | "=?"
+  control      | "\r\0\x7f"
+  separator    | "\u{85}\u{2028}\u{202e}"
+  answer       | "Re:"
+}
+
+type Field = List<Piece> where it.size <= 6
+
+fn spell(field: Field) -> Text { field.map(piece => piece.text).join("") }
+
+// Composing a reply panics if smtp refuses it, and that message would then stop every run.
+test "whatever its headers hold, a message that names a game gets one reply" (
+  user: Field,
+  domain: Field,
+  id: Field,
+  subject: Field,
+  is_huge: Bool,
+) {
+  times = if is_huge { 200 } else { 1 }
+  reply = reply_to("""
+    From: a{spell(user)}@{spell(domain)}x
+    Message-ID: <{spell(id).repeat(times)}@x>
+    References: {"<{spell(id)}@x>".repeat(times)}
+    Subject: {spell(subject).repeat(times)}
+
+    Game: x{spell(subject).repeat(times)}
+    """)
+  expect read_back(reply).text.starts_with("Rejected") and read_back(reply).is_automatic_reply
+}
