@@ -74,6 +74,8 @@ Proved:
 - The scores add up to the number of claimed cells, in every version.
 - Every version of the board is what replaying the log's accepted moves from the start gives. Any log
   that the referee has made does replay, and gives the same game.
+- The only board that the screen draws is the version at the log's selected row, which is the latest
+  unless the host is looking back.
 
 Only tested:
 - Reading a message's sender and move, and telling whether two messages are the same one.

@@ -47,7 +47,7 @@ pub type Referee {
   // Each entry names the version that the accepted moves up to there give.
   claim every n, entry in @log { entry.version == moves_in(@log[..=n]).size }
 
-spec fn moves_in(log: [Entry]) -> [Move] { log.filter_map(entry => entry.move()) }
+pub spec fn moves_in(log: [Entry]) -> [Move] { log.filter_map(entry => entry.move()) }
 
 pub fn Referee.new(take setup: Setup) -> Referee {
   Referee { game: Game.new(setup.side, setup.players.size), setup, log: [], judged: Set() }

@@ -1,5 +1,7 @@
 // A game and its mail, for the other tests.
+import random
 import extra/mbox
+import ./board { Board, Cell, PlayerCount, Side }
 import ./letter { Letter }
 import ./referee { Referee }
 import ./setup { Person, Setup }
@@ -42,6 +44,37 @@ pub fn referee_after(cells: Str) -> Referee {
   }
 
   played
+}
+
+// Up to `count` random moves, most of which are rejected, for whoever has the turn.
+pub fn random_referee(side: Side, player_count: PlayerCount, count: Size, seed: u32) -> Referee {
+  names = ["ann", "bob", "cy", "di"]
+  players = List.filled_by(player_count, seat => Person {
+    name: names[seat],
+    address: "{names[seat]}@example.org",
+  })
+
+  var played = Referee.new(Setup { ..harbour(), side, players }), rng = random.new(seed)
+  for id in 0..count {
+    turn = played.game.current().turn else break
+    cell = Cell { column: rng.below(side), row: rng.below(side) }
+    _ = played.judge(
+      letter_of(email(id, names[turn], move_text(played.game.version(), cell.name()))),
+      noon,
+    )
+  }
+
+  played
+}
+
+// The board's cells, row by row, after replaying the moves in the log's first `count` entries.
+pub fn replayed_marks(played: Referee, count: Size) -> Text {
+  var replay = Board.new(played.setup.side, played.setup.players.size)
+  for entry in played.log[..count] {
+    if entry.verdict is :accepted(move) { replay = replay.after_claim(move.cell, move.seat) }
+  }
+
+  replay.owners.map(owner => ["X", "O", "#", "%", "."][owner else 4]).join("")
 }
 
 // The message as a mailbox holds it.

@@ -3,7 +3,7 @@ import time
 import extra/term_ui as ui
 import extra/tui { Run, Style }
 import ./board_picture
-import ./referee { Entry, Referee }
+import ./referee { Entry, Referee, moves_in }
 import ./wording
 
 // This leaves room for the largest board on a terminal of 80 by 24.
@@ -25,6 +25,10 @@ fn View.select(edit self, referee: Referee, row: Size) {
 }
 
 fn View.shown_version(self, referee: Referee) -> Size {
+  // It's the version that the accepted moves up to the selected row give, or else the latest.
+  claim result == moves_in(referee.log[..@selected_row(referee)]).size
+  claim if @row is none { result == referee.game.version() }
+
   row = @selected_row(referee)
   if row == 0 { 0 } else { referee.log[row - 1].version }
 }
@@ -50,6 +54,10 @@ fn is_rejected(entry: Entry) -> Bool { entry.verdict is :rejected(_) }
 
 // This runs again after every key or timer, so the state changes only inside a handler.
 pub fn View.show(edit self, referee: Referee) {
+  claim before board_picture.draw(_, position, _) {
+    position == referee.game.positions[(old self).shown_version(referee)]
+  }
+
   version = @shown_version(referee)
   ui.row(height: :fill, () => {
     board_panel(referee, version)

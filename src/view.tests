@@ -1,5 +1,9 @@
 // A Session runs the view with no terminal.
-import ./samples { email, harbour, letter_of, move_text, noon, referee_after, whole_game }
+import ./board { PlayerCount, Side }
+import ./samples {
+  email, harbour, letter_of, move_text, noon, random_referee, referee_after, replayed_marks,
+  whole_game,
+}
 import ./setup { Setup }
 
 const up = "\x1b[A"
@@ -123,6 +127,28 @@ test "the screen's board at each step is the one that those moves give" {
   looking_back = screen_after(referee_after(whole_game), left.repeat(cells.size - count))
   expect marks_on(looking_back) == marks_on(screen_after(replayed, ""))
   expect marks_on(looking_back).count(mark => mark == 'X') == replayed.game.scores(count)[0]
+}
+
+test "at any row of any log, each cell and score on the screen is what a replay gives" (
+  side: Side,
+  player_count: PlayerCount,
+  seed: u32,
+  rows_back: u8,
+) {
+  referee = random_referee(side, player_count, 100, seed)
+  steps = rows_back % 8
+  screen = screen_after(referee, up.repeat(steps))
+  expected = replayed_marks(referee, referee.log.size - steps)
+
+  panel = screen.lines()[1..21].map(line => line.split_text("│").get(1) else "").join("")
+  cells = panel.replace("+", ".").replace("·", ".").bytes.filter(byte => "XO#%.".has(byte))
+  expect cells == expected.bytes
+
+  words = screen.words().list().join(" ")
+  for seat, player in referee.setup.players {
+    mark = ["X", "O", "#", "%"][seat]
+    expect words.contains("{mark} {player.name} {expected.count(mark)} ")
+  }
 }
 
 // Each choice draws the whole screen, which may be huge.

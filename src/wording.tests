@@ -1,4 +1,8 @@
-import ./samples { email, harbour, letter_of, move_text, noon, referee_after, whole_game }
+import ./board { PlayerCount, Side }
+import ./samples {
+  email, harbour, letter_of, move_text, noon, random_referee, referee_after, replayed_marks,
+  whole_game,
+}
 import ./setup { Setup }
 
 test "the standing says whose turn it is, or who has won" {
@@ -32,4 +36,19 @@ test "equal territories are a tie" {
   }
 
   expect standing(played, 34) == "Game over: Ann and Bob tie"
+}
+
+test "in any game, a reply's board and scores are what a replay gives" (
+  side: Side,
+  player_count: PlayerCount,
+  seed: u32,
+) {
+  played = random_referee(side, player_count, 100, seed)
+  expected = replayed_marks(played, played.log.size)
+  lines = report(played).lines().map(line => "{line}")
+  expect lines[1..=side].map(line => line[2..].replace(" ", "")).join("") == expected
+  for seat, player in played.setup.players {
+    sign = ["X", "O", "#", "%"][seat]
+    expect lines.has("{sign} {player.name}: {expected.count(sign)}")
+  }
 }
