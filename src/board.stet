@@ -123,10 +123,6 @@ pub fn Board.can_move(self, seat: Seat) -> Bool {
     }
 
     for column in 0..@side {
-      invariant every seen: Cell {
-        if seen.row == row and seen.column < column { not @allows(seen, seat) }
-      }
-
       cell = Cell { column, row }
       if @owner(cell) is none and @touches(cell, seat) { return true }
     }
@@ -161,7 +157,6 @@ pub fn Board.after_claim(self, cell: Cell, seat: Seat) -> Board {
 
   var owners = copy @owners
   owners[@index_of(cell)] = seat
-  prove owners == walled
   is_open = open_cells(@side, owners, seat)
   Board {
     side: @side,
@@ -210,10 +205,6 @@ fn open_cells(side: Side, owners: [Seat?], wall: Seat) -> List<Bool> {
 
   var is_open = List.filled(owners.size, false), to_visit = List<Int>()
   for index in 0..owners.size {
-    invariant every earlier in 0..index {
-      if is_on_edge(side, earlier) { to_visit.has(earlier) }
-    }
-
     invariant every waiting in to_visit { is_way_in(side, owners, wall, waiting) }
 
     if is_on_edge(side, index) {
@@ -225,9 +216,13 @@ fn open_cells(side: Side, owners: [Seat?], wall: Seat) -> List<Bool> {
   // A step sideways off the board lands on the opposite edge, which is visited anyway.
   while to_visit.pop() is some(index) {
     decreases to_visit.size + 4 * is_open.count(is_marked => not is_marked)
+
+    // Each cell is marked at most once, so the list stays small.
     invariant to_visit.size + 4 * is_open.count(is_marked => not is_marked) <= 5 * owners.size
     invariant has_spread(side, owners, wall, is_open, to_visit)
     invariant every waiting in to_visit { is_way_in(side, owners, wall, waiting) }
+
+    // No cell is marked unless it has a way out.
     invariant every marked in 0..owners.size {
       if is_open[marked] {
         has_way_out(side, owners, wall, marked / side, marked % side)

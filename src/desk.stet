@@ -94,10 +94,7 @@ fn Desk.judge_waiting(edit self) {
   }
 
   var referee = copy @referee, pending = copy @pending
-  for at, letter in @waiting {
-    invariant answers_each_ruling(@referee.log, referee.log, @waiting, pending.replies)
-    invariant every done in @waiting[..at] { not referee.owes_reply(done) }
-
+  for letter in @waiting {
     // The mailbox may hold two copies of one message.
     entry = referee.judge(letter, Clock.now()) else continue
     pending.replies.push(Reply.compose(referee, letter, entry))

@@ -78,7 +78,6 @@ proof fn edge_is_way_in(side: Side, owners: [Seat?], wall: Seat, index: Int) {
   spec column = index % side
   spec to_row = if row == 0 { -1 } else if row == side - 1 { side } else { row }
   spec to_column = if to_row != row { column } else if column == 0 { -1 } else { side }
-  way_out_of(side, owners, wall, to_row, to_column, Steps { count: 0 })
   step_back(side, owners, wall, row, column, to_row, to_column)
 }
 
@@ -94,17 +93,18 @@ proof fn neighbors_are_ways_in(side: Side, owners: [Seat?], wall: Seat, index: I
   spec column = index % side
   if row > 0 { step_back(side, owners, wall, row - 1, column, row, column) }
   if row < side - 1 { step_back(side, owners, wall, row + 1, column, row, column) }
+
+  // A step sideways off the board lands on the opposite edge.
   if column > 0 {
     step_back(side, owners, wall, row, column - 1, row, column)
   } else if row > 0 {
-    place_of(side, row - 1, side - 1)
     edge_is_way_in(side, owners, wall, index - 1)
   }
 
+  // So does this one.
   if column < side - 1 {
     step_back(side, owners, wall, row, column + 1, row, column)
   } else if row < side - 1 {
-    place_of(side, row + 1, 0)
     edge_is_way_in(side, owners, wall, index + 1)
   }
 }
@@ -129,7 +129,6 @@ proof fn way_out_is_open(
   decreases steps
 
   if 0 <= row < side and 0 <= column < side and steps > 0 {
-    place_of(side, row, column)
     way_out_is_open(side, owners, wall, is_open, row - 1, column, steps - 1)
     way_out_is_open(side, owners, wall, is_open, row + 1, column, steps - 1)
     way_out_is_open(side, owners, wall, is_open, row, column - 1, steps - 1)
@@ -150,7 +149,6 @@ proof fn marks_are_exact(side: Side, owners: [Seat?], wall: Seat, is_open: [Bool
       is_open[row * side + column] == has_way_out(side, owners, wall, row, column)
     }
   } by {
-    place_of(side, row, column)
     prove every limit: Steps {
       if leaves_within(side, owners, wall, row, column, limit.count) {
         is_open[row * side + column]

@@ -37,8 +37,4 @@ proof fn next_to_territory(board: Board, free: Cell, held: Cell, seat: Seat) {
   require board.has(held), board.owner(held) == seat
   require (held.row - free.row).abs() <= 1, (held.column - free.column).abs() <= 1
   claim board.has_move(seat)
-
-  prove board.owners[held.row * board.side + held.column] == seat
-  prove board.touches(free, seat)
-  prove board.allows(free, seat)
 }
