@@ -62,8 +62,25 @@ test "different messages have different keys" {
     "From: a@x.org\nMessage-ID: <>\n\nhello",
     "From: a@x.org\nMessage-ID: <>\n\ngoodbye",
     "From: a@x.org\nDate: today\n\nhello",
+    "From: a@x.org\nSubject: today\n\nhello",
   ].map(raw => letter_of(raw).key)
   expect Set.of(keys).size == keys.size
+}
+
+test "the case of the sender's address doesn't make a new message" {
+  expect letter_of("From: Ann@X.org\nMessage-ID: <1@x>\n\n").key
+    == letter_of("From: ann@x.org\nMessage-ID: <1@x>\n\n").key
+}
+
+test "a later arrival is a new message only if it has no Message-ID" {
+  id = each("", "Message-ID: <1@x>\n")
+  keys = [0, 1000].map(
+    ms => Letter.read(mbox.Message {
+      bytes: copy "From: a@x.org\n{id}\nhello".bytes,
+      received_at: Moment.from_ms(ms),
+    }).key
+  )
+  expect (keys[0] != keys[1]) == id.is_empty()
 }
 
 test "bounces and automatic replies are recognized" {

@@ -204,9 +204,10 @@ test "wherever the host rewrites the incoming mailbox, each message is answered 
         _ = start_referee()
         wait(5s)
       },
-      // A mail program marks both as read, which moves them, and a third arrives.
+      // A third arrives, and a mail program marks the others. That moves them so far that a mix of
+      // the old file and the new would put Ann's claim in Bob's message.
       _ => {
-        write_file("in", earlier.replace("Subject:", "Status: RO\nSubject:"))
+        write_file("in", earlier.replace("Subject:", "X-Keywords: {"old ".repeat(80)}\nSubject:"))
         post(3, "ann", 2, "c3")
       },
     )

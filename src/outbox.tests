@@ -38,6 +38,11 @@ test "what the host did after an attempt is kept, and no reply is added again" {
     == [1, 4, 2, 3].map(id => message(id)).join("")
 }
 
+test "neither part of a reply nor another with the same words is taken for it" {
+  other = each(message(2).replace("reply 2", "rep"), stored(email(4, "referee", "reply 2")))
+  expect after_delivery(other + message(1), 0) == other + [1, 2, 3].map(id => message(id)).join("")
+}
+
 test "a file that isn't a mailbox is left alone" {
   expect after_delivery("shopping list", each(none, 13)) fails NotAMailbox { .. }
   expect io.read_text("out") == "shopping list"
