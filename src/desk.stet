@@ -64,6 +64,12 @@ pub fn Desk.check_mail(edit self) {
     @waiting.is_empty() and @pending.replies.is_empty() and @is_durable
   }
 
+  // No letter that has been fetched is dropped without a ruling, even if this fails.
+  claim every letter in old @waiting { @is_dealing_with(letter) }
+  claim every Inbox.fetch(_, _) returned letters {
+    every letter in letters { @is_dealing_with(letter) }
+  }
+
   @deliver()
   if @waiting.is_empty() {
     @waiting = @inbox.fetch(letter => @referee.owes_reply(letter))
@@ -71,6 +77,10 @@ pub fn Desk.check_mail(edit self) {
 
   if not @waiting.is_empty() { @judge_waiting() }
   @deliver()
+}
+
+spec fn Desk.is_dealing_with(self, letter: Letter) -> Bool {
+  @waiting.has(letter) or not @referee.owes_reply(letter)
 }
 
 // This works on a copy, so that the screen never shows a ruling that couldn't be saved.
@@ -126,6 +136,11 @@ spec fn answers_each_ruling(
 fn Desk.deliver(edit self) {
   claim @referee == old @referee and @waiting == old @waiting
   claim if succeeds { @pending.replies.is_empty() and @is_durable }
+
+  // Only a delivery changes what's owed, and it's given all of that.
+  claim if outbox.deliver never called { @pending == old @pending }
+  claim before outbox.deliver(path, owed, _) { path == old @outbox and owed == old @pending }
+  claim outbox.deliver returned _ or outbox.is_rest_of(@pending, old @pending)
 
   // Replies are written only once they're on the disk with their rulings, and with where they go.
   claim before outbox.add_batch(mailbox, batch) {

@@ -64,7 +64,7 @@ pub fn deliver<E>(
   pending = Pending {}
 }
 
-spec fn is_rest_of(rest: Pending, whole: Pending) -> Bool {
+pub spec fn is_rest_of(rest: Pending, whole: Pending) -> Bool {
   rest.replies == whole.replies or any letters_in(_) returned letters {
     rest.replies == whole.replies.filter(reply => not is_among(reply, letters))
   }
