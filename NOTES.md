@@ -8,6 +8,9 @@
 - **Should a bounce or an out-of-office note get a reply if it names a game?** SPEC.md says that every
   such message does. Here they get none, since two programs could answer each other for ever. That
   means mail with `Auto-Submitted: auto-replied`, `Return-Path: <>` or the type multipart/report.
+- **Is a rare second copy of a reply better than none?** SPEC.md says exactly one. But if the referee
+  is stopped after it has begun to add replies and before it has saved that they're in, and the host
+  takes them away before it runs again, it can't tell. It adds them again, with the same Message-IDs.
 - **Should one referee run several games?** Here it runs one, and rejects mail that names another.
 
 ## Rules that must always hold
@@ -18,6 +21,8 @@
    read and whenever the referee is stopped.
 5. The scores add up to the number of claimed cells.
 6. Replaying the accepted moves from the start gives the board on screen.
+7. A fair move is always accepted, and takes every cell that it encloses.
+8. Nobody who can move is passed over, and the game ends exactly when the board is full.
 
 ## Other rules
 - Messages are ruled on in the mailbox's order. A move that comes too early is rejected, not kept.
@@ -34,6 +39,4 @@
 - A pause ends when the referee quits. Looking back through the history doesn't pause the game.
 - If a file can't be read or written, the screen says so and the referee keeps trying. No more mail
   is ruled on while a reply is waiting to be written.
-- If the referee dies while it's adding replies, and the host takes them away before it has run again,
-  it can't tell, and adds them again with the same Message-IDs.
 - Only one referee can run a game at a time.

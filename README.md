@@ -52,36 +52,47 @@ A move is the three lines `Game:`, `Version:` and `Claim:`, anywhere in a messag
 subject, which every reply has, can stand in for the first. Quoted text doesn't count.
 
 ## What's proved, and what isn't
-Proved:
+Proved of the game:
 - A move is accepted exactly when it's from the player whose turn it is, names the current version,
   and claims a free cell that touches their territory. It then raises the version by one, and
   otherwise the game is unchanged.
-- A new message changes the game exactly when it names this game and such a move, and its sender has
-  the address of the player whose turn it is. The log shows it as accepted just then. `new` never
-  gives two players one address.
 - A claim takes its own cell and every cell that then has no way to the edge. All the others stay as
   they were.
 - The first player starts, and the turn always passes to the next one who has a cell to claim.
 - The game is over exactly when the board is full. Until then the player whose turn it is has a move,
-  and each move uses up a free cell. The winners are those with the most cells.
-- A message that names a game is ruled on if it's new, and the log never has two rulings on one.
-- Each new ruling is saved together with exactly one reply, composed for its own message. A message
-  that has been fetched isn't dropped until that save has succeeded, and no mail is ruled on while a
-  reply is still to be written.
-- A reply is written only once it has been saved with its ruling. It's owed until it has been added to
-  the outgoing mailbox and synced, or is found there after an attempt that was cut short.
-- Looking for the move in a message's text, and making it, can't crash or hang the referee.
-- The scores add up to the number of claimed cells, in every version.
+  and each move uses up a free cell.
+- The scores add up to the number of claimed cells, in every version. The leaders are exactly those
+  with the most cells. Putting them into words is only tested.
 - Every version of the board is what replaying the log's accepted moves from the start gives. Any log
-  that the referee has made does replay, and gives the same game.
-- The only board that the screen draws is the version at the log's selected row, which is the latest
-  unless the host is looking back.
+  that the referee has made does replay, to the same game. Reading it back from disk is only tested.
+- The screen is given the board at the log's selected row, or the latest if none is selected. The keys
+  that select a row, and drawing the board's cells, are only tested.
+
+Proved of the mail, once a message's sender and move have been read:
+- A new message changes the game exactly when it names this game and a move that's allowed, and its
+  sender has the address of the player whose turn it is. Only then does the log show it as accepted.
+  This needs each player to have their own address, which `new` is proved to see to.
+- A message that names a game is ruled on if it's new, and the log never has two rulings on one.
+- A message that has been fetched is kept until its ruling is saved, even if a save fails.
+- Each new ruling is saved together with exactly one reply, which was composed for that message.
+- A reply is written only after it has been saved. It stays owed until it has been added to the
+  outgoing mailbox and synced, or is found there after an attempt that was cut short. No mail is ruled
+  on meanwhile.
+- Looking for the move in a message's text, and playing it, can't crash or hang the referee.
+
+The proofs about saving and writing each cover one check for mail, and stop at a crash.
 
 Only tested:
-- Reading a message's sender and move, and telling whether two messages are the same one.
-- That each ruling's reply reaches the outgoing mailbox exactly once, with a kill, a power cut or a
-  failing disk at each write.
-- What the replies say, and that the screen draws the version that it names.
+- Finding the messages in the incoming mailbox, even while the host rewrites it, reading each one's
+  sender and move, and telling whether two messages are the same one.
+- That each reply reaches the outgoing mailbox exactly once across a restart, and that finishing an
+  attempt recognizes what was already written. The tests try a kill, a power cut and a disk error at
+  each point where the simulator offers one in two rounds of replies, one fault at a time.
+  `slow/faults.py` checks that none was left out, and then combines them for five minutes. NOTES.md
+  has the one known way to get a reply twice.
+- What the replies say and where they go, and that no message makes reading it or composing its reply
+  crash.
+- Which corner each player starts in.
 
 Checked at run time: a saved game is replayed when it's opened, and refused if it doesn't replay.
 
