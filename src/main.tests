@@ -140,7 +140,7 @@ fn kill_after(process: HostProcess, time: Duration) {
 }
 
 // This has more faults than `--thorough` tries in one test. slow/faults.py combines them, and the
-// tests below take the run in parts, so that the gate tries each of them alone.
+// tests below take the run in parts, so that the gate can try all of each part's.
 test "whatever fails, each message gets exactly one reply" with scenarios {
   check_recovery(() => simulate(() => kill_after(start_referee(), 5s)))
 }
@@ -152,17 +152,17 @@ test "no single fault as the referee starts loses or repeats a reply" with scena
   )
 }
 
-// Tries faults in the second that follows `idle`, when the replies go from `had` to `has`.
-fn check_round(idle: Duration, had: Size, has: Size) {
+// Tries faults between these times in the run, when the replies go from `had` to `has`.
+fn check_round(start: Duration, end: Duration, had: Size, has: Size) {
   check_recovery(() => {
     process = start_referee()
-    wait(idle)
+    wait(start)
     expect answers().size == had
-    sim.set_max_delay(1ms)  // So that the round fits in that second, unless something fails.
+    sim.set_max_delay(1ms)  // So that the round fits in that time, unless something fails.
     if each(true, false) {
-      simulate(only: [:error], () => kill_after(process, 1s))
+      simulate(only: [:error], () => kill_after(process, end - start))
     } else {
-      simulate(except: [:error], () => kill_after(process, 1s))
+      simulate(except: [:error], () => kill_after(process, end - start))
     }
 
     if not Sim.has_faults() { expect answers().size == has }
@@ -170,11 +170,11 @@ fn check_round(idle: Duration, had: Size, has: Size) {
 }
 
 test "no single fault in the first round loses or repeats a reply" with scenarios {
-  check_round(500ms, 0, 2)
+  check_round(500ms, 1500ms, 0, 2)
 }
 
 test "no single fault in the second round loses or repeats a reply" with scenarios {
-  check_round(3500ms, 2, 3)
+  check_round(1500ms, 4500ms, 2, 3)
 }
 
 test "a SIGTERM ends the referee, and the game carries on afterward" with scenarios {
