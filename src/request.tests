@@ -48,3 +48,13 @@ test "any move reads back" (version: Size, cell: Cell) {
   text = "Game: harbour\nVersion: {version}\nClaim: {cell.name()}"
   expect request_in(text)?.wish == :claims(version, cell)
 }
+
+test "a phone that sends only HTML quotes a move without making it" {
+  quoted = """
+    <div>-------- Original message --------</div><div>From: Bob &lt;bob@example.org&gt;</div>
+    <div>Date: 1/7/27</div><div><br></div>Game: harbour<br>Version: 3<br>Claim: b2
+    """
+  own = "<div>Game: harbour</div><div>Version: 3</div><div>Claim:\nc4</div>"
+  expect request_in("<div>No way!</div>{quoted}", "Content-Type: text/html") is none
+  expect request_in(own + quoted, "Content-Type: text/html") == c4
+}
