@@ -90,3 +90,41 @@ test "bounces and automatic replies are recognized" {
 }
 
 test "any bytes can be read" (bytes: List<u8>) { _ = Letter.read(mbox.Message { bytes }) }
+
+// Ways in which mail programs put a line of text into HTML.
+table Layout | before: Str                       | after: Str {
+  line_break | ""                                | "<br>"
+  rule       | ""                                | "<hr>"
+  division   | "<div>"                           | "</div>"
+  nested     | "<div><div><b>"                   | "</b></div></div>"
+  ended      | "<div>"                           | "<br></div>"
+  paragraph  | "<p class=MsoNormal>"             | "</p>"
+  heading    | "<h2>"                            | "</h2>"
+  item       | "<ul><li>"                        | "</ul>"
+  row        | "<table><tr><td>"                 | "</td></tr></table>"
+  verbatim   | "<pre>"                           | "</pre>"
+  pasted     | `<span style="white-space: pre">` | "\n</span>"
+}
+
+// A browser shows any of these as one space between words, and as nothing between lines.
+table Gap | text: Str {
+  space   | " "
+  wrapped | "\n"
+  indent  | " \r\n\t "
+}
+
+test "HTML is read as the lines that a browser shows" (lines: List<(Layout, Gap, u8)>) {
+  var page = ""
+  for (layout, gap, number) in lines {
+    space = match layout {
+      :verbatim | :pasted => " "
+      :row => "</td><td>"
+      else => gap.text
+    }
+
+    page.add("{gap.text}{layout.before}line{space}{number}{layout.after}")
+  }
+
+  expect letter_of("Content-Type: text/html\n\n{page}").text
+    == lines.map(((_, _, number)) => "line {number}").join("\n")
+}
