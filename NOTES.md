@@ -30,7 +30,7 @@
   need the same sender, arrival time, date, subject and text.
 - Addresses, game names, labels and cells are compared without regard to ASCII case.
 - A message that names two different games, versions or cells is rejected.
-- A message that has only HTML is read without its markup.
+- A message that has only HTML is read as the lines that a browser would show.
 - A reply goes to the From address, or to the referee's own if there isn't a single valid one. An
   accepted move's reply is copied to the other players.
 - The mailbox's last message is read once the file has been still for 2 seconds, or for a minute if

@@ -1,10 +1,10 @@
 // Reads an email: who it's from, what it answers, and its text.
 import codec
-import html
 import sha256
 import smtp
 import extra/mbox
 import extra/mime
+import ./html_text { without_markup }
 
 pub data Letter {
   key: Text,  // the same for every copy of one message, however the mailbox is rewritten
@@ -65,32 +65,9 @@ fn is_automatic_reply(headers: mime.Headers) -> Bool {
     or headers.content_type() == "multipart/report"
 }
 
+// Some phones send only HTML.
 fn plain_text(part: mime.Part) -> Text {
   text = part.text_lossy()
   plain = if part.headers.content_type() == "text/html" { without_markup(text) } else { text }
   plain.lines().join("\n").trim_end()
-}
-
-// Some phones send only HTML. This keeps its words and line breaks, and leaves out what it quotes.
-fn without_markup(source: Str) -> Text {
-  line_breaks: List<Text> = ["br", "p", "div", "li", "tr", "pre", "blockquote"]
-  left_out: List<Text> = ["blockquote", "style", "script", "title"]
-
-  var text = "", hidden_depth = 0
-  for token in html.tokenizer(source) {
-    match token {
-      :start(tag) => {
-        if line_breaks.has(tag.name) { text.add("\n") }
-        if left_out.has(tag.name) { hidden_depth += 1 }
-      }
-      :end(name) => {
-        if line_breaks.has(name) { text.add("\n") }
-        if left_out.has(name) and hidden_depth > 0 { hidden_depth -= 1 }
-      }
-      :text(words) => if hidden_depth == 0 { text.add(words) }
-      :comment(_) => {}
-    }
-  }
-
-  text
 }

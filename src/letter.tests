@@ -36,6 +36,9 @@ test "plain text is preferred to HTML" {
 test "HTML by itself is read without its markup or its quotations" {
   page = "<style>p</style>a <b>&amp;</b> b<br>c<blockquote>old</blockquote>"
   expect letter_of("Content-Type: text/html\n\n{page}").text == "a & b\nc"
+
+  nested = "a<blockquote>old<br><blockquote>older</blockquote>old</blockquote>b"
+  expect letter_of("Content-Type: text/html\n\n{nested}").text == "a\nb"
 }
 
 test "an unclear From field gives no sender" {

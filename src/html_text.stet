@@ -1,0 +1,82 @@
+// Turns HTML into the lines that a browser would show, leaving out what it quotes.
+import html
+import html/appearance
+
+const blocks: List<Text> = [
+  "address", "article", "blockquote", "center", "dd", "div", "dl", "dt", "footer", "h1", "h2", "h3",
+  "h4", "h5", "h6", "header", "hr", "li", "ol", "p", "pre", "section", "table", "tr", "ul",
+]
+
+const cells: List<Text> = ["td", "th"]
+const left_out: List<Text> = ["blockquote", "style", "script", "title"]
+
+pub fn without_markup(source: Str) -> Text {
+  var page = Page {}, hidden = Span {}, verbatim = Span {}
+  for token in html.tokenizer(source) {
+    match token {
+      :start(tag) => {
+        if not hidden.is_open() { page.separate(tag.name) }
+        hidden.start(tag.name, left_out.has(tag.name))
+        verbatim.start(tag.name, keeps_line_breaks(tag))
+      }
+      :end(name) => {
+        hidden.end(name)
+        verbatim.end(name)
+        if not hidden.is_open() { page.separate(name) }
+      }
+      :text(words) => if not hidden.is_open() { page.add(words, verbatim.is_open()) }
+      :comment(_) => {}
+    }
+  }
+
+  page.text
+}
+
+fn keeps_line_breaks(tag: html.Tag) -> Bool {
+  style = appearance.read_style(tag.get("style") else "", none)
+  not html.is_void(tag.name) and (style.keeps_line_breaks else (tag.name == "pre"))
+}
+
+// Follows the outermost element of some kind to its own end tag.
+type Span { name: Text = "", depth: Int = 0 }
+
+fn Span.is_open(self) -> Bool { @depth > 0 }
+
+fn Span.start(edit self, name: Str, is_of_kind: Bool) {
+  if not @is_open() and is_of_kind {
+    self = Span { name, depth: 1 }
+  } else if @is_open() and name == @name {
+    @depth += 1
+  }
+}
+
+fn Span.end(edit self, name: Str) {
+  if @is_open() and name == @name { @depth -= 1 }
+}
+
+// White space counts only between two words of one line, so it's held back until the second comes.
+type Page { text: Text = "", owes_space: Bool = false }
+
+fn Page.is_mid_line(self) -> Bool { not @text.is_empty() and not @text.ends_with("\n") }
+
+fn Page.break_line(edit self) { @text.add("\n") }
+
+// Marks where an element starts or ends.
+fn Page.separate(edit self, name: Str) {
+  if name == "br" or (blocks.has(name) and @is_mid_line()) { @break_line() }
+  if cells.has(name) { @owes_space = true }
+}
+
+fn Page.add(edit self, words: Str, keeps_breaks: Bool) {
+  for c in words.chars {
+    if c == '\n' and keeps_breaks {
+      @break_line()
+    } else if c is ' ' | '\t' | '\r' | '\n' {
+      @owes_space = true
+    } else {
+      if @owes_space and @is_mid_line() { @text.add(" ") }
+      @owes_space = false
+      @text.push_char(c)
+    }
+  }
+}
