@@ -58,3 +58,11 @@ test "a phone that sends only HTML quotes a move without making it" {
   expect request_in("<div>No way!</div>{quoted}", "Content-Type: text/html") is none
   expect request_in(own + quoted, "Content-Type: text/html") == c4
 }
+
+test "a move that Thunderbird forwards, or that a German Outlook quotes, isn't played" {
+  header = each(
+    "Subject: \tan idea\nDate: \tMonday\nFrom: \tBob <bob@example.org>",
+    "Von: Bob <bob@example.org>\nGesendet: Montag\nBetreff: an idea",
+  )
+  expect request_in("Is this fair?\n\n{header}\n\nGame: harbour\nVersion: 3\nClaim: b2") is none
+}
