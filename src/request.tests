@@ -66,3 +66,40 @@ test "a move that Thunderbird forwards, or that a German Outlook quotes, isn't p
   )
   expect request_in("Is this fair?\n\n{header}\n\nGame: harbour\nVersion: 3\nClaim: b2") is none
 }
+
+// What Outlook, Gmail, Apple Mail and Thunderbird call two fields of the header that they quote.
+table Language | sender: Str | date: Str {
+  outlook      | "From"      | "Sent"
+  english      | "From"      | "Date"
+  german       | "Von"       | "Gesendet"
+  german_apple | "Von"       | "Datum"
+  french       | "De "       | "Envoyé "
+  spanish      | "De"        | "Enviado el"
+  italian      | "Da"        | "Inviato"
+  dutch        | "Van"       | "Verzonden"
+  swedish      | "Från"      | "Skickat"
+  russian      | "От"        | "Отправлено"
+}
+
+test "whichever program quotes a move below a header, only the move above it counts" (
+  language: Language,
+  is_date_first: Bool,
+  is_bold: Bool,
+  is_indented: Bool,
+  is_wrapped: Bool,
+  version: Size,
+  cell: Cell,
+) {
+  (indent, star) = (if is_indented { "  " } else { "" }, if is_bold { "*" } else { "" })
+  space = if is_wrapped { "\n" } else { " " }
+  sender = "{indent}{star}{language.sender}:{star} Bob{space}[mailto:bob@example.org]\n"
+  date = "{indent}{star}{language.date}:{star} 7.1.2027 12:00\n"
+  header = if is_date_first { date + sender } else { sender + date }
+  quoted = "{header}\nGame: harbour\nVersion: {version}\nClaim: {cell.name()}"
+  expect request_in("Thanks\n{quoted}") is none
+  expect request_in("Game: harbour\nVersion: 3\nClaim: c4\n{quoted}") == c4
+
+  // A player who dates and signs a move hasn't quoted it.
+  expect request_in("{date}Game: harbour\nVersion: 3\nClaim: c4\n{sender}") == c4
+  expect request_in("Game: harbour\nVersion: 3\n{date}Claim: c4\n{sender}") == c4
+}
