@@ -30,6 +30,8 @@
   need the same sender, arrival time, date, subject and text.
 - Addresses, game names, labels and cells are compared without regard to ASCII case.
 - A message that names two different games, versions or cells is rejected.
+- Quoted text is a line that starts with `>`, an HTML blockquote, and all that's below a copy of a
+  header: a From line next to a Date or Sent line, in one of the languages in src/request.stet.
 - A message that has only HTML is read as the lines that a browser would show.
 - A reply goes to the From address, or to the referee's own if there isn't a single valid one. An
   accepted move's reply is copied to the other players.

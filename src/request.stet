@@ -44,15 +44,44 @@ fn wish_in(lines: [Str]) -> Wish {
 // Outlook and forwards quote a message without any >, below a copy of its header.
 fn own_lines(text: Str) -> List<Str> {
   var lines = text.lines()
-  for at in 1..lines.size {
-    is_dated = lines[at].starts_with("Sent:") or lines[at].starts_with("Date:")
-    if is_dated and lines[at - 1].starts_with("From:") {
-      lines.truncate(at - 1)
+  for at in 0..lines.size {
+    if starts_with_header(lines[at..]) {
+      lines.truncate(at)
       break
     }
   }
 
   lines
+}
+
+// A mail program names a header's fields in its user's language.
+const sender_labels: List<Text> = ["From", "Von", "De", "Da", "Van", "Från", "Fra", "Od", "От"]
+
+const date_labels: List<Text> = [
+  "Date", "Sent", "Datum", "Gesendet", "Envoyé", "Fecha", "Enviado", "Enviado el", "Enviada em",
+  "Data", "Inviato", "Verzonden", "Skickat", "Dato", "Sendt", "Wysłane", "Дата", "Отправлено",
+]
+
+const move_labels: List<Text> = ["Game", "Version", "Claim"]
+
+// A header has a sender next to a date, though the first of them may take two lines.
+fn starts_with_header(lines: [Str]) -> Bool {
+  [first, second, ..] = lines else return false
+  if are_sender_and_date(first, second) { return true }
+  third = lines.get(2) else return false
+  are_sender_and_date(first, third) and not second.is_blank() and not has_label(second, move_labels)
+}
+
+fn are_sender_and_date(one: Str, other: Str) -> Bool {
+  (has_label(one, sender_labels) and has_label(other, date_labels))
+    or (has_label(one, date_labels) and has_label(other, sender_labels))
+}
+
+// A label that was bold has stars around it in plain text.
+fn has_label(line: Str, labels: [Text]) -> Bool {
+  (before, some(_)) = line.cut(':') else return false
+  label = unicode.trim(before).trim_chars("*")
+  labels.any(known => unicode.trim(label).equals_no_case_ascii(known))
 }
 
 // A line that's quoted with > has that in its label, so it never matches.
