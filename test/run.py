@@ -1,6 +1,6 @@
 #!/usr/bin/env python3
 """Runs the built program on a terminal, and checks its replies with Python's own mail reader."""
-import fcntl, mailbox, os, pty, random, select, struct, subprocess, termios, time
+import fcntl, mailbox, os, pty, random, select, signal, struct, subprocess, termios, time
 from email.message import EmailMessage
 
 PROGRAM = os.environ["PROGRAM"]
@@ -14,8 +14,8 @@ def post(inbox, number, who, text):
     inbox.add(message)
 
 
-def referee_until(is_done):
-    """Runs the referee until is_done(), and then quits it with q."""
+def referee_until(is_done, stop_signal=None):
+    """Runs the referee until is_done(), and then stops it with the signal, or else with q."""
     ours, theirs = pty.openpty()
     fcntl.ioctl(theirs, termios.TIOCSWINSZ, struct.pack("4H", 24, 80, 0, 0))
     command = [PROGRAM, "run", "game", "--inbox", "in.mbox", "--outbox", "out.mbox"]
@@ -26,14 +26,17 @@ def referee_until(is_done):
         deadline = time.time() + 60
         while not condition():
             assert time.time() < deadline, "the referee took too long"
-            if select.select([ours], [], [], 0.2)[0]:
+            if select.select([ours], [], [], 0.001 if stop_signal else 0.2)[0]:
                 os.read(ours, 65536)
 
     try:
         read_screen_until(lambda: process.poll() is not None or is_done())
-        os.write(ours, b"q")
+        if stop_signal:
+            process.send_signal(stop_signal)
+        else:
+            os.write(ours, b"q")
         read_screen_until(lambda: process.poll() is not None)
-        assert process.returncode == 0
+        assert process.returncode == (-stop_signal if stop_signal else 0)
     finally:
         process.kill()
 
@@ -70,6 +73,22 @@ def check_two_runs():
     assert first["To"] == "ann@example.org" and first["Cc"] == "Bob <bob@example.org>"
     assert " 2 . X . . . . ." in first.get_payload(decode=True).decode()
     assert second.get_payload(decode=True).startswith(b"Rejected: The move names version 0")
+
+
+def check_shutdown():
+    """A SIGTERM comes as replies are added, and the host takes them before the next run."""
+    inbox = new_game(5, ["Ann", "Bob"])
+    for number in range(1000):  # A long log takes a while to save.
+        post(inbox, number, "eve", "Game: harbour\n" + "words\n" * 1000)
+    post(inbox, "chat", "eve", "Lunch?")
+    inbox.flush()
+    referee_until(lambda: has_answered(999), signal.SIGTERM)
+    os.truncate("out.mbox", 0)
+
+    post(inbox, "move", "ann", "Game: harbour\nVersion: 0\nClaim: b2")
+    inbox.flush()
+    referee_until(lambda: has_answered("move"))
+    assert len(mailbox.mbox("out.mbox")) == 1
 
 
 def random_game(size):
@@ -121,4 +140,5 @@ def check_largest_game():
 
 
 check_two_runs()
+check_shutdown()
 check_largest_game()
