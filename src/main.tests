@@ -222,3 +222,24 @@ test "wherever the host rewrites the incoming mailbox, each message is answered 
     ]
   })
 }
+
+test "wherever a signal asks the referee to stop, the host may take the replies at once"
+    with scenarios {
+  with_game(() => {
+    post(1, "ann", 0, "b2")
+    post(2, "bob", 1, "f6")
+    operation = each(1..=last_operation)
+    process = start_referee()
+    (_, stop) =
+      sim.pause_at_file_operation(operation, 1m, () => wait(5s), _ => process.signal(:term))
+
+    if operation == last_operation { expect stop is none }  // So no operation was left out.
+    if stop is none { process.signal(:term) }
+    expect process.wait_for_exit(5s) == 143
+    sent = answers()
+    write_file("out", "")
+    _ = start_referee()
+    wait(5s)
+    expect sent + answers() == ["1 Accepted: ann claimed b2.", "2 Accepted: bob claimed f6."]
+  })
+}
