@@ -9,8 +9,9 @@
   such message does. Here they get none, since two programs could answer each other for ever. That
   means mail with `Auto-Submitted: auto-replied`, `Return-Path: <>` or the type multipart/report.
 - **Is a rare second copy of a reply better than none?** SPEC.md says exactly one. But if the referee
-  is stopped after it has begun to add replies and before it has saved that they're in, and the host
+  is killed after it has begun to add replies and before it has saved that they're in, and the host
   takes them away before it runs again, it can't tell. It adds them again, with the same Message-IDs.
+  So it does if that save keeps failing until it's stopped.
 - **Should one referee run several games?** Here it runs one, and rejects mail that names another.
 
 ## Rules that must always hold
@@ -41,4 +42,5 @@
 - A pause ends when the referee quits. Looking back through the history doesn't pause the game.
 - If a file can't be read or written, the screen says so and the referee keeps trying. No more mail
   is ruled on while a reply is waiting to be written.
+- After a signal such as SIGTERM, the referee takes up to 5 seconds to finish with the mail in hand.
 - Only one referee can run a game at a time.

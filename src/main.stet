@@ -84,7 +84,8 @@ fn open_desk(folder: Path, inbox: Path, outbox: Path) -> Desk {
 
 // The referee never gives up on a file, but shows the problem and tries again.
 fn check_mail(edit current: Desk) -> Text? {
-  current.check_mail() catch e { return "{e}" }
+  // A signal mustn't come between adding replies and saving that they're in.
+  as_cleanup(() => current.check_mail()) catch e { return "{e}" }
   none
 }
 
