@@ -127,3 +127,15 @@ fn send_replies() {
   io.append_lines("sent", mailbox.file.read_all())
   mailbox.cut_to(0)
 }
+
+test "a move isn't ruled on while the host has the mailbox locked and is still writing it" {
+  var desk = new_desk(), host = io.open_appender("in")
+  (start, some(rest)) =
+    stored(email(1, "ann", move_text(0, "b2"))).cut_text("\nClaim") else panic("a move has a claim")
+  host.add("{start}\n")
+  desk.catch_up() catch io.Error { reason: :busy, .. } {}
+  host.add("Claim{rest}")
+  _ = take host
+  desk.catch_up()
+  expect answers() == ["1 Accepted: Ann claimed b2."]
+}
