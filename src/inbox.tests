@@ -49,3 +49,19 @@ test "an empty file has no mail, and a missing or a foreign one is reported" {
   io.save("in", "shopping list\n")
   expect offered(edit inbox, 0s) fails NotAMailbox { .. }
 }
+
+test "however long the host stalls with the lock, and wherever, only whole messages are offered" {
+  var inbox = Inbox.new("in"), host = io.open_appender("in")
+  whole = mailbox_of(["one\ntwo", "three\nfour"])
+  written = each(0..=whole.size)
+  host.add(whole[..written])
+  for pause in [0s, 2s, 1h] {
+    texts = offered(edit inbox, pause) catch io.Error { reason: :busy, .. } { [] }
+    expect texts.all(text => text == "one\ntwo" or text == "three\nfour")
+  }
+
+  host.add(whole[written..])
+  _ = take host
+  _ = offered(edit inbox, 0s)
+  expect offered(edit inbox, 2s).last() == "three\nfour"
+}
