@@ -37,7 +37,7 @@
 - A reply goes to the From address, or to the referee's own if there isn't a single valid one. An
   accepted move's reply is copied to the other players.
 - The mailbox's last message is read once the file has been still for 2 seconds, or for a minute if
-  it ends in the middle of a line.
+  it ends in the middle of a line. Nothing is read while the host holds `flock` on it.
 - The log keeps the first 8 KB of a message's subject and text, though a move may be anywhere in it.
 - A pause ends when the referee quits. Looking back through the history doesn't pause the game.
 - If a file can't be read or written, the screen says so and the referee keeps trying. No more mail

@@ -38,7 +38,8 @@ On the board, `[X]` is the latest claim, and `+` is a cell that the next player 
 
 Give each game an incoming mailbox of its own, since a new game answers all that it finds there.
 Either mailbox may be emptied once its mail has been dealt with. To take the replies, hold `flock` on
-the outgoing one while you read and empty it.
+the outgoing one while you read and empty it. Hold it on the incoming one too while you write there,
+or a message that stalls halfway may be taken for a whole one.
 
 ## The game
 - Each player starts with a corner, and they move in the order that `new` was given.

@@ -31,6 +31,8 @@ pub fn Inbox.fetch(edit self, is_wanted: fn(Letter) -> Bool) -> List<Letter> {
   goal: Progress = if is_settled { :everything } else { :all_but_last }
   if sighting.fetched == goal { return [] }
 
+  // A host that holds the lock is still writing, however long the file has been still.
+  file.lock(wait: 0s, shared: true)
   letters = read_letters(file, is_settled, is_wanted)
   if file.stat() != stat { return [] }  // What was read may be a mix of old and new.
   sighting.fetched = goal

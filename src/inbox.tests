@@ -62,6 +62,6 @@ test "however long the host stalls with the lock, and wherever, only whole messa
 
   host.add(whole[written..])
   _ = take host
-  _ = offered(edit inbox, 0s)
-  expect offered(edit inbox, 2s).last() == "three\nfour"
+  texts = offered(edit inbox, 0s) + offered(edit inbox, 2s)
+  expect Set.of(texts).keys() == ["one\ntwo", "three\nfour"]
 }
