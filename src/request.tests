@@ -103,3 +103,11 @@ test "whichever program quotes a move below a header, only the move above it cou
   expect request_in("{date}Game: harbour\nVersion: 3\nClaim: c4\n{sender}") == c4
   expect request_in("Game: harbour\nVersion: 3\n{date}Claim: c4\n{sender}") == c4
 }
+
+test "a move that's signed with PGP, or sent above the referee's own form, is still clear" {
+  below = each(
+    "-----BEGIN PGP SIGNATURE-----\nVersion: GnuPG v2",
+    "On Monday, Referee wrote:\n\nGame: harbour\nVersion: 3\nClaim: (a cell, such as b2)",
+  )
+  expect request_in("Game: harbour\nVersion: 3\nClaim: c4\n{below}") == c4
+}
