@@ -1,4 +1,6 @@
 import extra/mbox
+import ./samples { referee_after }
+import ./wording
 
 const c4 = Request { game: "harbour", wish: :claims(3, Cell { column: 2, row: 3 }) }
 
@@ -110,4 +112,20 @@ test "a move that's signed with PGP, or sent above the referee's own form, is st
     "On Monday, Referee wrote:\n\nGame: harbour\nVersion: 3\nClaim: (a cell, such as b2)",
   )
   expect request_in("Game: harbour\nVersion: 3\nClaim: c4\n{below}") == c4
+}
+
+test "the referee's form and another's Version line change no move, before or after it" (
+  cell: Cell,
+  product: Text,
+  is_first: Bool,
+) {
+  own = "Game: harbour\nVersion: 1\nClaim: {cell.name()}"
+  other = each(
+    wording.prompt(referee_after("b2")),
+    "Version: v{product.lines().first() else ""}",
+    "Version: 2016.0.7998 / Virus Database: 4793",
+    "Version: 01",
+  )
+  text = if is_first { "{own}\n{other}" } else { "{other}\n{own}" }
+  expect request_in(text) == Request { game: "harbour", wish: :claims(1, cell) }
 }
