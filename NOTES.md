@@ -30,7 +30,8 @@
 - Two messages are the same if they have the same sender and Message-ID. Without a Message-ID, they
   need the same sender, arrival time, date, subject and text.
 - Addresses, game names, labels and cells are compared without regard to ASCII case.
-- A message that names two different games, versions or cells is rejected.
+- A message that names two different games, versions or cells is rejected. A Version line that
+  isn't just a number doesn't count, and nor does the Claim line of the referee's own form.
 - Quoted text is a line that starts with `>`, an HTML blockquote, and all that's below a copy of a
   header: a From line next to a Date or Sent line, in one of the languages in src/request.stet.
 - A message that has only HTML is read as the lines that a browser would show.

@@ -32,11 +32,15 @@ pub fn Request.find(letter: Letter, own_game: Str) -> Request? {
 
 pub fn subject_tag(game: Str) -> Text { "[{game}]" }
 
+// What the referee's form has in place of a cell.
+pub const blank_claim = "(a cell, such as b2)"
+
 fn wish_in(lines: [Str]) -> Wish {
-  versions = values_of("version", lines)
-  cells = values_of("claim", lines)
+  // Signatures and virus scanners have Version lines too, but not with just a number.
+  versions = values_of("version", lines).filter_map(value => value.parse_digits(10))
+  cells = values_of("claim", lines).filter(value => value != blank_claim)
   if Set.of(versions).size > 1 or Set.of(cells).size > 1 { return :unclear(:conflicting) }
-  version = versions.first()?.parse_digits(10) else return :unclear(:no_version)
+  version = versions.first() else return :unclear(:no_version)
   cell = Cell.parse(cells.first() else "") else return :unclear(:no_cell)
   :claims(Size.of(version) else return :unclear(:no_version), cell)
 }

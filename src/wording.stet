@@ -1,6 +1,7 @@
 // How a game is put into words, for the mail and the screen.
 import ./board { Board, Cell, Seat, column_letter }
 import ./referee { Referee }
+import ./request { blank_claim }
 
 pub table mark(owner: Seat?) -> Str {
   none => "."
@@ -64,7 +65,7 @@ pub fn prompt(referee: Referee) -> Text {
 
     Game: {referee.setup.name}
     Version: {version}
-    Claim: (a cell, such as b2)
+    Claim: {blank_claim}
 
     """
 }
