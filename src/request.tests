@@ -129,3 +129,7 @@ test "the referee's form and another's Version line change no move, before or af
   text = if is_first { "{own}\n{other}" } else { "{other}\n{own}" }
   expect request_in(text) == Request { game: "harbour", wish: :claims(1, cell) }
 }
+
+test "a move that was pasted with a byte order mark before it is answered" {
+  expect request_in("Hello\n\u{feff}Game: harbour\nVersion: 3\nClaim: c4") == c4
+}
