@@ -133,3 +133,13 @@ test "the referee's form and another's Version line change no move, before or af
 test "a move that was pasted with a byte order mark before it is answered" {
   expect request_in("Hello\n\u{feff}Game: harbour\nVersion: 3\nClaim: c4") == c4
 }
+
+test "no invisible character changes a move, wherever it is" {
+  text = "Hi\nGame: harbour\nVersion: 3\nClaim: c4\nFrom: Bob\nSent: Monday\nClaim: b2"
+  at = each(0..=text.size)
+  invisible = each("\u{feff}", "\u{200b}", "\u{200e}", "\u{2060}", "\u{ad}")
+  expect request_in(
+    "{text[..at]}{invisible}{text[at..]}",
+    "Content-Type: text/plain; charset=utf-8",
+  ) == c4
+}
