@@ -19,7 +19,8 @@ pub fn Request.find(letter: Letter, own_game: Str) -> Request? {
   // Answering one of these could set two programs writing to each other for ever.
   if letter.is_automatic_reply { return none }
 
-  lines = own_lines(letter.text)
+  text = visible_part(letter.text)
+  lines = own_lines(text)
   var games = values_of("game", lines)
   if games.is_empty() and letter.subject.lower_ascii().contains(subject_tag(own_game)) {
     games.push(own_game)
@@ -43,6 +44,16 @@ fn wish_in(lines: [Str]) -> Wish {
   version = versions.first() else return :unclear(:no_version)
   cell = Cell.parse(cells.first() else "") else return :unclear(:no_cell)
   :claims(Size.of(version) else return :unclear(:no_version), cell)
+}
+
+// Pasting can leave a byte order mark or a zero-width space, which the player can't see.
+fn visible_part(text: Str) -> Text {
+  var visible = ""
+  for c in text.chars {
+    if not unicode.is_default_ignorable(c) { visible.push_char(c) }
+  }
+
+  visible
 }
 
 // Outlook and forwards quote a message without any >, below a copy of its header.
