@@ -143,3 +143,9 @@ test "no invisible character changes a move, wherever it is" {
     "Content-Type: text/plain; charset=utf-8",
   ) == c4
 }
+
+test "a move in HTML is answered though the plain version beside it is blank" {
+  html = "Game: harbour<br>Version: 3<br>Claim: c4"
+  parts = "--b\nContent-Type: text/plain\n\n\n--b\nContent-Type: text/html\n\n{html}\n--b--"
+  expect request_in(parts, "Content-Type: multipart/alternative; boundary=b") == c4
+}
