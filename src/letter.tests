@@ -131,3 +131,15 @@ test "HTML is read as the lines that a browser shows" (lines: List<(Layout, Gap,
   expect letter_of("Content-Type: text/html\n\n{page}").text
     == lines.map(((_, _, number)) => "line {number}").join("\n")
 }
+
+test "the words are found whichever of a message's parts has them" {
+  plain = "--b\nContent-Type: text/plain\n\n{each("", " \n", "hello")}\n"
+  rich = "--b\nContent-Type: text/html\n\n<p>{each("", "hello")}</p>\n"
+  parts = each(plain, rich, plain + rich, rich + plain)
+
+  // Some senders declare parts and then write none, or never close them.
+  body = each(parts + "--b--\n", parts, "hello\n")
+  kind = each("alternative", "mixed")
+  letter = letter_of("Content-Type: multipart/{kind}; boundary=b\n\n{body}")
+  expect letter.text.contains("hello") == body.contains("hello")
+}
