@@ -35,7 +35,7 @@
   isn't just a number doesn't count, and nor does the Claim line of the referee's own form.
 - Quoted text is a line that starts with `>`, an HTML blockquote, and all that's below a copy of a
   header: a From line next to a Date or Sent line, in one of the languages in src/request.stet.
-- A message that has only HTML is read as the lines that a browser would show.
+- A message whose only words are in HTML is read as the lines that a browser would show.
 - A reply goes to the From address, or to the referee's own if there isn't a single valid one. An
   accepted move's reply is copied to the other players.
 - The mailbox's last message is read once the file has been still for 2 seconds, or for a minute if

@@ -24,7 +24,7 @@ pub fn Letter.read(message: mbox.Message) -> Letter {
   message_id: Text? = ids_in(headers, "message-id").first()
   references = ids_in(headers, "references")
   subject = headers.get_text("subject") else ""
-  text = root.body_parts("text/plain").map(part => plain_text(part)).join("\n")
+  text = text_of(root)
 
   // The sender is part of the key, so that nobody can use up another's Message-ID.
   var identity: List<Text> = [sender?.as_str().lower_ascii() else ""]
@@ -63,6 +63,17 @@ fn is_automatic_reply(headers: mime.Headers) -> Bool {
   (headers.get("auto-submitted") else []).lower_ascii().starts_with("auto-replied")
     or headers.get_text("return-path") == "<>"
     or headers.content_type() == "multipart/report"
+}
+
+fn text_of(root: mime.Part) -> Text {
+  // A message that declares parts and has none is all text.
+  if root.is_multipart and root.parts.is_empty() { return plain_text(root) }
+  plain = version_of(root, "text/plain")
+  if plain.is_blank() { version_of(root, "text/html") } else { plain }
+}
+
+fn version_of(root: mime.Part, preferred_type: Str) -> Text {
+  root.body_parts(preferred_type).map(part => plain_text(part)).join("\n")
 }
 
 // Some phones send only HTML.
