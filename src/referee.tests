@@ -1,4 +1,5 @@
-import ./samples { email, letter_of, move_text, noon, referee_after, whole_game }
+import ./samples { email, harbour, letter_of, move_text, noon, referee_after, whole_game }
+import ./setup { Person }
 
 // The reason that this message gets once Ann has claimed b2.
 fn reason_for(who: Str, text: Str) -> Text {
@@ -78,4 +79,11 @@ test "a log is restored only if it replays" {
   expect Referee.restore(played.setup, [first, third]) is none
   expect Referee.restore(played.setup, [first, Entry { ..second, key: first.key }]) is none
   expect Referee.restore(played.setup, [first, Entry { ..second, version: 7 }]) is none
+}
+
+test "a player whose domain has an umlaut can move, though mail spells it in ASCII" {
+  ann = Person { name: "Ann", address: "ann@müller.de" }
+  var referee = Referee.new(Setup { ..harbour(), players: [ann, harbour().players[1]] })
+  _ = referee.judge(letter_of("From: ann@xn--mller-kva.de\n\n{move_text(0, "b2")}"), noon)
+  expect referee.game.version() == 1
 }
