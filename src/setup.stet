@@ -66,3 +66,12 @@ test "a person is an address, with or without a name" {
   expect Person.parse("bob@x.org") == Person { name: "bob", address: "bob@x.org" }
   expect Person.parse(each("", "ann", "a@x.org, b@x.org", "=?utf-8?Q?=1B?= <a@x.org>")) is none
 }
+
+test "every spelling of a player's address finds their seat, and no other address does" {
+  spellings = ["ann@müller.de", "Ann@MÜLLER.de", "ann@mu\u{308}ller.de", "ANN@XN--mller-kva.de"]
+  ann = Person { name: "Ann", address: spellings[each(0..4)] }
+  bob = Person { name: "Bob", address: "ann@muller.de" }
+  game = Setup { name: "harbour", side: 5, referee: bob, players: [bob, ann] }
+  expect spellings.all(address => game.seat_of(address) == 1)
+  expect game.seat_of(each("anne@müller.de", "ann@möller.de", "änn@müller.de", "")) is none
+}
