@@ -29,8 +29,8 @@
 - Messages are ruled on in the mailbox's order. A move that comes too early is rejected, not kept.
 - Two messages are the same if they have the same sender and Message-ID. Without a Message-ID, they
   need the same sender, arrival time, date, subject and text.
-- Addresses, game names, labels and cells are compared without regard to ASCII case. Invisible
-  characters in a message's text are ignored.
+- Addresses, game names, labels and cells are compared without regard to ASCII case. A domain such
+  as müller.de is the same as its `xn--` form. Invisible characters in a message's text are ignored.
 - A message that names two different games, versions or cells is rejected. A Version line that
   isn't just a number doesn't count, and nor does the Claim line of the referee's own form.
 - Quoted text is a line that starts with `>`, an HTML blockquote, and all that's below a copy of a

@@ -53,7 +53,7 @@ fn set_up(folder: Path, addresses: Players, options: NewOptions) {
   var players = List<Person>()
   for address in addresses {
     player = person(address)
-    if players.any(earlier => earlier.address.equals_no_case_ascii(player.address)) {
+    if players.any(earlier => earlier.has_address(player.address)) {
       fail Failure { exit_code: 2, message: "{player.address} is listed twice" }
     }
 

@@ -118,7 +118,7 @@ pub fn Referee.judge(edit self, letter: Letter, now: Moment) -> Entry? {
   claim if @game != old @game {
     (old @game).current().turn is some(turn)
       and letter.sender is some(sender)
-      and @setup.players[turn].address.equals_no_case_ascii(sender.as_str())
+      and @setup.players[turn].has_address(sender.as_str())
       and Request.find(letter, @setup.name) is some(Request { game, wish: :claims(version, cell) })
       and game == @setup.name
       and version == (old @game).version()
@@ -131,7 +131,7 @@ pub fn Referee.judge(edit self, letter: Letter, now: Moment) -> Entry? {
       and not (old @log).any(entry => entry.key == letter.key)
       and before.turn is some(turn)
       and letter.sender is some(sender)
-      and @setup.players[turn].address.equals_no_case_ascii(sender.as_str())
+      and @setup.players[turn].has_address(sender.as_str())
       and Request.find(letter, @setup.name) is some(Request { game, wish: :claims(version, cell) })
       and game == @setup.name
       and version == (old @game).version()

@@ -30,6 +30,14 @@ pub fn Person.mailbox(self) -> smtp.Mailbox {
   smtp.Mailbox { name: @name, address }
 }
 
+pub fn Person.has_address(self, address: Str) -> Bool { spelling(@address) == spelling(address) }
+
+// Mail usually has a domain such as müller.de in its ASCII form, xn--mller-kva.de.
+fn spelling(address: Str) -> Text {
+  parsed = smtp.Address.parse_international(address) else return address.lower_ascii()
+  parsed.with_ascii_domain().as_str().lower_ascii()
+}
+
 // The players are in the order of their seats.
 pub data Setup { name: GameName, side: Side, referee: Person, players: List<Person> }
   where 2 <= players.size <= 4, "a game has 2 to 4 players"
@@ -39,26 +47,22 @@ pub Setup is Json
 // If two players shared an address, the second could never move.
 pub spec fn have_own_addresses(players: [Person]) -> Bool {
   every at, player in players {
-    every earlier in 0..at {
-      not players[earlier].address.equals_no_case_ascii(player.address)
-    }
+    every earlier in 0..at { not players[earlier].has_address(player.address) }
   }
 }
 
 pub fn Setup.seat_of(self, address: Str) -> Seat? {
   claim if result is some(seat) {
-    seat < @players.size and @players[seat].address.equals_no_case_ascii(address)
+    seat < @players.size and @players[seat].has_address(address)
   } else {
-    every player in @players { not player.address.equals_no_case_ascii(address) }
+    every player in @players { not player.has_address(address) }
   }
 
   claim every seat, player in @players {
-    if have_own_addresses(@players) and player.address.equals_no_case_ascii(address) {
-      result == seat
-    }
+    if have_own_addresses(@players) and player.has_address(address) { result == seat }
   }
 
-  @players.find_where(player => player.address.equals_no_case_ascii(address)).map(at => Seat(at))
+  @players.find_where(player => player.has_address(address)).map(at => Seat(at))
 }
 
 test "a person is an address, with or without a name" {
