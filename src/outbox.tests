@@ -67,3 +67,7 @@ test "a reply that's found in the mailbox isn't forgotten while a power cut coul
   deliver("out", edit saved, _ => {})
   expect io.read_text("out").count(message(2)) == 1
 }
+
+test "a mailbox that was emptied with echo gets its replies" {
+  expect after_delivery("\n", none) == "\n" + message(2) + message(3)
+}
