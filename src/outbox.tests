@@ -71,3 +71,17 @@ test "a reply that's found in the mailbox isn't forgotten while a power cut coul
 test "a mailbox that was emptied with echo gets its replies" {
   expect after_delivery("\n", none) == "\n" + message(2) + message(3)
 }
+
+test "replies are added to just the files that can be read as mailboxes, and read back" {
+  blank_lines = each("", "\n", "\r\n", "\n\n\n")
+  contents = blank_lines + each("", message(1), "shopping list\n", "From me to you\n")
+  attempt_at = each(none, contents.size)
+  earlier = mbox.parse(contents) catch _ {
+    expect after_delivery(contents, attempt_at) fails NotAMailbox { .. }
+    expect io.read_text("out") == contents
+    return
+  }
+
+  expect mbox.parse(after_delivery(contents, attempt_at))
+    == earlier + mbox.parse(message(2) + message(3))
+}
