@@ -41,9 +41,7 @@ pub fn deliver<E>(
   // The screen stands still during a wait, so a busy mailbox is left for the next try.
   var mailbox = io.open_appender(path, wait: 0s)
   if pending.attempt_at is some(start) { undo_attempt(edit mailbox, start, pending.batch()) }
-  if mailbox.size > 0 and mailbox.file.read_exact(0, 5) != "From " {
-    fail NotAMailbox { path: path.display() }
-  }
+  check_format(mailbox)
 
   // The host may have changed the mailbox since that attempt, and so moved what it wrote.
   if pending.attempt_at is not none {
@@ -68,6 +66,12 @@ pub spec fn is_rest_of(rest: Pending, whole: Pending) -> Bool {
   rest.replies == whole.replies or any letters_in(_) returned letters {
     rest.replies == whole.replies.filter(reply => not is_among(reply, letters))
   }
+}
+
+// The start of a file shows whether it's a mailbox.
+fn check_format(mailbox: io.Appender) {
+  start = mailbox.file.read_exact(0, min(mailbox.size, 4096)) else fail mailbox.file.error(:changed)
+  _ = mbox.parse(start) catch _ { fail NotAMailbox { path: mailbox.file.name } }
 }
 
 fn letters_in(mailbox: io.File) -> List<Letter> {
