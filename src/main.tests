@@ -243,3 +243,19 @@ test "wherever a signal asks the referee to stop, the host may take the replies 
     expect sent + answers() == ["1 Accepted: ann claimed b2.", "2 Accepted: bob claimed f6."]
   })
 }
+
+test "one file can't be both mailboxes, even if it doesn't exist at the start" with scenarios {
+  with_game(() => {
+    process = start_command("run game --inbox box --outbox box", has_terminal: true)
+    wait(2s)
+    move = stored(email(1, "ann", move_text(0, "b2")))
+    write_file("box", move)
+    wait(5s)
+    expect read_file("box") == move and comes_to_show(process, "same file")
+
+    process.type_text("q")
+    expect process.wait_for_exit(1s) == 0
+    expect comes_to_show(start_referee(), "Version 1")
+    expect becomes_true(5s, () => answers() == ["1 Accepted: ann claimed b2."])
+  })
+}
