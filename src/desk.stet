@@ -142,6 +142,13 @@ fn Desk.deliver(edit self) {
   claim before outbox.deliver(path, owed, _) { path == old @outbox and owed == old @pending }
   claim outbox.deliver returned _ or outbox.is_rest_of(@pending, old @pending)
 
+  // No reply is added to the players' own mail.
+  claim before outbox.deliver(path, _, _) {
+    last io.is_same_file(first, second) returned false
+      and first == old @inbox.path
+      and second == path
+  }
+
   // Replies are written only once they're on the disk with their rulings, and with where they go.
   claim before outbox.add_batch(mailbox, batch) {
     last save(_, saved, noted) returned _

@@ -15,7 +15,7 @@ type Progress = nothing | all_but_last | everything
 // The file as it has been since `since`, and how much of that has been fetched.
 type Sighting { stat: io.Stat, since: MonotonicTime, fetched: Progress }
 
-pub type Inbox { path: Path, sighting: Sighting? }
+pub type Inbox { pub readonly path: Path, sighting: Sighting? }
 
 pub fn Inbox.new(take path: Path) -> Inbox { Inbox { path, sighting: none } }
 
