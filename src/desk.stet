@@ -18,6 +18,12 @@ Saved is Json { is_saved = true }
 
 pub data Damaged { why: Text }
 
+pub data OneMailbox {}
+
+pub OneMailbox is Shown {
+  fn text(self) -> LogLine { "--inbox and --outbox are the same file" }
+}
+
 pub type Desk {
   pub readonly referee: Referee,
   waiting: List<Letter>,  // fetched, but not yet ruled on
@@ -165,6 +171,8 @@ fn Desk.deliver(edit self) {
   claim if fails and outbox.deliver returned _ { not @is_durable }
 
   if not @pending.replies.is_empty() {
+    // This can't be known at the start, when either file may be missing.
+    if io.is_same_file(@inbox.path, @outbox) { fail OneMailbox {} }
     outbox.deliver(@outbox, edit @pending, noted => save(@folder, @referee, noted))
     @is_durable = false
   }

@@ -6,7 +6,7 @@ import screen_io { ScreenIo }
 import terminal
 import extra/term_ui as ui
 import ./board { Side }
-import ./desk { Damaged, Desk }
+import ./desk { Damaged, Desk, OneMailbox }
 import ./referee { Referee }
 import ./setup { GameName, Person, Setup }
 import ./view { View }
@@ -67,9 +67,7 @@ fn set_up(folder: Path, addresses: Players, options: NewOptions) {
 
 fn open_desk(folder: Path, inbox: Path, outbox: Path) -> Desk {
   is_one_file = io.is_same_file(inbox, outbox) catch e { fail Failure { message: "{e}" } }
-  if is_one_file {
-    fail Failure { exit_code: 2, message: "--inbox and --outbox are the same file" }
-  }
+  if is_one_file { fail Failure { exit_code: 2, message: "{OneMailbox {}}" } }
 
   Desk.open(folder, inbox, outbox) catch e {
     fail Failure {
