@@ -15,7 +15,8 @@ def post(inbox, number, who, text):
 
 
 def referee_until(is_done, stop_signal=None):
-    """Runs the referee until is_done(), and then stops it with the signal, or else with q."""
+    """Runs the referee until is_done(output), and then stops it with the signal, or else with q."""
+    output = bytearray()
     ours, theirs = pty.openpty()
     fcntl.ioctl(theirs, termios.TIOCSWINSZ, struct.pack("4H", 24, 80, 0, 0))
     command = [PROGRAM, "run", "game", "--inbox", "in.mbox", "--outbox", "out.mbox"]
@@ -27,10 +28,10 @@ def referee_until(is_done, stop_signal=None):
         while not condition():
             assert time.time() < deadline, "the referee took too long"
             if select.select([ours], [], [], 0.001 if stop_signal else 0.2)[0]:
-                os.read(ours, 65536)
+                output.extend(os.read(ours, 65536))
 
     try:
-        read_screen_until(lambda: process.poll() is not None or is_done())
+        read_screen_until(lambda: process.poll() is not None or is_done(output))
         if stop_signal:
             process.send_signal(stop_signal)
         else:
@@ -63,11 +64,11 @@ def check_two_runs():
     inbox = new_game(7, ["Ann", "Bob"])
     post(inbox, 0, "ann", "Game: harbour\nVersion: 0\nClaim: b2")
     inbox.flush()
-    referee_until(lambda: has_answered(0))
+    referee_until(lambda _: has_answered(0))
 
     post(inbox, 1, "bob", "Game: harbour\nVersion: 0\nClaim: f6")
     inbox.flush()
-    referee_until(lambda: has_answered(1))
+    referee_until(lambda _: has_answered(1))
 
     first, second = mailbox.mbox("out.mbox")
     assert first["To"] == "ann@example.org" and first["Cc"] == "Bob <bob@example.org>"
@@ -82,13 +83,21 @@ def check_shutdown():
         post(inbox, number, "eve", "Game: harbour\n" + "words\n" * 1000)
     post(inbox, "chat", "eve", "Lunch?")
     inbox.flush()
-    referee_until(lambda: has_answered(999), signal.SIGTERM)
+    referee_until(lambda _: has_answered(999), signal.SIGTERM)
     os.truncate("out.mbox", 0)
 
     post(inbox, "move", "ann", "Game: harbour\nVersion: 0\nClaim: b2")
     inbox.flush()
-    referee_until(lambda: has_answered("move"))
+    referee_until(lambda _: has_answered("move"))
     assert len(mailbox.mbox("out.mbox")) == 1
+
+
+def check_named_pipe():
+    """A named pipe can't be reread, so it's no mailbox."""
+    new_game(6, ["Ann", "Bob"])
+    os.remove("in.mbox")
+    os.mkfifo("in.mbox")
+    referee_until(lambda output: b"Still trying" in output)
 
 
 def random_game(size):
@@ -127,7 +136,7 @@ def check_largest_game():
             post(inbox, f"{version}-{attempt}", players[seat],
                  f"Game: harbour\nVersion: {version}\nClaim: {chr(97 + x)}{y + 1}")
     inbox.flush()
-    referee_until(lambda: has_answered(f"{len(moves) - 1}-9"))
+    referee_until(lambda _: has_answered(f"{len(moves) - 1}-9"))
 
     replies = list(mailbox.mbox("out.mbox"))
     assert len(replies) == len({reply["In-Reply-To"] for reply in replies}) == 10 * len(moves) + 1
@@ -141,4 +150,5 @@ def check_largest_game():
 
 check_two_runs()
 check_shutdown()
+check_named_pipe()
 check_largest_game()
