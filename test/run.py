@@ -1,6 +1,6 @@
 #!/usr/bin/env python3
 """Runs the built program on a terminal, and checks its replies with Python's own mail reader."""
-import fcntl, mailbox, os, pty, random, select, signal, struct, subprocess, termios, time
+import fcntl, mailbox, os, pty, random, select, signal, struct, subprocess, tempfile, termios, time
 from email.message import EmailMessage
 
 PROGRAM = os.environ["PROGRAM"]
@@ -100,6 +100,21 @@ def check_named_pipe():
     referee_until(lambda output: b"Still trying" in output)
 
 
+def check_odd_files():
+    """Whatever stands in for either mailbox, if it's no regular file, the screen says so."""
+    for name in ["out.mbox", "in.mbox"]:
+        for make in [os.mkdir, os.mkfifo, lambda path: os.symlink(os.devnull, path)]:
+            os.chdir(tempfile.mkdtemp(dir="."))
+            inbox = new_game(5, ["Ann", "Bob"])
+            post(inbox, 0, "ann", "Game: harbour")
+            post(inbox, "chat", "eve", "Lunch?")
+            inbox.close()
+            if os.path.exists(name):
+                os.remove(name)
+            make(name)
+            referee_until(lambda output: f'Still trying: "{name}"'.encode() in output)
+
+
 def random_game(size):
     """Plays four seats to the end by README.md's rules. Returns the moves and the final owners."""
     cells = [(x, y) for y in range(size) for x in range(size)]
@@ -151,4 +166,5 @@ def check_largest_game():
 check_two_runs()
 check_shutdown()
 check_named_pipe()
+check_odd_files()
 check_largest_game()
