@@ -23,6 +23,7 @@ pub fn Inbox.new(take path: Path) -> Inbox { Inbox { path, sighting: none } }
 pub fn Inbox.fetch(edit self, is_wanted: fn(Letter) -> Bool) -> List<Letter> {
   file = io.open(@path)
   (stat, now) = (file.stat(), Clock.monotonic())
+  if stat.kind is not :file { fail file.error(:not_file) }  // Reading a pipe would hang.
   if @sighting?.stat != stat { @sighting = Sighting { stat, since: now, fetched: :nothing } }
   edit sighting = @sighting else panic("it has just been set")
 
