@@ -139,3 +139,9 @@ test "a move isn't ruled on while the host has the mailbox locked and is still w
   desk.catch_up()
   expect answers() == ["1 Accepted: Ann claimed b2."]
 }
+
+test "a saved game that gives two players one address is refused" {
+  _ = new_desk()
+  io.save("game/game.json", io.read_text("game/game.json").replace("bob@", "ANN@"))
+  expect Desk.open("game", "in", "out") fails Damaged { .. }
+}
