@@ -5,7 +5,7 @@ import json { Json }
 import ./game { Foul, Game, Move, same_moves_same_game }
 import ./letter { Letter }
 import ./request { Flaw, Request }
-import ./setup { Setup, have_own_addresses }
+import ./setup { Setup }
 
 // Anyone can send a huge message, so the log keeps only this much of its subject and its text.
 const excerpt_bytes = 8192
@@ -127,8 +127,7 @@ pub fn Referee.judge(edit self, letter: Letter, now: Moment) -> Entry? {
 
   // A fair move in a new message is always accepted.
   spec before = (old @game).current()
-  claim if have_own_addresses(@setup.players)
-      and not (old @log).any(entry => entry.key == letter.key)
+  claim if not (old @log).any(entry => entry.key == letter.key)
       and before.turn is some(turn)
       and letter.sender is some(sender)
       and @setup.players[turn].has_address(sender.as_str())
