@@ -50,6 +50,10 @@ pub fn Desk.open(take folder: Path, take inbox: Path, take outbox: Path) -> Desk
   lock = io.lock("{folder}/", wait: 0s)
   contents = io.read(game_file(folder))
   saved = json.decode_saved<Saved>(contents) catch e { fail Damaged { why: "{e}" } }
+  if saved.setup.repeated_address() is some(address) {
+    fail Damaged { why: "{address} is listed twice" }
+  }
+
   referee = Referee.restore(saved.setup, saved.log)
     else fail Damaged { why: "its log doesn't replay" }
   Desk {

@@ -50,17 +50,12 @@ fn person(text: Str) -> Person {
 }
 
 fn set_up(folder: Path, addresses: Players, options: NewOptions) {
-  var players = List<Person>()
-  for address in addresses {
-    player = person(address)
-    if players.any(earlier => earlier.has_address(player.address)) {
-      fail Failure { exit_code: 2, message: "{player.address} is listed twice" }
-    }
-
-    players.push(player)
+  players = addresses.map(address => person(address))
+  chosen = Setup { name: options.name, side: options.size, referee: person(options.from), players }
+  if chosen.repeated_address() is some(address) {
+    fail Failure { exit_code: 2, message: "{address} is listed twice" }
   }
 
-  chosen = Setup { name: options.name, side: options.size, referee: person(options.from), players }
   desk.create(folder, chosen) catch e { fail Failure { message: "can't create the game: {e}" } }
   Console.print(wording.invitation(Referee.new(chosen)).trim_end())
 }

@@ -5,7 +5,7 @@ import json { Json }
 import ./game { Foul, Game, Move, same_moves_same_game }
 import ./letter { Letter }
 import ./request { Flaw, Request }
-import ./setup { Setup }
+import ./setup { Setup, have_own_addresses }
 
 // Anyone can send a huge message, so the log keeps only this much of its subject and its text.
 const excerpt_bytes = 8192
@@ -36,6 +36,8 @@ pub type Referee {
   pub readonly log: List<Entry>,
   judged: Set<Text>,
 }
+  claim have_own_addresses(@setup.players)
+
   // No message is ruled on twice.
   claim every entry in @log { @judged.has(entry.key) }
   claim every key in @judged { @log.count(entry => entry.key == key) == 1 }
@@ -50,11 +52,14 @@ pub type Referee {
 pub spec fn moves_in(log: [Entry]) -> [Move] { log.filter_map(entry => entry.move()) }
 
 pub fn Referee.new(take setup: Setup) -> Referee {
+  proved require have_own_addresses(setup.players)
+
   Referee { game: Game.new(setup.side, setup.players.size), setup, log: [], judged: Set() }
 }
 
 // Replays a saved log. Returns none if no referee could have written it.
 pub fn Referee.restore(take setup: Setup, log: [Entry]) -> Referee? {
+  proved require have_own_addresses(setup.players)
   claim if result is some(referee) { referee.log == log and referee.setup == old setup }
 
   // Whatever a referee saves can be restored, and gives the same game.

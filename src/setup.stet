@@ -51,6 +51,16 @@ pub spec fn have_own_addresses(players: [Person]) -> Bool {
   }
 }
 
+pub fn Setup.repeated_address(self) -> Text? {
+  claim (result is none) == have_own_addresses(@players)
+
+  for at, player in @players {
+    if @players[..at].any(earlier => earlier.has_address(player.address)) { return player.address }
+  }
+
+  none
+}
+
 pub fn Setup.seat_of(self, address: Str) -> Seat? {
   claim if result is some(seat) {
     seat < @players.size and @players[seat].has_address(address)
