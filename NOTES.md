@@ -8,10 +8,25 @@
 - **Should a bounce or an out-of-office note get a reply if it names a game?** SPEC.md says that every
   such message does. Here they get none, since two programs could answer each other for ever. That
   means mail with `Auto-Submitted: auto-replied`, `Return-Path: <>` or the type multipart/report.
+  An out-of-office note that's marked in any other way gets a rejection.
 - **Is a rare second copy of a reply better than none?** SPEC.md says exactly one. But if the referee
   is killed after it has begun to add replies and before it has saved that they're in, and the host
   takes them away before it runs again, it can't tell. It adds them again, with the same Message-IDs.
   So it does if that save keeps failing until it's stopped.
+- **Should a move have to come first in a message?** Here it may be anywhere, so the referee has to
+  guess what's quoted. Another's move that's quoted with no `>` and no header, as Yahoo does, or below
+  a header in a language that it doesn't know, is played as the sender's own. A move below a header,
+  or below the player's own From and Date lines, isn't seen, and gets no reply unless the game is
+  named above it or in the subject.
+- **Can the host hold `flock` while it adds mail?** The referee knows no other kind of lock. Without
+  it, a message that stalls for 2 seconds at the end of a line is ruled on as it stands. The rest is
+  then ignored, or gets a second reply if the message has no Message-ID.
+- **Is a changed message with an old Message-ID a new one?** Here it's a copy, so a corrected move
+  that's sent under the same ID isn't played or answered.
+- **Should a player have to prove who they are?** Here the From line is believed, so one friend could
+  move for another. The alternative is a secret word for each player.
+- **Should `new` refuse two players with one name?** Here it doesn't, so me@ann.org and me@bob.org are
+  both "me" unless the host names them, and "me to move" says nothing.
 - **Should one referee run several games?** Here it runs one, and rejects mail that names another.
 
 ## Rules that must always hold

@@ -50,7 +50,8 @@ or a message that stalls halfway may be taken for a whole one.
 - A player with nothing to claim is passed over. When the board is full, the most cells win.
 
 A move is the three lines `Game:`, `Version:` and `Claim:`, anywhere in a message. `[harbour]` in the
-subject, which every reply has, can stand in for the first. Quoted text doesn't count.
+subject, which every reply has, can stand in for the first. Quoted text doesn't count, if it's marked
+with `>` or comes below a copy of its header. NOTES.md says what isn't recognized.
 
 ## What's proved, and what isn't
 Proved of the game:
@@ -72,25 +73,27 @@ Proved of the game:
 Proved of the mail, once a message's sender and move have been read:
 - A new message changes the game exactly when it names this game and a move that's allowed, and its
   sender has the address of the player whose turn it is. Only then does the log show it as accepted.
-  This needs each player to have their own address, which `new` is proved to see to.
+- No game is run in which two players share an address.
 - A message that names a game is ruled on if it's new, and the log never has two rulings on one.
 - A message that has been fetched is kept until its ruling is saved, even if a save fails.
 - Each new ruling is saved together with exactly one reply, which was composed for that message.
 - A reply is written only after it has been saved. It stays owed until it has been added to the
   outgoing mailbox and synced, or is found there after an attempt that was cut short. No mail is ruled
   on meanwhile.
+- Replies are written only after a check that the two mailboxes aren't the same file.
 - Looking for the move in a message's text, and playing it, can't crash or hang the referee.
 
 The proofs about saving and writing each cover one check for mail, and stop at a crash.
 
 Only tested:
 - Finding the messages in the incoming mailbox, even while the host rewrites it, reading each one's
-  sender and move, and telling whether two messages are the same one.
+  sender and move, leaving out what it quotes, and telling whether two messages, or two spellings of
+  an address, are the same.
 - That each reply reaches the outgoing mailbox exactly once across a restart, and that finishing an
   attempt recognizes what was already written. The tests try a kill, a power cut and a disk error at
   each point where the simulator offers one in two rounds of replies, one fault at a time.
-  `slow/faults.py` checks that none was left out, and then combines them for five minutes. NOTES.md
-  has the one known way to get a reply twice.
+  `slow/faults.py` checks that none was left out, and then combines them for five minutes. They also
+  try a SIGTERM at each file operation. NOTES.md has the known ways to get a reply twice.
 - What the replies say and where they go, and that no message makes reading it or composing its reply
   crash.
 - Which corner each player starts in.
