@@ -57,6 +57,24 @@ test "a message keeps its key when a mail program marks it as read" {
   expect letter_of("{header}\nhello\n").key == letter_of("{header}Status: RO\n\nhello\r\n\r\n").key
 }
 
+// Saved games hold keys like these. A message whose key changed would be answered again.
+test "a message has the key that earlier releases gave it" {
+  (plain, rich) = ("From: a@x.org\n", "From: a@x.org\nContent-Type: text/html\n")
+  nested = "<blockquote>old<br><blockquote>older</blockquote></blockquote>"
+  expect [
+    "{plain}Message-ID: <1@x>\n\nGame: harbour",
+    "{plain}\nAnn wrote:\n> old\n\nGame: harbour",
+    "{rich}\n<p>Game: harbour</p>Ann wrote:{nested}Bob",
+    "{rich}\n<blockquote>old</blockquote>",
+  ].map(raw => letter_of(raw).key)
+    == [
+      "b34906e6cdd1e8f9915c8500223371d1",
+      "f964fefe1fcf08d5c54ce21bb86701f7",
+      "bd5a170f56658cb01b35bb3268efda17",
+      "68be95606bf8f868fab67bab5f84153d",
+    ]
+}
+
 test "different messages have different keys" {
   keys = [
     "From: a@x.org\nMessage-ID: <1@x>\n\nhello",
