@@ -1,4 +1,4 @@
-// Turns HTML into the lines that a browser would show, leaving out what it quotes.
+// Turns HTML into the lines that a browser would show.
 import html
 import html/appearance
 
@@ -8,21 +8,29 @@ const blocks: List<Text> = [
 ]
 
 const cells: List<Text> = ["td", "th"]
-const left_out: List<Text> = ["blockquote", "style", "script", "title"]
+const unseen: List<Text> = ["style", "script", "title"]
 
-pub fn without_markup(source: Str) -> Text {
+// A blockquote that's marked has > before its lines, as a quotation does in plain text.
+pub type Blockquotes = marked | left_out
+
+pub fn without_markup(source: Str, blockquotes: Blockquotes) -> Text {
   var page = Page {}, hidden = Span {}, verbatim = Span {}
   for token in html.tokenizer(source) {
     match token {
       :start(tag) => {
         if not hidden.is_open() { page.separate(tag.name) }
-        hidden.start(tag.name, left_out.has(tag.name))
+        is_blockquote = tag.name == "blockquote"
+        hidden.start(tag.name, unseen.has(tag.name) or (is_blockquote and blockquotes is :left_out))
+        if is_blockquote and not hidden.is_open() { page.start_quotation() }
         verbatim.start(tag.name, keeps_line_breaks(tag))
       }
       :end(name) => {
         hidden.end(name)
         verbatim.end(name)
-        if not hidden.is_open() { page.separate(name) }
+        if not hidden.is_open() {
+          page.separate(name)
+          page.quotation.end(name)
+        }
       }
       :text(words) => if not hidden.is_open() { page.add(words, verbatim.is_open()) }
       :comment(_) => {}
@@ -55,7 +63,7 @@ fn Span.end(edit self, name: Str) {
 }
 
 // White space counts only between two words of one line, so it's held back until the second comes.
-type Page { text: Text = "", owes_space: Bool = false }
+type Page { text: Text = "", owes_space: Bool = false, quotation: Span = Span {} }
 
 fn Page.is_mid_line(self) -> Bool { not @text.is_empty() and not @text.ends_with("\n") }
 
@@ -67,6 +75,17 @@ fn Page.separate(edit self, name: Str) {
   if cells.has(name) { @owes_space = true }
 }
 
+// The mark is written at once, since a blockquote may have no words, or only a picture.
+fn Page.start_quotation(edit self) {
+  @quotation.start("blockquote", true)
+  @mark_line()
+}
+
+fn Page.mark_line(edit self) {
+  @text.add(">")
+  @owes_space = true
+}
+
 fn Page.add(edit self, words: Str, keeps_breaks: Bool) {
   for c in words.chars {
     if c == '\n' and keeps_breaks {
@@ -74,6 +93,7 @@ fn Page.add(edit self, words: Str, keeps_breaks: Bool) {
     } else if c is ' ' | '\t' | '\r' | '\n' {
       @owes_space = true
     } else {
+      if @quotation.is_open() and not @is_mid_line() { @mark_line() }
       if @owes_space and @is_mid_line() { @text.add(" ") }
       @owes_space = false
       @text.push_char(c)

@@ -4,7 +4,7 @@ import sha256
 import smtp
 import extra/mbox
 import extra/mime
-import ./html_text { without_markup }
+import ./html_text { Blockquotes, without_markup }
 
 pub data Letter {
   key: Text,  // the same for every copy of one message, however the mailbox is rewritten
@@ -24,7 +24,6 @@ pub fn Letter.read(message: mbox.Message) -> Letter {
   message_id: Text? = ids_in(headers, "message-id").first()
   references = ids_in(headers, "references")
   subject = headers.get_text("subject") else ""
-  text = text_of(root)
 
   // The sender is part of the key, so that nobody can use up another's Message-ID.
   var identity: List<Text> = [sender?.as_str().lower_ascii() else ""]
@@ -32,7 +31,9 @@ pub fn Letter.read(message: mbox.Message) -> Letter {
     identity.push(id)
   } else {
     arrival = message.received_at.map(moment => "{moment}") else ""
-    identity.extend([arrival, headers.get_text("date") else "", subject, text])
+
+    // Saved games have keys that were made without blockquotes, and those must still match.
+    identity.extend([arrival, headers.get_text("date") else "", subject, text_of(root, :left_out)])
   }
 
   Letter {
@@ -41,7 +42,7 @@ pub fn Letter.read(message: mbox.Message) -> Letter {
     message_id,
     references: if references.is_empty() { ids_in(headers, "in-reply-to") } else { references },
     subject,
-    text,
+    text: text_of(root, :marked),
     is_automatic_reply: is_automatic_reply(headers),
   }
 }
@@ -65,20 +66,21 @@ fn is_automatic_reply(headers: mime.Headers) -> Bool {
     or headers.content_type() == "multipart/report"
 }
 
-fn text_of(root: mime.Part) -> Text {
+fn text_of(root: mime.Part, blockquotes: Blockquotes) -> Text {
   // A message that declares parts and has none is all text.
-  if root.is_multipart and root.parts.is_empty() { return plain_text(root) }
-  plain = version_of(root, "text/plain")
-  if plain.is_blank() { version_of(root, "text/html") } else { plain }
+  if root.is_multipart and root.parts.is_empty() { return plain_text(root, blockquotes) }
+  plain = version_of(root, "text/plain", blockquotes)
+  if plain.is_blank() { version_of(root, "text/html", blockquotes) } else { plain }
 }
 
-fn version_of(root: mime.Part, preferred_type: Str) -> Text {
-  root.body_parts(preferred_type).map(part => plain_text(part)).join("\n")
+fn version_of(root: mime.Part, preferred_type: Str, blockquotes: Blockquotes) -> Text {
+  root.body_parts(preferred_type).map(part => plain_text(part, blockquotes)).join("\n")
 }
 
 // Some phones send only HTML.
-fn plain_text(part: mime.Part) -> Text {
+fn plain_text(part: mime.Part, blockquotes: Blockquotes) -> Text {
   text = part.text_lossy()
-  plain = if part.headers.content_type() == "text/html" { without_markup(text) } else { text }
+  is_html = part.headers.content_type() == "text/html"
+  plain = if is_html { without_markup(text, blockquotes) } else { text }
   plain.lines().join("\n").trim_end()
 }

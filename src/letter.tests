@@ -33,12 +33,15 @@ test "plain text is preferred to HTML" {
   expect letter.text == "plain"
 }
 
-test "HTML by itself is read without its markup or its quotations" {
-  page = "<style>p</style>a <b>&amp;</b> b<br>c<blockquote>old</blockquote>"
-  expect letter_of("Content-Type: text/html\n\n{page}").text == "a & b\nc"
+test "HTML by itself is read without its markup, and with its quotations marked" {
+  page = "<style>p</style>a <b>&amp;</b> b<br>c<blockquote><style>p</style>old</blockquote>"
+  expect letter_of("Content-Type: text/html\n\n{page}").text == "a & b\nc\n> old"
 
   nested = "a<blockquote>old<br><blockquote>older</blockquote>old</blockquote>b"
-  expect letter_of("Content-Type: text/html\n\n{nested}").text == "a\nb"
+  expect letter_of("Content-Type: text/html\n\n{nested}").text == "a\n> old\n> older\n> old\nb"
+
+  picture = "a<blockquote><img src=board.png></blockquote>b"
+  expect letter_of("Content-Type: text/html\n\n{picture}").text == "a\n>\nb"
 }
 
 test "an unclear From field gives no sender" {
@@ -146,8 +149,12 @@ test "HTML is read as the lines that a browser shows" (lines: List<(Layout, Gap,
     page.add("{gap.text}{layout.before}line{space}{number}{layout.after}")
   }
 
-  expect letter_of("Content-Type: text/html\n\n{page}").text
-    == lines.map(((_, _, number)) => "line {number}").join("\n")
+  shown = lines.map(((_, _, number)) => "line {number}")
+  expect letter_of("Content-Type: text/html\n\n{page}").text == shown.join("\n")
+
+  quoted = letter_of("Content-Type: text/html\n\n<blockquote>{page}</blockquote>mine").text
+  expect quoted.lines().filter(line => line != ">").join("\n")
+    == (shown.map(line => "> {line}") + ["mine"]).join("\n")
 }
 
 test "the words are found whichever of a message's parts has them" {
