@@ -47,3 +47,95 @@ test "a move below a marked quotation is played" {
 test "a move between a greeting and a signature is played" {
   expect answer_to("Nice try!\n\n{move_text(1, "f6")}\n\nBob") == "Accepted: Bob claimed f6."
 }
+
+// What a line may say, whoever wrote it. The moves to f6 and g6 are both fair.
+table Line    | text: Str {
+  this_game   | "Game: Harbour"
+  other_game  | "Game: lagoon"
+  version     | "Version: 1"
+  old_version | "Version: 0"
+  f6          | "Claim: f6"
+  g6          | "claim: G6"
+  form        | "Claim: (a cell, such as b2)"
+  chat        | "I wrote: it's your turn"
+}
+
+table Mark | text: Str {
+  spaced   | "> "
+  tight    | ">"
+  nested   | "> >> "
+  indented | "\u{a0} > "
+}
+
+table Gap | text: Str {
+  nothing | ""
+  blank   | "\n"
+  spaces  | " \n\u{a0}\n\n"
+  trailer | "\u{a0}\t\n"
+}
+
+// A marked quotation may have a "wrote:" line above it, and then another at its own end.
+type Introduction = unannounced | announced(Gap) | announced_twice(Gap)
+type Passage = unmarked(Line) | marked(Introduction, Mark, first: Line, rest: List<Line>)
+
+// What makes all the rest of a message a quotation.
+type Heading = attribution(Gap, first: Line) | header
+
+// The sender's own words are the unmarked passages above any heading.
+data Message { above: List<Passage>, below: (Heading, List<Passage>)?, is_html: Bool }
+
+fn Message.own(self) -> List<Line> {
+  @above.filter_map(passage => if passage is :unmarked(line) { line } else { none })
+}
+
+fn Message.answer(self, header: Str) -> Text? {
+  var text = @spell(@above)
+  if @below is some((heading, passages)) {
+    text.add(match heading {
+      :attribution(gap, first) => "{attribution(gap)}{first.text}\n"
+      :header => "From: Ann\nSent: Thursday\n\n"
+    })
+
+    text.add(@spell(passages))
+  }
+
+  if @is_html {
+    answer_to(text.replace("\n", "<br>"), rich + header)
+  } else {
+    answer_to(text, header)
+  }
+}
+
+fn attribution(gap: Gap) -> Text { "Ann wrote:{gap.text}\n" }
+
+fn Message.spell(self, passages: [Passage]) -> Text {
+  var text = ""
+  for passage in passages {
+    match passage {
+      :unmarked(line) => text.add("{line.text}\n")
+      :marked(introduction, mark, first, rest) => {
+        if introduction is :announced(gap) | :announced_twice(gap) { text.add(attribution(gap)) }
+        var lines: List<Text> = ([first] + rest).map(line => line.text)
+        if introduction is :announced_twice(_) { lines.push("Bob wrote:") }
+        text.add(
+          if @is_html and mark is :spaced {
+            "<blockquote>{lines.join("\n")}</blockquote>"
+          } else {
+            lines.map(line => "{mark.text}{line}\n").join("")
+          }
+        )
+      }
+    }
+  }
+
+  text
+}
+
+test "whatever a message quotes, it plays just what its own words would" (message: Message) {
+  // Most drawn lines make no move, so each draw is tried with a whole move, or half of one, too.
+  added: List<Line> = each([], [:version], [:g6], [:version, :g6])
+  sent = Message { ..message, above: message.above + added.map(line => Passage.unmarked(line)) }
+  alone = answer_to(sent.own().map(line => line.text).join("\n"), tagged) else panic("it's tagged")
+  answer = sent.answer(tagged) else panic("it's tagged")
+  expect answer.starts_with(if alone.starts_with("Accepted") { alone } else { "Rejected" })
+}
