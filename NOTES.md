@@ -13,11 +13,6 @@
   is killed after it has begun to add replies and before it has saved that they're in, and the host
   takes them away before it runs again, it can't tell. It adds them again, with the same Message-IDs.
   So it does if that save keeps failing until it's stopped.
-- **Should a move have to come first in a message?** Here it may be anywhere, so the referee has to
-  guess what's quoted. Another's move that's quoted with no `>` and no header, as Yahoo does, or below
-  a header in a language that it doesn't know, is played as the sender's own. A move below a header,
-  or below the player's own From and Date lines, isn't seen, and gets no reply unless the game is
-  named above it or in the subject.
 - **Can the host hold `flock` while it adds mail?** The referee knows no other kind of lock. Without
   it, a message that stalls for 2 seconds at the end of a line is ruled on as it stands. The rest is
   then ignored, or gets a second reply if the message has no Message-ID.
@@ -39,6 +34,8 @@
 6. Replaying the accepted moves from the start gives the board on screen.
 7. A fair move is always accepted, and takes every cell that it encloses.
 8. Nobody who can move is passed over, and the game ends exactly when the board is full.
+9. A version or a cell that I only quoted, in one of the ways that README.md lists, is never played
+   as my move.
 
 ## Other rules
 - Messages are ruled on in the mailbox's order. A move that comes too early is rejected, not kept.
@@ -48,9 +45,11 @@
   as müller.de is the same as its `xn--` form. Invisible characters in a message's text are ignored.
 - A message that names two different games, versions or cells is rejected. A Version line that
   isn't just a number doesn't count, and nor does the Claim line of the referee's own form.
-- Quoted text is a line that starts with `>`, an HTML blockquote, and all that's below a copy of a
-  header: a From line next to a Date or Sent line, in one of the languages in src/request.stet.
-- A message whose only words are in HTML is read as the lines that a browser would show.
+- A move may be anywhere in the sender's own words.
+- Once a `wrote:` line has introduced a marked quotation, a marked line that ends in `wrote:` is just
+  part of that. An unmarked one, or a copy of a header, can still make all the rest quoted.
+- A message whose only words are in HTML is read as the lines that a browser would show, with `>`
+  before those of a blockquote.
 - A reply goes to the From address, or to the referee's own if there isn't a single valid one. An
   accepted move's reply is copied to the other players.
 - The mailbox's last message is read once the file has been still for 2 seconds, or for a minute if

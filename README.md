@@ -49,9 +49,17 @@ or a message that stalls halfway may be taken for a whole one.
   in a diamond enclose one, and a cell on the edge is never enclosed.
 - A player with nothing to claim is passed over. When the board is full, the most cells win.
 
-A move is the three lines `Game:`, `Version:` and `Claim:`, anywhere in a message. `[harbour]` in the
-subject, which every reply has, can stand in for the first. Quoted text doesn't count, if it's marked
-with `>` or comes below a copy of its header. NOTES.md says what isn't recognized.
+A move is the three lines `Game:`, `Version:` and `Claim:`, anywhere in the sender's own words.
+`[harbour]` in the subject, which every reply has, can stand in for the first.
+
+A quoted Version or Claim line is never played. Quoted text is:
+- A line that's marked with `>`, or an HTML blockquote.
+- All that's below a copy of a header, as in a forward. That's a From line next to a Date or Sent line,
+  in one of the languages in src/request.stet.
+- All that's below a line that ends in `wrote:`. But if the next thing, blank lines aside, is marked
+  with `>` or is a blockquote, only what's marked is quoted, so a move underneath still counts.
+
+Any other unmarked quotation is read as the sender's own words, and a move in it can be played.
 
 ## What's proved, and what isn't
 Proved of the game:

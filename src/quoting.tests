@@ -44,6 +44,16 @@ test "a move below a marked quotation is played" {
   expect answer_to("{wrote}{quoted}<br>Version: 1<br>Claim: g6", rich + tagged) == accepted_g6
 }
 
+test "a blockquote with no words in it still ends the quotation" {
+  page = "{wrote}<blockquote><img src=board.png></blockquote>{move_text(1, "g6")}"
+  expect answer_to(page.replace("\n", "<br>"), rich) == accepted_g6
+}
+
+test "a marked line can end in wrote: too" {
+  expect answer_to("> {wrote}\n\n> Your turn\n\n{move_text(1, "g6")}") == accepted_g6
+  expect answer_to("> {wrote}\n\n{move_text(1, "g6")}", tagged)?.starts_with("Rejected") == true
+}
+
 test "a move between a greeting and a signature is played" {
   expect answer_to("Nice try!\n\n{move_text(1, "f6")}\n\nBob") == "Accepted: Bob claimed f6."
 }

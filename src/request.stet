@@ -56,18 +56,31 @@ fn visible_part(text: Str) -> Text {
   visible
 }
 
-// Outlook and forwards quote a message without any >, below a copy of its header.
+// Some mail programs quote without any >, below a copy of the header or a "wrote:" line.
 fn own_lines(text: Str) -> List<Str> {
   var lines = text.lines()
-  for at in 0..lines.size {
-    if starts_with_header(lines[at..]) {
-      lines.truncate(at)
-      break
+  lines.truncate(unmarked_quotation_start(lines))
+  lines
+}
+
+fn unmarked_quotation_start(lines: [Str]) -> Size {
+  var marks_quotations = false
+  for at, line in lines {
+    if starts_with_header(lines[at..]) { return at }
+
+    // A marked quotation may have the "wrote:" line of an older message in it.
+    if marks_quotations and is_marked(line) { continue }
+    if unicode.trim(line).ends_with("wrote:") {
+      next = lines[at + 1..].first_where(below => not unicode.trim(below).is_empty())
+      if not is_marked(next else "") { return at + 1 }
+      marks_quotations = true
     }
   }
 
-  lines
+  lines.size
 }
+
+fn is_marked(line: Str) -> Bool { unicode.trim(line).starts_with(">") }
 
 // A mail program names a header's fields in its user's language.
 const sender_labels: List<Text> = ["From", "Von", "De", "Da", "Van", "Från", "Fra", "Od", "От"]
