@@ -50,6 +50,18 @@ test "the game outlasts a restart, and the emptying of either mailbox" {
   expect answers() == ["2 Accepted: Bob claimed d4."] and second.referee.game.version() == 2
 }
 
+test "a forwarded move gets one reply, and no second one after a restart" {
+  var first = new_desk()
+  post(1, "ann", "Wrong address.\n\nFrom: Ann\nDate: Thursday\n\n{move_text(0, "b2")}")
+  first.catch_up()
+  _ = take first
+
+  var second = Desk.open("game", "in", "out")
+  second.catch_up()
+  expect second.referee.log.size == 1 and second.referee.game.version() == 0
+  expect answers() is [answer] and answer.contains("in quoted text")
+}
+
 test "a reply waits while the host has the outgoing mailbox locked" {
   var desk = new_desk()
   lock = io.lock("out")

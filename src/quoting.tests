@@ -27,9 +27,16 @@ fn answer_to(text: Str, header: Str = "") -> Text? {
 
 const accepted_g6 = "Accepted: Bob claimed g6."
 
+const only_quoted =
+  "Rejected: The only move in the message is in quoted text, so it wasn't played. "
+    + "To move, write it at the top."
+
+const no_version =
+  `Rejected: The move names no board version. It needs a line such as "Version: 3".`
+
 test "a tip that's quoted without any mark isn't played" {
   tip = "No way!\n\n{wrote}\n\nYou should play this:\n{move_text(1, "f6")}"
-  expect answer_to(tip, tagged)?.starts_with("Rejected") == true
+  expect answer_to(tip, each("", tagged)) == only_quoted
 }
 
 test "a move above an unmarked quotation is played" {
@@ -37,11 +44,12 @@ test "a move above an unmarked quotation is played" {
 }
 
 test "a move below a marked quotation is played" {
+  subject = each("", tagged)
   plain = "{wrote}\n> Game: harbour\n> Version: 0\n> Claim: b2\n\nVersion: 1\nClaim: g6"
-  expect answer_to(plain, tagged) == accepted_g6
+  expect answer_to(plain, subject) == accepted_g6
 
   quoted = "<blockquote>Game: harbour<br>Version: 0<br>Claim: b2</blockquote>"
-  expect answer_to("{wrote}{quoted}<br>Version: 1<br>Claim: g6", rich + tagged) == accepted_g6
+  expect answer_to("{wrote}{quoted}<br>Version: 1<br>Claim: g6", rich + subject) == accepted_g6
 }
 
 test "a blockquote with no words in it still ends the quotation" {
@@ -51,11 +59,32 @@ test "a blockquote with no words in it still ends the quotation" {
 
 test "a marked line can end in wrote: too" {
   expect answer_to("> {wrote}\n\n> Your turn\n\n{move_text(1, "g6")}") == accepted_g6
-  expect answer_to("> {wrote}\n\n{move_text(1, "g6")}", tagged)?.starts_with("Rejected") == true
+  expect answer_to("> {wrote}\n\n{move_text(1, "g6")}", tagged) == only_quoted
 }
 
 test "a move between a greeting and a signature is played" {
   expect answer_to("Nice try!\n\n{move_text(1, "f6")}\n\nBob") == "Accepted: Bob claimed f6."
+}
+
+test "a forwarded move is answered if it names this game" {
+  forward = """
+    Sent this to the wrong address.
+
+    ---------- Forwarded message ---------
+    From: Bob <bob@example.org>
+    Date: Thu, 7 Jan 2027
+    Subject: my move
+
+    {move_text(1, "f6")}
+    """
+  expect answer_to(forward) == only_quoted
+  expect answer_to(forward.replace("harbour", "lagoon")) is none
+}
+
+test "a form that's filled in inside the quotation gets its own reason" {
+  form = "{wrote}\n> Game: harbour\n> Version: 1\n> Claim:"
+  expect answer_to("{form} f6", tagged) == only_quoted
+  expect answer_to("{form} (a cell, such as b2)", tagged) == no_version
 }
 
 // What a line may say, whoever wrote it. The moves to f6 and g6 are both fair.
