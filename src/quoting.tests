@@ -127,6 +127,21 @@ fn Message.own(self) -> List<Line> {
   @above.filter_map(passage => if passage is :unmarked(line) { line } else { none })
 }
 
+fn Message.quoted(self) -> List<Line> {
+  marked =
+    @above.filter(passage => passage is :marked(_, _, _, _)).flat_map(passage => passage.lines())
+  (heading, passages) = @below else return marked
+  first: List<Line> = if heading is :attribution(_, line) { [line] } else { [] }
+  marked + first + passages.flat_map(passage => passage.lines())
+}
+
+fn Passage.lines(self) -> List<Line> {
+  match self {
+    :unmarked(line) => [line]
+    :marked(_, _, first, rest) => [first] + rest
+  }
+}
+
 fn Message.answer(self, header: Str) -> Text? {
   var text = @spell(@above)
   if @below is some((heading, passages)) {
@@ -152,9 +167,9 @@ fn Message.spell(self, passages: [Passage]) -> Text {
   for passage in passages {
     match passage {
       :unmarked(line) => text.add("{line.text}\n")
-      :marked(introduction, mark, first, rest) => {
+      :marked(introduction, mark, _, _) => {
         if introduction is :announced(gap) | :announced_twice(gap) { text.add(attribution(gap)) }
-        var lines: List<Text> = ([first] + rest).map(line => line.text)
+        var lines: List<Text> = passage.lines().map(line => line.text)
         if introduction is :announced_twice(_) { lines.push("Bob wrote:") }
         text.add(
           if @is_html and mark is :spaced {
@@ -178,3 +193,21 @@ test "whatever a message quotes, it plays just what its own words would" (messag
   answer = sent.answer(tagged) else panic("it's tagged")
   expect answer.starts_with(if alone.starts_with("Accepted") { alone } else { "Rejected" })
 }
+
+test "a message that names the game anywhere is answered, and is told if its move is only quoted" (
+  message: Message,
+) {
+  (own, quoted, subject) = (message.own(), message.quoted(), each("", tagged))
+  answer = message.answer(subject)
+  names_this_game = subject == tagged or own.has(:this_game) or quoted.has(:this_game)
+  expect (answer is not none) == (names_this_game or own.has(:other_game))
+
+  if answer is none { return }
+  if has_claim(quoted) and not has_claim(own) and not own.has(:other_game) {
+    expect answer == only_quoted
+  } else {
+    expect answer == answer_to(own.map(line => line.text).join("\n"), tagged)
+  }
+}
+
+fn has_claim(lines: [Line]) -> Bool { lines.has(:f6) or lines.has(:g6) }
