@@ -28,8 +28,8 @@
 1. Only the player whose turn it is can move, and only against the current board version.
 2. An accepted move raises the version by exactly one, and a rejected one changes nothing.
 3. I can only claim a free cell that touches my territory, and I lose a cell only if it's enclosed.
-4. Every message that names a game gets one reply and never a second, however often the mailbox is
-   read and whenever the referee is stopped.
+4. Every message that names a game, or names this one in a quotation, gets one reply and never a
+   second, however often the mailbox is read and whenever the referee is stopped or upgraded.
 5. The scores add up to the number of claimed cells.
 6. Replaying the accepted moves from the start gives the board on screen.
 7. A fair move is always accepted, and takes every cell that it encloses.
@@ -46,6 +46,9 @@
 - A message that names two different games, versions or cells is rejected. A Version line that
   isn't just a number doesn't count, and nor does the Claim line of the referee's own form.
 - A move may be anywhere in the sender's own words.
+- A quoted Game line that names another game is ignored.
+- If a player's own words have no Claim line and the quoted text has one, that's the reason given,
+  unless their own words name another game. The form's blank Claim line counts in neither place.
 - Once a `wrote:` line has introduced a marked quotation, a marked line that ends in `wrote:` is just
   part of that. An unmarked one, or a copy of a header, can still make all the rest quoted.
 - A message whose only words are in HTML is read as the lines that a browser would show, with `>`

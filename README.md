@@ -50,9 +50,11 @@ or a message that stalls halfway may be taken for a whole one.
 - A player with nothing to claim is passed over. When the board is full, the most cells win.
 
 A move is the three lines `Game:`, `Version:` and `Claim:`, anywhere in the sender's own words.
-`[harbour]` in the subject, which every reply has, can stand in for the first.
+`[harbour]` in the subject, which every reply has, can stand in for the first, and so can a quoted
+Game line that names this game.
 
-A quoted Version or Claim line is never played. Quoted text is:
+A quoted Version or Claim line is never played. A player whose only Claim line is quoted is told to
+write the move at the top. Quoted text is:
 - A line that's marked with `>`, or an HTML blockquote.
 - All that's below a copy of a header, as in a forward. That's a From line next to a Date or Sent line,
   in one of the languages in src/request.stet.

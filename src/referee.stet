@@ -190,10 +190,12 @@ fn rule_on(edit game: Game, setup: Setup, sender: Str?, request: Request) -> Ver
   }
 }
 
-table explain_flaw(flaw: Flaw) -> Str {
+table explain_flaw(flaw: Flaw) -> Text {
   :no_version  => `The move names no board version. It needs a line such as "Version: 3".`
   :no_cell     => `The move names no cell. It needs a line such as "Claim: c4".`
   :conflicting => "The message names more than one game, version or cell."
+  :only_quoted => "The only move in the message is in quoted text, so it wasn't played. "
+    + "To move, write it at the top."
 }
 
 fn explain_foul(foul: Foul, move: Move, game: Game, setup: Setup) -> Text {

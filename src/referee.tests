@@ -31,6 +31,12 @@ test "each rejection says why" {
   expect reason_for("eve", move_text(1, "d4")) == "eve@example.org isn't playing in this game."
 }
 
+test "a stranger, or a player of another game, is told that before anything about quoted text" {
+  quoted = "> Game: harbour\n> Version: 1\n> Claim: d4"
+  expect reason_for("eve", quoted) == "eve@example.org isn't playing in this game."
+  expect reason_for("bob", "Game: meadow\n{quoted}") == `There's no game called "meadow" here.`
+}
+
 test "a player's name or address in the display name fools nobody" {
   var referee = referee_after("")
   _ = referee.judge(

@@ -9,9 +9,10 @@ import ./letter { Letter }
 
 pub data Request { game: Text, wish: Wish }
 pub type Wish = claims(version: Size, cell: Cell) | unclear(Flaw)
-pub type Flaw = no_version | no_cell | conflicting
+pub type Flaw = no_version | no_cell | conflicting | only_quoted
 
-// Returns none if the letter names no game. `[own_game]` in the subject stands in for a Game line.
+// Returns none if the letter names no game. `[own_game]` in the subject, or a quoted Game line that
+// names it, stands in for the sender's own Game line.
 pub fn Request.find(letter: Letter, own_game: Str) -> Request? {
   claim never panics
   claim terminates
@@ -20,15 +21,20 @@ pub fn Request.find(letter: Letter, own_game: Str) -> Request? {
   if letter.is_automatic_reply { return none }
 
   text = visible_part(letter.text)
-  lines = own_lines(text)
-  var games = values_of("game", lines)
-  if games.is_empty() and letter.subject.lower_ascii().contains(subject_tag(own_game)) {
+  (own, quoted) = own_and_quoted_lines(text)
+  var games = values_of("game", own)
+  is_tagged = letter.subject.lower_ascii().contains(subject_tag(own_game))
+  if games.is_empty() and (is_tagged or values_of("game", quoted).has(own_game)) {
     games.push(own_game)
   }
 
   game = try games.first()
   if games.any(other => other != game) { return Request { game, wish: :unclear(:conflicting) } }
-  Request { game, wish: wish_in(lines) }
+  if cells_in(own).is_empty() and not cells_in(quoted).is_empty() {
+    return Request { game, wish: :unclear(:only_quoted) }
+  }
+
+  Request { game, wish: wish_in(own) }
 }
 
 pub fn subject_tag(game: Str) -> Text { "[{game}]" }
@@ -39,11 +45,15 @@ pub const blank_claim = "(a cell, such as b2)"
 fn wish_in(lines: [Str]) -> Wish {
   // Signatures and virus scanners have Version lines too, but not with just a number.
   versions = values_of("version", lines).filter_map(value => value.parse_digits(10))
-  cells = values_of("claim", lines).filter(value => value != blank_claim)
+  cells = cells_in(lines)
   if Set.of(versions).size > 1 or Set.of(cells).size > 1 { return :unclear(:conflicting) }
   version = versions.first() else return :unclear(:no_version)
   cell = Cell.parse(cells.first() else "") else return :unclear(:no_cell)
   :claims(Size.of(version) else return :unclear(:no_version), cell)
+}
+
+fn cells_in(lines: [Str]) -> List<Text> {
+  values_of("claim", lines).filter(value => value != blank_claim)
 }
 
 // Pasting can leave a byte order mark or a zero-width space, which the player can't see.
@@ -56,13 +66,23 @@ fn visible_part(text: Str) -> Text {
   visible
 }
 
-// Some mail programs quote without any >, below a copy of the header or a "wrote:" line.
-fn own_lines(text: Str) -> List<Str> {
-  var lines = text.lines()
-  lines.truncate(unmarked_quotation_start(lines))
-  lines
+// The quoted lines are returned without their marks.
+fn own_and_quoted_lines(text: Str) -> (List<Str>, List<Str>) {
+  lines = text.lines()
+  start = unmarked_quotation_start(lines)
+  var own = List<Str>(), quoted = List<Str>()
+  for at, line in lines {
+    if at < start and not is_marked(line) {
+      own.push(line)
+    } else {
+      quoted.push(without_marks(line))
+    }
+  }
+
+  (own, quoted)
 }
 
+// Some mail programs quote without any >, below a copy of the header or a "wrote:" line.
 fn unmarked_quotation_start(lines: [Str]) -> Size {
   var marks_quotations = false
   for at, line in lines {
@@ -81,6 +101,10 @@ fn unmarked_quotation_start(lines: [Str]) -> Size {
 }
 
 fn is_marked(line: Str) -> Bool { unicode.trim(line).starts_with(">") }
+
+fn without_marks(line: Str) -> Str {
+  unicode.split_prefix_where(line, c => c == '>' or c.is_space()).1
+}
 
 // A mail program names a header's fields in its user's language.
 const sender_labels: List<Text> = ["From", "Von", "De", "Da", "Van", "Från", "Fra", "Od", "От"]
@@ -112,7 +136,6 @@ fn has_label(line: Str, labels: [Text]) -> Bool {
   labels.any(known => unicode.trim(label).equals_no_case_ascii(known))
 }
 
-// A line that's quoted with > has that in its label, so it never matches.
 fn values_of(label: Str, lines: [Str]) -> List<Text> {
   var values = List<Text>()
   for line in lines {

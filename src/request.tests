@@ -3,6 +3,7 @@ import ./samples { referee_after }
 import ./wording
 
 const c4 = Request { game: "harbour", wish: :claims(3, Cell { column: 2, row: 3 }) }
+const only_quoted = Request { game: "harbour", wish: :unclear(:only_quoted) }
 
 fn request_in(text: Str, header: Str = "Subject: hello") -> Request? {
   Request.find(Letter.read(mbox.Message { bytes: copy "{header}\n\n{text}".bytes }), "harbour")
@@ -25,7 +26,8 @@ test "the subject can name this game, but a Game line comes first" {
 test "other mail names no game" {
   expect request_in(each("", "Game on!", "Game:", "Version: 3\nClaim: c4")) is none
   expect request_in("", "Subject: [chess-club] the harbour") is none
-  expect request_in("Game: harbour", "Auto-Submitted: auto-replied") is none
+  expect request_in(each("Game: harbour", "> Game: harbour"), "Auto-Submitted: auto-replied")
+    is none
 }
 
 test "a quoted move isn't a move" {
@@ -33,7 +35,7 @@ test "a quoted move isn't a move" {
     "> Game: harbour\n> Version: 2\n> Claim: b2",
     "From: Bob\nSent: Monday\n\nGame: harbour\nVersion: 2\nClaim: b2",
   )
-  expect request_in("Thanks\n{quoted}") is none
+  expect request_in("Thanks\n{quoted}") == only_quoted
   expect request_in("Game: harbour\nVersion: 3\nClaim: c4\n{quoted}") == c4
 }
 
@@ -57,7 +59,7 @@ test "a phone that sends only HTML quotes a move without making it" {
     <div>Date: 1/7/27</div><div><br></div>Game: harbour<br>Version: 3<br>Claim: b2
     """
   own = "<div>Game: harbour</div><div>Version: 3</div><div>Claim:\nc4</div>"
-  expect request_in("<div>No way!</div>{quoted}", "Content-Type: text/html") is none
+  expect request_in("<div>No way!</div>{quoted}", "Content-Type: text/html") == only_quoted
   expect request_in(own + quoted, "Content-Type: text/html") == c4
 }
 
@@ -66,7 +68,8 @@ test "a move that Thunderbird forwards, or that a German Outlook quotes, isn't p
     "Subject: \tan idea\nDate: \tMonday\nFrom: \tBob <bob@example.org>",
     "Von: Bob <bob@example.org>\nGesendet: Montag\nBetreff: an idea",
   )
-  expect request_in("Is this fair?\n\n{header}\n\nGame: harbour\nVersion: 3\nClaim: b2") is none
+  expect request_in("Is this fair?\n\n{header}\n\nGame: harbour\nVersion: 3\nClaim: b2")
+    == only_quoted
 }
 
 // What Outlook, Gmail, Apple Mail and Thunderbird call two fields of the header that they quote.
@@ -98,7 +101,7 @@ test "whichever program quotes a move below a header, only the move above it cou
   date = "{indent}{star}{language.date}:{star} 7.1.2027 12:00\n"
   header = if is_date_first { date + sender } else { sender + date }
   quoted = "{header}\nGame: harbour\nVersion: {version}\nClaim: {cell.name()}"
-  expect request_in("Thanks\n{quoted}") is none
+  expect request_in("Thanks\n{quoted}") == only_quoted
   expect request_in("Game: harbour\nVersion: 3\nClaim: c4\n{quoted}") == c4
 
   // A player who dates and signs a move hasn't quoted it.
