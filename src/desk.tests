@@ -157,3 +157,14 @@ test "a saved game that gives two players one address is refused" {
   io.save("game/game.json", io.read_text("game/game.json").replace("bob@", "ANN@"))
   expect Desk.open("game", "in", "out") fails Damaged { .. }
 }
+
+test "a saved game still plays if its players share a name, or one has the referee's address" {
+  _ = new_desk()
+  saved = io.read_text("game/game.json")
+  io.save("game/game.json", saved.replace("Bob", "Ann").replace("referee@", "bob@"))
+  var desk = Desk.open("game", "in", "out")
+  post(1, "ann", move_text(0, "b2"))
+  post(2, "bob", move_text(1, "d4"))
+  desk.catch_up()
+  expect answers() == ["1 Accepted: Ann claimed b2.", "2 Accepted: Ann claimed d4."]
+}

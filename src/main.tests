@@ -108,6 +108,20 @@ test "each mistake in starting is explained" with scenarios {
   })
 }
 
+test "players who can't be told apart are refused, and nothing is created" with scenarios {
+  with_game(() => {
+    other = "new other --name g --from ref@example.org"
+    (players, words) = each(
+      ("me@ann.org me@bob.org", "called me. Give them names, as in 'Ann <"),
+      ("'Sam <a@example.org>' 'sam <b@example.org>'", "called sam."),
+      ("REF@example.org bob@example.org", "REF@example.org"),
+    )
+    expect is_refused("{other} {players}", 2, words)
+    expect read_file("other/game.json") is none
+    expect run_command("{other} 'Ann <me@ann.org>' 'Bob <me@bob.org>'").exit_code == 0
+  })
+}
+
 // `first_run` has to start a referee on three messages, and kill it. They're answered in two
 // rounds, since the last is held back for a while.
 fn check_recovery(first_run: fn()) {

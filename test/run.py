@@ -76,6 +76,14 @@ def check_two_runs():
     assert second.get_payload(decode=True).startswith(b"Rejected: The move names version 0")
 
 
+def check_refused_players():
+    """`new` leaves no folder behind when it refuses the players."""
+    for players in [["me@ann.org", "me@bob.org"], ["REF@example.org", "bob@example.org"]]:
+        command = [PROGRAM, "new", "refused", "--name", "harbour", "--from", "ref@example.org"]
+        result = subprocess.run(command + players, capture_output=True)
+        assert result.returncode == 2 and not os.path.exists("refused")
+
+
 def check_shutdown():
     """A SIGTERM comes as replies are added, and the host takes them before the next run."""
     inbox = new_game(5, ["Ann", "Bob"])
@@ -164,6 +172,7 @@ def check_largest_game():
 
 
 check_two_runs()
+check_refused_players()
 check_shutdown()
 check_named_pipe()
 check_odd_files()
