@@ -40,6 +40,7 @@ fn game_file(folder: Path) -> Path { "{folder}/game.json" }
 // Fails with `exists` if the folder already has a game.
 pub fn create(folder: Path, setup: Setup) {
   proved require have_own_addresses(setup.players)
+  proved require setup.tells_everyone_apart()
 
   io.make_folders(folder)
   io.save_new(game_file(folder), json.encode(Saved { setup, log: [], pending: Pending {} }))

@@ -61,6 +61,14 @@ pub fn Setup.repeated_address(self) -> Text? {
   none
 }
 
+// This is only asked of a new game. One that was saved without it can still be played.
+pub spec fn Setup.tells_everyone_apart(self) -> Bool {
+  every at, player in @players {
+    not @referee.has_address(player.address)
+      and every earlier in 0..at { not @players[earlier].name.equals_no_case_ascii(player.name) }
+  }
+}
+
 pub fn Setup.seat_of(self, address: Str) -> Seat? {
   claim if result is some(seat) {
     seat < @players.size and @players[seat].has_address(address)
