@@ -20,8 +20,6 @@
   that's sent under the same ID isn't played or answered.
 - **Should a player have to prove who they are?** Here the From line is believed, so one friend could
   move for another. The alternative is a secret word for each player.
-- **Should `new` refuse two players with one name?** Here it doesn't, so me@ann.org and me@bob.org are
-  both "me" unless the host names them, and "me to move" says nothing.
 - **Should one referee run several games?** Here it runs one, and rejects mail that names another.
 
 ## Rules that must always hold
@@ -41,8 +39,9 @@
 - Messages are ruled on in the mailbox's order. A move that comes too early is rejected, not kept.
 - Two messages are the same if they have the same sender and Message-ID. Without a Message-ID, they
   need the same sender, arrival time, date, subject and text.
-- Addresses, game names, labels and cells are compared without regard to ASCII case. A domain such
-  as müller.de is the same as its `xn--` form. Invisible characters in a message's text are ignored.
+- Addresses, names, labels and cells are compared without regard to ASCII case. A domain such as
+  müller.de is the same as its `xn--` form. Invisible characters in a message's text are ignored.
+- A saved game whose players share a name, or have the referee's address, still opens and plays.
 - A message that names two different games, versions or cells is rejected. A Version line that
   isn't just a number doesn't count, and nor does the Claim line of the referee's own form.
 - A move may be anywhere in the sender's own words.

@@ -12,8 +12,12 @@ the host.
     tmp/referee run tmp/harbour --inbox tmp/in.mbox --outbox tmp/out.mbox
 
 `new` saves the game in a folder, and prints the rules and the first board for you to send to the
-players. `--size` chooses a board of 5 to 19 cells a side, in place of 7. `run` carries on wherever
-the game was, and looks for mail every second. To try it, post a move from another terminal:
+players. Each player needs a name of their own, whatever its case, and an address that isn't another's
+or the referee's. A bare address gives the name before its @. `--size` chooses a board of 5 to 19
+cells a side, in place of 7.
+
+`run` carries on wherever the game was, and looks for mail every second. To try it, post a move from
+another terminal:
 
     cat >> tmp/in.mbox <<'END'
     From ann@example.org Thu Jan  7 12:00:00 2027
@@ -84,6 +88,8 @@ Proved of the mail, once a message's sender and move have been read:
 - A new message changes the game exactly when it names this game and a move that's allowed, and its
   sender has the address of the player whose turn it is. Only then does the log show it as accepted.
 - No game is run in which two players share an address.
+- No game is created in which two players share a name, or one has the referee's address. That `new`
+  takes all other players is only tested.
 - A message that names a game is ruled on if it's new, and the log never has two rulings on one.
 - A message that has been fetched is kept until its ruling is saved, even if a save fails.
 - Each new ruling is saved together with exactly one reply, which was composed for that message.

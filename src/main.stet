@@ -56,6 +56,18 @@ fn set_up(folder: Path, addresses: Players, options: NewOptions) {
     fail Failure { exit_code: 2, message: "{address} is listed twice" }
   }
 
+  if chosen.seat_of(chosen.referee.address) is some(seat) {
+    address = chosen.players[seat].address
+    fail Failure { exit_code: 2, message: "{address} is the referee's own address" }
+  }
+
+  if chosen.repeated_name() is some(name) {
+    fail Failure {
+      exit_code: 2,
+      message: "two players are called {name}. Give them names, as in 'Ann <ann@example.org>'",
+    }
+  }
+
   desk.create(folder, chosen) catch e { fail Failure { message: "can't create the game: {e}" } }
   Console.print(wording.invitation(Referee.new(chosen)).trim_end())
 }

@@ -114,9 +114,11 @@ test "players who can't be told apart are refused, and nothing is created" with 
     (players, words) = each(
       ("me@ann.org me@bob.org", "called me. Give them names, as in 'Ann <"),
       ("'Sam <a@example.org>' 'sam <b@example.org>'", "called sam."),
+      ("sam@x.org ann@x.org bob@x.org 'SAM <b@x.org>'", "called SAM."),
       ("REF@example.org bob@example.org", "REF@example.org"),
     )
     expect is_refused("{other} {players}", 2, words)
+    expect is_refused("new other --name g --from r@müller.de a@x.org r@xn--mller-kva.de", 2, "own")
     expect read_file("other/game.json") is none
     expect run_command("{other} 'Ann <me@ann.org>' 'Bob <me@bob.org>'").exit_code == 0
   })

@@ -63,10 +63,25 @@ pub fn Setup.repeated_address(self) -> Text? {
 
 // This is only asked of a new game. One that was saved without it can still be played.
 pub spec fn Setup.tells_everyone_apart(self) -> Bool {
-  every at, player in @players {
-    not @referee.has_address(player.address)
-      and every earlier in 0..at { not @players[earlier].name.equals_no_case_ascii(player.name) }
+  have_own_names(@players) and every player in @players { not @referee.has_address(player.address) }
+}
+
+pub spec fn have_own_names(players: [Person]) -> Bool {
+  every at, player in players {
+    every earlier in 0..at { not players[earlier].name.equals_no_case_ascii(player.name) }
   }
+}
+
+pub fn Setup.repeated_name(self) -> Text? {
+  claim (result is none) == have_own_names(@players)
+
+  for at, player in @players {
+    if @players[..at].any(earlier => earlier.name.equals_no_case_ascii(player.name)) {
+      return player.name
+    }
+  }
+
+  none
 }
 
 pub fn Setup.seat_of(self, address: Str) -> Seat? {
