@@ -12,9 +12,9 @@ the host.
     tmp/referee run tmp/harbour --inbox tmp/in.mbox --outbox tmp/out.mbox
 
 `new` saves the game in a folder, and prints the rules and the first board for you to send to the
-players. Each player needs a name of their own, whatever its case, and an address that isn't another's
-or the referee's. A bare address gives the name before its @. `--size` chooses a board of 5 to 19
-cells a side, in place of 7.
+players. The players' names must differ by more than ASCII case, and a bare address gives the name
+before its @. Each needs an address that isn't another's or the referee's. `--size` chooses a board
+of 5 to 19 cells a side, in place of 7.
 
 `run` carries on wherever the game was, and looks for mail every second. To try it, post a move from
 another terminal:
@@ -60,8 +60,8 @@ Game line that names this game.
 A quoted Version or Claim line is never played. A player whose only Claim line is quoted is told to
 write the move at the top. Quoted text is:
 - A line that's marked with `>`, or an HTML blockquote.
-- All that's below a copy of a header, as in a forward. That's a From line next to a Date or Sent line,
-  in one of the languages in src/request.stet.
+- All that's below a copy of a header, as in a forward. That's a From line next to a Date or Sent
+  line, in one of the languages in src/request.stet.
 - All that's below a line that ends in `wrote:`. But if the next thing, blank lines aside, is marked
   with `>` or is a blockquote, only what's marked is quoted, so a move underneath still counts.
 
@@ -88,8 +88,8 @@ Proved of the mail, once a message's sender and move have been read:
 - A new message changes the game exactly when it names this game and a move that's allowed, and its
   sender has the address of the player whose turn it is. Only then does the log show it as accepted.
 - No game is run in which two players share an address.
-- No game is created in which two players share a name, or one has the referee's address. That `new`
-  takes all other players is only tested.
+- No game is created in which two players share a name, or one has the referee's address. That
+  `new` takes other players is only tested.
 - A message that names a game is ruled on if it's new, and the log never has two rulings on one.
 - A message that has been fetched is kept until its ruling is saved, even if a save fails.
 - Each new ruling is saved together with exactly one reply, which was composed for that message.
@@ -103,8 +103,9 @@ The proofs about saving and writing each cover one check for mail, and stop at a
 
 Only tested:
 - Finding the messages in the incoming mailbox, even while the host rewrites it, reading each one's
-  sender and move, leaving out what it quotes, and telling whether two messages, or two spellings of
-  an address, are the same.
+  sender and move, and telling whether two messages, or two spellings of an address, are the same.
+- Telling quoted text from the sender's own words. So it's only tested that a quoted move is never
+  played, and that a game which is named in a quotation is noticed.
 - That each reply reaches the outgoing mailbox exactly once across a restart, and that finishing an
   attempt recognizes what was already written. The tests try a kill, a power cut and a disk error at
   each point where the simulator offers one in two rounds of replies, one fault at a time.
