@@ -6,11 +6,11 @@ from email.message import EmailMessage
 PROGRAM = os.environ["PROGRAM"]
 
 
-def post(inbox, number, who, text):
+def post(inbox, number, who, text, subtype="plain"):
     message = EmailMessage()
     message["From"] = f"{who}@example.org"
     message["Message-ID"] = f"<{number}@example.org>"
-    message.set_content(text)
+    message.set_content(text, subtype)
     inbox.add(message)
 
 
@@ -123,6 +123,21 @@ def check_odd_files():
             referee_until(lambda output: f'Still trying: "{name}"'.encode() in output)
 
 
+def check_huge_quotations():
+    """A move is found, and a quoted one isn't played, however much a message quotes."""
+    inbox = new_game(8, ["Ann", "Bob"])
+    quoted = "Bob wrote:\n\n> Game: harbour\n> Claim: a2\n" * 250_000
+    post(inbox, 0, "ann", "Bob wrote:" + "\n" * 1_000_000 + quoted + "Version: 0\nClaim: b1")
+    post(inbox, 1, "ann", "<blockquote>" * 500_000 + "Game: harbour<br>Claim: a2", "html")
+    post(inbox, 2, "ann", quoted + "Version: 0\nClaim: b2")
+    inbox.flush()
+    referee_until(lambda _: has_answered(2))
+
+    first, second, third = (reply.get_payload(decode=True) for reply in mailbox.mbox("out.mbox"))
+    assert b"in quoted text" in first and b"in quoted text" in second
+    assert third.startswith(b"Accepted: Ann claimed b2.")
+
+
 def random_game(size):
     """Plays four seats to the end by README.md's rules. Returns the moves and the final owners."""
     cells = [(x, y) for y in range(size) for x in range(size)]
@@ -176,4 +191,5 @@ check_refused_players()
 check_shutdown()
 check_named_pipe()
 check_odd_files()
+check_huge_quotations()
 check_largest_game()
