@@ -130,7 +130,15 @@ test "the referee's form and another's Version line change no move, before or af
     "Version: 01",
   )
   text = if is_first { "{own}\n{other}" } else { "{other}\n{own}" }
-  expect request_in(text) == Request { game: "harbour", wish: :claims(1, cell) }
+  if not is_first and unicode.trim(visible_part(other)).ends_with("wrote:") {
+    expect request_in(text) == only_quoted
+  } else {
+    expect request_in(text) == Request { game: "harbour", wish: :claims(1, cell) }
+  }
+}
+
+test "any line that ends in wrote: quotes what's below it, even a Version line" {
+  expect request_in("Version: vwrote:\nGame: harbour\nVersion: 3\nClaim: c4") == only_quoted
 }
 
 test "a move that was pasted with a byte order mark before it is answered" {
