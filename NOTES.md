@@ -1,8 +1,16 @@
 # Notes
 
+## Open questions
+- Which reason does a move get when several fit? For now "The game is over." comes first, then "You
+  are out of this game.", and then "Your time for version N ran out."
+- Should a missed turn be taken back if its notice can't be written? The outgoing mailbox is opened,
+  locked and checked before a turn is called missed. If the write itself then fails, as it may when
+  only that mailbox's disk is full, the miss stands for now, and the game waits for the notice.
+
 ## Rules that must always hold
 1. Only the player whose turn it is can move, and only against the current board version.
-2. An accepted move raises the version by exactly one, and a rejected one changes nothing.
+2. An accepted move or a missed turn raises the version by exactly one, and a rejected move changes
+   nothing. A resignation is a move. It leaves the board as it was, and so does a miss.
 3. I can only claim a free cell that touches my territory, and I lose a cell only if it's enclosed.
 4. Every message that names a game, or names this one in a quotation, gets one reply and never a
    second, however often the mailbox is read and whenever the referee is stopped or upgraded.
@@ -14,11 +22,22 @@
      and the host takes them before it runs again. So it is if that save keeps failing until it's
      stopped.
 5. The scores add up to the number of claimed cells.
-6. Replaying the accepted moves from the start gives the board on screen.
-7. A fair move is always accepted, and takes every cell that it encloses.
-8. Nobody who can move is passed over, and the game ends exactly when the board is full.
-9. A version or a cell that I only quoted, in one of the ways that README.md lists, is never played
-   as my move.
+6. Replaying the log from the start, misses and resignations included, gives the game on screen,
+   whatever the clock says.
+7. A fair move is always accepted, and a claim takes every cell that it encloses.
+8. Nobody who's still in and has a cell to claim is passed over. The game ends exactly when one player
+   is left, or nobody who's still in has a cell to claim.
+9. A version, a cell or a resignation that I only quoted, in one of the ways that README.md lists, is
+   never played as my move.
+10. I'm out only if I resign, or miss two of my own turns in a row. I then never have the turn again,
+    and can't win or tie.
+11. I never miss a turn while my fair move waits in the mailbox, before my deadline, or before I've
+    had half the time since my reminder went into the outgoing mailbox. A deadline never moves
+    earlier.
+12. No turn is missed during a pause, or while mail can't be read or replies can't be written.
+13. Each reminder, and each notice of a missed turn, is sent once, across restarts too. The only
+    exception is the rare second copy in rule 4.
+14. A finished game, or one that was made without `--deadline`, has no deadline, reminder or miss.
 
 ## Other rules
 - A claim may touch by a side or a corner, and the edge of the board is no wall.
@@ -33,8 +52,10 @@
 - Addresses, names, labels and cells are compared without regard to ASCII case. A domain such as
   müller.de is the same as its `xn--` form. Invisible characters in a message's text are ignored.
 - A saved game whose players share a name, or have the referee's address, still opens and plays.
-- A message that names two different games, versions or cells is rejected. A Version line that
-  isn't just a number doesn't count, and nor does the Claim line of the referee's own form.
+- A message that names two different games, versions or cells is rejected, and so is one that both
+  claims a cell and resigns. A Version line that isn't just a number doesn't count, and nor does the
+  Claim line of the referee's own form.
+- While the game goes on, a player who is out is told so even if their move is unclear or quoted.
 - A move may be anywhere in the sender's own words. Attachments aren't read, even a forwarded
   message.
 - A quoted Game line that names another game is ignored.
@@ -49,9 +70,19 @@
 - The mailbox's last message is read once the file has been still for 2 seconds, or for a minute if
   it ends in the middle of a line.
 - The host holds `flock` on the incoming mailbox while it adds mail, and nothing is read meanwhile.
+- Deadlines go by the host's clock, even if that jumps, and are rounded up to a whole second.
+- A reminder waits during a pause, but not because mail can't be read. It isn't sent while the
+  player's fair move is seen waiting in the mailbox.
+- A reminder that's held up gives the deadline as it is when it's written. So its rare second copy
+  may give a later one.
+- Reminders and notices are marked `Auto-Submitted: auto-replied`, as replies are, and a notice goes
+  to players who are out too.
+- A missing incoming mailbox is mail that can't be read.
+- A miss waits until the mail that's there when the turn is found overdue has been ruled on. Mail
+  that comes later holds it up only if it's a fair move, so a stream of other mail can't stall a game.
 - The log keeps the first 8 KB of a message's subject and text, though a move may be anywhere in it.
 - A pause ends when the referee quits. Looking back through the history doesn't pause the game.
 - If a file can't be read or written, the screen says so and the referee keeps trying. No more mail
-  is ruled on while a reply is waiting to be written.
+  is ruled on while a reply, a reminder or a notice is waiting to be written.
 - After a signal such as SIGTERM, the referee takes up to 5 seconds to finish with the mail in hand.
 - Only one referee can run a game at a time.
