@@ -168,3 +168,31 @@ test "a saved game still plays if its players share a name, or one has the refer
   desk.catch_up()
   expect answers() == ["1 Accepted: Ann claimed b2.", "2 Accepted: Ann claimed d4."]
 }
+
+// What the referee saved before it had deadlines or resigning, once Ann had claimed b2.
+const first_format = `{"setup":{"name":"harbour","side":7,`
+  + `"referee":{"name":"referee","address":"referee@example.org"},`
+  + `"players":[{"name":"Ann","address":"ann@example.org"},`
+  + `{"name":"Bob","address":"bob@example.org"}]},`
+  + `"log":[{"key":"19105558ef1451f2ebd94d815bc57cae","judged_at":"2027-01-07T14:29:14.076568Z",`
+  + `"sender":"ann@example.org","subject":"my move","text":"Game: harbour\nVersion: 0\nClaim: b2",`
+  + `"verdict":{"accepted":{"seat":0,"version":0,"cell":{"column":1,"row":1}}},"version":1}],`
+  + `"pending":{"replies":[]}}`
+
+fn old_desk() -> Desk {
+  io.make_folders("game")
+  io.save("game/game.json", first_format)
+  post(1, "ann", move_text(0, "b2"))
+  Desk.open("game", "in", "out")
+}
+
+test "a game that was saved in the first format plays on, and answers nothing again" {
+  var desk = old_desk()
+  post(2, "bob", move_text(1, "f6"))
+  desk.catch_up()
+  expect answers() == ["2 Accepted: Bob claimed f6."] and desk.referee.game.scores(2) == [2, 2]
+
+  game = copy desk.referee.game
+  _ = take desk
+  expect Desk.open("game", "in", "out").referee.game == game
+}
