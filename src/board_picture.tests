@@ -3,7 +3,7 @@ import ./samples { referee_after }
 fn picture(size: (Int, Int)) -> List<Text> {
   game = referee_after("b2 d4").game
   var frame = Frame.new(size)
-  draw(edit frame, game.current(), game.moves[1].cell)
+  draw(edit frame, game.current(), game.moves[1].cell())
   frame.text().lines().map(line => line.trim_end())
 }
 

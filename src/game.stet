@@ -1,13 +1,53 @@
 // The course of a game: whose turn it is, which moves are accepted, and every version of the board.
+import json { Json }
 import ./board { Board, Cell, PlayerCount, Seat, Side, is_full_or_has_move }
 
+pub type Action = claims(Cell) | resigns
+
 // `version` is the version of the board that the move was made against.
-pub data Move { seat: Seat, version: Size, cell: Cell }
+pub data Move { seat: Seat, version: Size, action: Action }
 
-pub type Foul = game_over | wrong_version | out_of_turn | off_board | taken | not_touching
+pub Move is Json {
+  version = 2
+  fn upgrade(take old: MoveV1) -> Move {
+    Move { seat: old.seat, version: old.version, action: :claims(old.cell) }
+  }
+}
 
-// `turn` is none once the game is over.
-pub data Position { board: Board, turn: Seat? }
+// A move as it was saved when every move was a claim.
+data MoveV1 { seat: Seat, version: Size, cell: Cell }
+
+pub MoveV1 is Json
+
+pub fn Move.cell(self) -> Cell? {
+  if @action is :claims(cell) { cell } else { none }
+}
+
+pub type Foul =
+  | game_over
+  | player_out
+  | wrong_version
+  | out_of_turn
+  | off_board(Cell)
+  | taken(Cell)
+  | not_touching(Cell)
+
+pub type Status = playing | out
+
+// `turn` is none once the game is over. A seat that has no player is out from the start.
+pub data Position { board: Board, turn: Seat?, statuses: [Status; 4] }
+
+pub fn Position.is_out(self, seat: Seat) -> Bool { @statuses[seat] is :out }
+
+pub spec fn Position.allows(self, move: Move) -> Bool {
+  @turn == move.seat and if move.action is :claims(cell) { @board.allows(cell, move.seat) }
+}
+
+pub spec fn Position.board_after(self, move: Move) -> Board {
+  require @allows(move)
+
+  if move.action is :claims(cell) { @board.after_claim(cell, move.seat) } else { @board }
+}
 
 // `positions[n]` is version n, and `moves[n]` is the move that was accepted against it.
 pub type Game {
@@ -17,8 +57,7 @@ pub type Game {
   pub readonly positions: List<Position>,
 } where positions.size == moves.size + 1
   // Each move was made in turn, against the version that was then current, and on an allowed cell.
-  claim every n, move in @moves { move.version == n and @positions[n].turn == move.seat }
-  claim every n, move in @moves { @positions[n].board.allows(move.cell, move.seat) }
+  claim every n, move in @moves { move.version == n and @positions[n].allows(move) }
 
   // Each version is what replaying the accepted moves from the start gives.
   claim @positions[0] == opening(@side, @player_count)
@@ -26,26 +65,28 @@ pub type Game {
     @positions[n + 1] == @positions[n].after(move, @player_count)
   }
 
-  // Only the players hold cells, or have the turn.
+  // Only the players hold cells, have the turn or are in the game.
   claim every position in @positions { position.is_for(@player_count) }
 
-  // The first seat starts, and then each move passes the turn to the next seat that has a move.
+  // The first seat starts, and then each move passes the turn to the next seat that can play.
   claim @positions[0].turn == 0
   claim every n, move in @moves {
     @positions[n + 1].passes_nobody_over(move.seat, @player_count)
   }
 
-  // The game is over exactly when the board is full, and never waits for a player who can't move.
-  claim every position in @positions { position.goes_on_until_full() }
+  // The game ends just when it should, and never waits for a player who is out or has no cell.
+  claim every position in @positions { position.goes_on_until_decided(@player_count) }
 
-  // Each move uses up a free cell, so no game goes on for ever.
-  claim @moves.size + @player_count <= @positions[@moves.size].board.claimed_count()
+  // Each claim uses up a free cell.
+  claim @moves.count(move => move.action is :claims(_)) + @player_count
+    <= @positions[@moves.size].board.claimed_count()
+
+spec fn Position.can_play(self, seat: Seat) -> Bool { not @is_out(seat) and @board.has_move(seat) }
 
 spec fn Position.passes_nobody_over(self, last: Seat, player_count: PlayerCount) -> Bool {
   every seat in 0..player_count {
-    if @board.has_move(seat) {
-      @turn is some(turn)
-        and places_after(last, turn, player_count) <= places_after(last, seat, player_count)
+    if @can_play(seat) and @turn is some(turn) {
+      places_after(last, turn, player_count) <= places_after(last, seat, player_count)
     }
   }
 }
@@ -55,12 +96,18 @@ spec fn places_after(last: Int, seat: Int, player_count: Int) -> Int {
   if seat > last { seat - last } else { seat - last + player_count }
 }
 
-spec fn Position.goes_on_until_full(self) -> Bool {
-  (@turn is none) == @board.is_full() and if @turn is some(seat) { @board.has_move(seat) }
+spec fn Position.goes_on_until_decided(self, player_count: PlayerCount) -> Bool {
+  left = @statuses.count(status => status is not :out)
+  left >= 1
+    and (@turn is none) == (left == 1 or every seat in 0..player_count { not @can_play(seat) })
+    and (if left == player_count { (@turn is none) == @board.is_full() })
+    and if @turn is some(seat) { @can_play(seat) }
 }
 
-spec fn Position.is_for(self, player_count: Int) -> Bool {
-  (@turn else 0) < player_count and every owner in @board.owners { (owner else 0) < player_count }
+spec fn Position.is_for(self, player_count: PlayerCount) -> Bool {
+  (@turn else 0) < player_count
+    and (every seat in player_count..4 { @is_out(seat) })
+    and every owner in @board.owners { (owner else 0) < player_count }
 }
 
 pub fn Game.new(side: Side, player_count: PlayerCount) -> Game {
@@ -68,7 +115,9 @@ pub fn Game.new(side: Side, player_count: PlayerCount) -> Game {
 }
 
 fn opening(side: Side, player_count: PlayerCount) -> Position {
-  Position { board: Board.new(side, player_count), turn: 0 }
+  var statuses = [Status.out; 4]
+  for seat in 0..player_count { statuses[seat] = :playing }
+  Position { board: Board.new(side, player_count), turn: 0, statuses }
 }
 
 pub fn Game.version(self) -> Size { @moves.size }
@@ -85,17 +134,17 @@ pub fn Game.play(edit self, move: Move) -> Foul? {
   claim (result is none)
     == (before.turn == move.seat
       and move.version == old @version()
-      and before.board.has(move.cell)
-      and before.board.owner(move.cell) is none
-      and before.board.touches(move.cell, move.seat))
+      and if move.action is :claims(cell) {
+        before.board.has(cell)
+          and before.board.owner(cell) is none
+          and before.board.touches(cell, move.seat)
+      })
+
   claim if result is none {
     @version() == old @version() + 1 and @moves == old @moves + [move]
   }
 
-  claim if result is none {
-    @current().board == before.board.after_claim(move.cell, move.seat)
-  }
-
+  claim if result is none { @current().board == before.board_after(move) }
   claim if result is not none { self == old self }
   claim @side == old @side and @player_count == old @player_count
 
@@ -108,42 +157,53 @@ pub fn Game.play(edit self, move: Move) -> Foul? {
 
 // The version comes before the turn, since a player with an old board can't know whose turn it is.
 fn Game.foul(self, move: Move) -> Foul? {
-  Position { board, turn } = @current()
+  Position { board, turn, .. } = @current()
   if turn is none { return :game_over }
+  if move.seat < @player_count and @current().is_out(move.seat) { return :player_out }
   if move.version != @version() { return :wrong_version }
   if turn != move.seat { return :out_of_turn }
-  if not board.has(move.cell) { return :off_board }
-  if board.owner(move.cell) is not none { return :taken }
-  if not board.touches(move.cell, move.seat) { return :not_touching }
+  cell = try move.cell()
+  if not board.has(cell) { return :off_board(cell) }
+  if board.owner(cell) is not none { return :taken(cell) }
+  if not board.touches(cell, move.seat) { return :not_touching(cell) }
   none
 }
 
 fn Position.after(self, move: Move, player_count: PlayerCount) -> Position {
-  require @board.has(move.cell)
+  require if move.action is :claims(cell) { @board.has(cell) }
   claim never panics
   claim terminates
-  claim if @is_for(player_count) and move.seat < player_count {
-    result.passes_nobody_over(move.seat, player_count) and result.goes_on_until_full()
+  claim if @is_for(player_count) and @goes_on_until_decided(player_count) and @allows(move) {
+    result.passes_nobody_over(move.seat, player_count)
+      and result.goes_on_until_decided(player_count)
   }
 
-  board = @board.after_claim(move.cell, move.seat)
-  proof is_full_or_has_move(board, move.cell)
-  Position { board, turn: next_turn(board, move.seat, player_count) }
+  var board = copy @board, statuses = @statuses
+  match move.action {
+    :claims(cell) => {
+      board = board.after_claim(cell, move.seat)
+      proof is_full_or_has_move(board, cell)
+    }
+    :resigns => statuses[move.seat] = :out
+  }
+
+  Position { turn: next_turn(board, statuses, move.seat, player_count), board, statuses }
 }
 
-// A player with nothing to claim is passed over.
-fn next_turn(board: Board, last: Seat, player_count: PlayerCount) -> Seat? {
+// A player who is out, or has nothing to claim, is passed over.
+fn next_turn(board: Board, statuses: [Status; 4], last: Seat, player_count: PlayerCount) -> Seat? {
+  if statuses.count(status => status is not :out) == 1 { return none }
   for step in 1..=player_count {
     seat = (last + step) % player_count
-    if board.can_move(seat) { return seat }
+    if statuses[seat] is not :out and board.can_move(seat) { return seat }
   }
 
   none
 }
 
-// How many cells changed hands in the move against this version, besides the one that it claimed.
+// How many cells changed hands in the claim against this version, besides the one that it named.
 pub fn Game.enclosed_by(self, version: Size) -> Size {
-  require version < @version()
+  require version < @version(), @moves[version].action is :claims(_)
 
   seat = @moves[version].seat
   @positions[version + 1].board.score(seat) - @positions[version].board.score(seat) - 1
@@ -159,13 +219,16 @@ pub fn Game.scores(self, version: Size) -> List<Size> {
   @positions[version].board.scores(@player_count)
 }
 
-// The seats that have the highest score.
+// Of the seats that are still in, those that have the highest score.
 pub fn Game.leaders(self) -> List<Seat> {
   spec board = @current().board
   claim every seat: Seat {
     result.count_of(seat)
       == if seat < @player_count
-          and (every other in 0..@player_count { board.score(other) <= board.score(seat) }) {
+          and not @current().is_out(seat)
+          and (every other in 0..@player_count {
+            @current().is_out(other) or board.score(other) <= board.score(seat)
+          }) {
             1
           } else {
             0
@@ -173,9 +236,13 @@ pub fn Game.leaders(self) -> List<Seat> {
   }
 
   scores = @scores(@version())
-  var seats = List<Seat>()
+  var best = 0, seats = List<Seat>()
   for seat, score in scores {
-    if score == scores.max() { seats.push(seat) }
+    if not @current().is_out(seat) { best = max(best, score) }
+  }
+
+  for seat, score in scores {
+    if score == best and not @current().is_out(seat) { seats.push(seat) }
   }
 
   seats

@@ -1,12 +1,17 @@
 import random
 
 fn move_of(seat: Seat, version: Size, name: Str) -> Move {
-  Move { seat, version, cell: Cell.parse(name) else panic("{name} isn't a cell") }
+  action: Action = match name {
+    "resign" => :resigns
+    else => :claims(Cell.parse(name) else panic("{name} isn't a cell"))
+  }
+
+  Move { seat, version, action }
 }
 
-// Plays these cells on a small board, each for whoever has the turn.
-fn game_after(names: Str) -> Game {
-  var game = Game.new(5, 2)
+// Plays these moves on a small board, each for whoever has the turn.
+fn game_after(names: Str, player_count: PlayerCount = 2) -> Game {
+  var game = Game.new(5, player_count)
   for name in names.words() {
     seat = game.current().turn else panic("the game is over")
     expect game.play(move_of(seat, game.version(), name)) is none
@@ -24,9 +29,9 @@ test "each foul is named, and changes nothing" {
   var game = game_after("b2 d4")
   expect game.play(move_of(0, each(0, 1, 3), "c3")) == :wrong_version
   expect game.play(move_of(each(1, 2), 2, "c3")) == :out_of_turn
-  expect game.play(move_of(0, 2, each("f1", "a6"))) == :off_board
-  expect game.play(move_of(0, 2, each("b2", "d4"))) == :taken
-  expect game.play(move_of(0, 2, "d2")) == :not_touching
+  expect game.play(move_of(0, 2, each("f1", "a6"))) is some(:off_board(_))
+  expect game.play(move_of(0, 2, each("b2", "d4"))) is some(:taken(_))
+  expect game.play(move_of(0, 2, "d2")) is some(:not_touching(_))
   expect game == game_after("b2 d4")
 }
 
@@ -52,7 +57,12 @@ test "a random game keeps the rules to its end" (player_count: PlayerCount, seed
   while game.current().turn is some(turn) {
     before = copy game
     cell = Cell { column: rng.below(7), row: rng.below(7) }
-    move = Move { seat: rng.below(4), version: game.version() + rng.below(2), cell }
+    move = Move {
+      seat: rng.below(4),
+      version: game.version() + rng.below(2),
+      action: :claims(cell),
+    }
+
     if game.play(move) is none {
       expect move.seat == turn and move.version == before.version()
       expect game.version() == before.version() + 1
@@ -68,4 +78,30 @@ test "a random game keeps the rules to its end" (player_count: PlayerCount, seed
   var replay = Game.new(6, player_count)
   for move in game.moves { expect replay.play(move) is none }
   expect replay == game
+}
+
+test "a resignation leaves the board alone, and the last player left wins whatever the score" {
+  var game = game_after("b2 d4 c3")
+  expect game.play(move_of(0, 3, "resign")) == :out_of_turn
+  expect game.play(move_of(1, 2, "resign")) == :wrong_version
+
+  game = game_after("b2 d4 c2 c3 b3 e4 d3 d5 c4 e3 resign")
+  expect game.current().board == game.positions[10].board and game.scores(11) == [7, 5]
+  expect game.current().turn is none and game.leaders() == [1]
+  expect game.play(move_of(each(0, 1), 11, "e2")) == :game_over
+}
+
+test "a player who is out is passed over, and can't win or tie" {
+  var game = game_after("b2 d4 d2 c2 e4 resign", 3)
+  expect game.current().turn == 0 and game.leaders() == [0, 1]
+  expect game.play(move_of(2, each(5, 6), each("e2", "resign"))) == :player_out
+  expect game_after("b2 d4 d2 c2 e4 resign a2 d5", 3).current().turn == 0
+  expect game_after("b2 d4 d2 resign", 3).leaders() == [1, 2]
+  expect game_after("b2 resign resign", 3).leaders() == [0]
+  expect game_after("b2 resign d2 resign", 3).leaders() == [2]
+}
+
+test "the cells of a player who is out still count, and can be enclosed" {
+  game = game_after("b2 d4 d2 c2 e4 c3 b3 d5 resign d3 c5 c4", 3)
+  expect game.scores(11)[2] == 3 and game.scores(12)[2] == 2 and game.enclosed_by(11) == 1
 }

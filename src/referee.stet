@@ -127,7 +127,7 @@ pub fn Referee.judge(edit self, letter: Letter, now: Moment) -> Entry? {
       and Request.find(letter, @setup.name) is some(Request { game, wish: :claims(version, cell) })
       and game == @setup.name
       and version == (old @game).version()
-      and @game.moves == old @game.moves + [Move { seat: turn, version, cell }]
+      and @game.moves == old @game.moves + [Move { seat: turn, version, action: :claims(cell) }]
   }
 
   // A fair move in a new message is always accepted.
@@ -140,7 +140,7 @@ pub fn Referee.judge(edit self, letter: Letter, now: Moment) -> Entry? {
       and game == @setup.name
       and version == (old @game).version()
       and before.board.allows(cell, turn) {
-    result?.verdict == :accepted(Move { seat: turn, version, cell })
+    result?.verdict == :accepted(Move { seat: turn, version, action: :claims(cell) })
       and @game.version() == version + 1
       and @game.current().board == before.board.after_claim(cell, turn)
   }
@@ -183,7 +183,7 @@ fn rule_on(edit game: Game, setup: Setup, sender: Str?, request: Request) -> Ver
   match request.wish {
     :unclear(flaw) => :rejected(explain_flaw(flaw))
     :claims(version, cell) => {
-      move = Move { seat, version, cell }
+      move = Move { seat, version, action: :claims(cell) }
       foul = game.play(move) else return :accepted(move)
       :rejected(explain_foul(foul, move, game, setup))
     }
@@ -199,17 +199,17 @@ table explain_flaw(flaw: Flaw) -> Text {
 }
 
 fn explain_foul(foul: Foul, move: Move, game: Game, setup: Setup) -> Text {
-  cell = move.cell.name()
   match foul {
     :game_over => "The game is over."
+    :player_out => "You are out of this game."
     :wrong_version =>
       "The move names version {move.version}, but the board is at version {game.version()}."
     :out_of_turn => {
       turn = game.current().turn else panic("only a game that's going on has turns")
       "It's {setup.players[turn].name}'s turn."
     }
-    :off_board => "{cell} isn't on the board."
-    :taken => "{cell} is already claimed."
-    :not_touching => "{cell} doesn't touch your territory."
+    :off_board(cell) => "{cell.name()} isn't on the board."
+    :taken(cell) => "{cell.name()} is already claimed."
+    :not_touching(cell) => "{cell.name()} doesn't touch your territory."
   }
 }

@@ -71,7 +71,9 @@ pub fn random_referee(side: Side, player_count: PlayerCount, count: Size, seed: 
 pub fn replayed_marks(played: Referee, count: Size) -> Text {
   var replay = Board.new(played.setup.side, played.setup.players.size)
   for entry in played.log[..count] {
-    if entry.verdict is :accepted(move) { replay = replay.after_claim(move.cell, move.seat) }
+    if entry.verdict is :accepted(move) and move.action is :claims(cell) {
+      replay = replay.after_claim(cell, move.seat)
+    }
   }
 
   replay.owners.map(owner => ["X", "O", "#", "%", "."][owner else 4]).join("")

@@ -3,6 +3,7 @@ import time
 import extra/term_ui as ui
 import extra/tui { Run, Style }
 import ./board_picture
+import ./game { Game, Move }
 import ./referee { Entry, Referee, moves_in }
 import ./wording
 
@@ -89,7 +90,7 @@ fn View.pause_and_quit_keys(edit self) {
 }
 
 fn board_panel(referee: Referee, version: Size) {
-  latest = referee.game.moves.get(version - 1)?.cell
+  latest = referee.game.moves[..version].filter_map(move => move.cell()).last()
   out_of = if version < referee.game.version() { " of {referee.game.version()}" } else { "" }
   ui.panel("Version {version}{out_of}: {referee.setup.name}", width: :fill, () => {
     ui.canvas(
@@ -134,21 +135,28 @@ fn log_row(referee: Referee, row: Size) {
   entry = referee.log.get(row - 1) else return ui.label("  0   The game began")
   match entry.verdict {
     :accepted(move) => {
-      enclosed = referee.game.enclosed_by(move.version)
-      gain = if enclosed > 0 { "+{enclosed}" } else { "" }
+      name = referee.setup.players[move.seat].name
       ui.styled_text(
         [
           Run { text: "{entry.version} ".pad_start(4) },
           Run { text: wording.mark(move.seat), style: board_picture.style_of(move.seat) },
-          Run {
-            text: " {move.cell.name().pad_end(3)} {gain.pad_end(4)} {referee.setup.players[move.seat].name}",
-          },
+          Run { text: " {summary_of(move, referee.game).pad_end(8)} {name}" },
         ],
         wraps: false,
       )
     }
     :rejected(_) =>
       ui.label("    ! rejected {entry.sender else "(no sender)"}", style: Style { dim: true })
+  }
+}
+
+fn summary_of(move: Move, game: Game) -> Text {
+  match move.action {
+    :claims(cell) => {
+      enclosed = game.enclosed_by(move.version)
+      if enclosed > 0 { "{cell.name().pad_end(3)} +{enclosed}" } else { cell.name() }
+    }
+    :resigns => "resigned"
   }
 }
 

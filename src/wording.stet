@@ -37,12 +37,14 @@ pub fn standing(referee: Referee, version: Size) -> Text {
 // The move that was accepted against this version.
 pub fn account_of_move(referee: Referee, version: Size) -> Text {
   move = referee.game.moves[version]
-  account = "{referee.setup.players[move.seat].name} claimed {move.cell.name()}"
-  enclosed = referee.game.enclosed_by(version)
-  if enclosed == 0 {
-    account
-  } else {
-    "{account} and enclosed {enclosed.with_noun("cell", "cells")}"
+  name = referee.setup.players[move.seat].name
+  match move.action {
+    :claims(cell) => {
+      enclosed = referee.game.enclosed_by(version)
+      gain = if enclosed > 0 { " and enclosed {enclosed.with_noun("cell", "cells")}" } else { "" }
+      "{name} claimed {cell.name()}{gain}"
+    }
+    :resigns => "{name} resigned"
   }
 }
 

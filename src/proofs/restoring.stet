@@ -6,8 +6,7 @@ spec fn Referee.can_replay(self, entry: Entry) -> Bool {
     and if entry.move() is some(move) {
       entry.version == @game.version() + 1
         and move.version == @game.version()
-        and @game.current().turn == move.seat
-        and @game.current().board.allows(move.cell, move.seat)
+        and @game.current().allows(move)
     } else {
       entry.version == @game.version()
     }
