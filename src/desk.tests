@@ -196,3 +196,17 @@ test "a game that was saved in the first format plays on, and answers nothing ag
   _ = take desk
   expect Desk.open("game", "in", "out").referee.game == game
 }
+
+test "a game that was saved in the first format sends no mail of its own, and can be resigned" {
+  var desk = old_desk()
+  desk.catch_up()
+  _ = tasks.sleep(100 * 24h)
+  desk.catch_up()
+  expect not io.exists("out")
+
+  post(2, "bob", move_text(1, "resign"))
+  desk.catch_up()
+  expect answers() == ["2 Accepted: Bob resigned."]
+  expect io.read_text("out").contains("Version 2. Game over: Ann wins.")
+  expect not io.read_text("out").contains("deadline")
+}

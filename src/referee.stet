@@ -124,10 +124,10 @@ pub fn Referee.judge(edit self, letter: Letter, now: Moment) -> Entry? {
     (old @game).current().turn is some(turn)
       and letter.sender is some(sender)
       and @setup.players[turn].has_address(sender.as_str())
-      and Request.find(letter, @setup.name) is some(Request { game, wish: :claims(version, cell) })
+      and Request.find(letter, @setup.name) is some(Request { game, wish: :moves(version, action) })
       and game == @setup.name
       and version == (old @game).version()
-      and @game.moves == old @game.moves + [Move { seat: turn, version, action: :claims(cell) }]
+      and @game.moves == old @game.moves + [Move { seat: turn, version, action }]
   }
 
   // A fair move in a new message is always accepted.
@@ -136,13 +136,13 @@ pub fn Referee.judge(edit self, letter: Letter, now: Moment) -> Entry? {
       and before.turn is some(turn)
       and letter.sender is some(sender)
       and @setup.players[turn].has_address(sender.as_str())
-      and Request.find(letter, @setup.name) is some(Request { game, wish: :claims(version, cell) })
+      and Request.find(letter, @setup.name) is some(Request { game, wish: :moves(version, action) })
       and game == @setup.name
       and version == (old @game).version()
-      and before.board.allows(cell, turn) {
-    result?.verdict == :accepted(Move { seat: turn, version, action: :claims(cell) })
+      and before.allows(Move { seat: turn, version, action }) {
+    result?.verdict == :accepted(Move { seat: turn, version, action })
       and @game.version() == version + 1
-      and @game.current().board == before.board.after_claim(cell, turn)
+      and @game.current().board == before.board_after(Move { seat: turn, version, action })
   }
 
   // The entry tells the truth about what happened to the game.
@@ -181,14 +181,18 @@ fn rule_on(edit game: Game, setup: Setup, sender: Str?, request: Request) -> Ver
   address = sender else return :rejected("The message isn't from a single, valid address.")
   seat = setup.seat_of(address) else return :rejected("{address} isn't playing in this game.")
   match request.wish {
+    :unclear(_) if game.current().turn is not none and game.current().is_out(seat) =>
+      :rejected(you_are_out)
     :unclear(flaw) => :rejected(explain_flaw(flaw))
-    :claims(version, cell) => {
-      move = Move { seat, version, action: :claims(cell) }
+    :moves(version, action) => {
+      move = Move { seat, version, action }
       foul = game.play(move) else return :accepted(move)
       :rejected(explain_foul(foul, move, game, setup))
     }
   }
 }
+
+const you_are_out = "You are out of this game."
 
 table explain_flaw(flaw: Flaw) -> Text {
   :no_version  => `The move names no board version. It needs a line such as "Version: 3".`
@@ -201,7 +205,7 @@ table explain_flaw(flaw: Flaw) -> Text {
 fn explain_foul(foul: Foul, move: Move, game: Game, setup: Setup) -> Text {
   match foul {
     :game_over => "The game is over."
-    :player_out => "You are out of this game."
+    :player_out => you_are_out
     :wrong_version =>
       "The move names version {move.version}, but the board is at version {game.version()}."
     :out_of_turn => {

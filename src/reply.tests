@@ -1,4 +1,4 @@
-import ./samples { email, harbour, letter_of, move_text, noon, referee_after }
+import ./samples { email, harbour, letter_of, move_text, noon, referee_after, with_cy }
 import ./setup { Person, Setup }
 
 // The reply to this message, once Ann has claimed b2.
@@ -140,4 +140,39 @@ test "whatever its headers hold, a message that names a game gets one reply" (
     Game: x{spell(subject).repeat(times)}
     """)
   expect read_back(reply).text.starts_with("Rejected") and read_back(reply).is_automatic_reply
+}
+
+fn answer(edit played: Referee, who: Str, cell: Str) -> Text {
+  received = letter_of(email(played.log.size, who, move_text(played.game.version(), cell)))
+  entry = played.judge(received, noon) else panic("it names a game")
+  Reply.compose(played, received, entry).text
+}
+
+test "a player resigns in their turn, and the others are told" {
+  var played = referee_after("b2 f6", Setup { ..harbour(), side: 7 })
+  expect read_back(answer(edit played, "bob", "resign")).text
+    .starts_with("Rejected: It's Ann's turn.")
+
+  reply = answer(edit played, "ann", "Resign")
+  expect reply.contains("\nCc: Bob <bob@example.org>\n")
+  expect read_back(reply).text.starts_with("Accepted: Ann resigned.\n")
+  expect read_back(reply).text
+    .ends_with("\nX Ann: 2 (out)\nO Bob: 2\n\nVersion 3. Game over: Bob wins.")
+  expect answer(edit played, "ann", "c3").contains("Rejected: The game is over.")
+}
+
+test "a game goes on without a player who is out, and may end with a cell free" {
+  var played = referee_after("b1 d5 d1 c1 c5 d2 a2 b5 d3 b2 a5 e3 c2 e4 resign", with_cy(harbour()))
+  expect read_back(answer(edit played, "cy", each("e2", "anywhere"))).text
+    .starts_with("Rejected: You are out of this game.\n\nVersion 15. Ann to move")
+
+  for n, cell in ["a3", "d4", "b3", "c4", "c3", "b4"] {
+    expect answer(edit played, ["ann", "bob"][n % 2], cell).contains("Accepted")
+  }
+
+  reply = answer(edit played, "ann", "a4")
+  expect reply.contains("Cc: Bob <bob@example.org>") and reply.contains("Cy <cy@example.org>")
+  expect reply.contains("\n 2 X X X # .\n")
+  expect read_back(reply).text
+    .ends_with("\nX Ann: 10\nO Bob: 9\n# Cy: 5 (out)\n\nVersion 22. Game over: Ann wins.")
 }

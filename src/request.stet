@@ -3,12 +3,15 @@
 //     Game: harbour
 //     Version: 3
 //     Claim: c4
+//
+// To give up, they write `resign` in place of the cell.
 import unicode
 import ./board { Cell }
+import ./game { Action }
 import ./letter { Letter }
 
 pub data Request { game: Text, wish: Wish }
-pub type Wish = claims(version: Size, cell: Cell) | unclear(Flaw)
+pub type Wish = moves(version: Size, action: Action) | unclear(Flaw)
 pub type Flaw = no_version | no_cell | conflicting | only_quoted
 
 // Returns none if the letter names no game. `[own_game]` in the subject, or a quoted Game line that
@@ -48,8 +51,12 @@ fn wish_in(lines: [Str]) -> Wish {
   cells = cells_in(lines)
   if Set.of(versions).size > 1 or Set.of(cells).size > 1 { return :unclear(:conflicting) }
   version = versions.first() else return :unclear(:no_version)
-  cell = Cell.parse(cells.first() else "") else return :unclear(:no_cell)
-  :claims(Size.of(version) else return :unclear(:no_version), cell)
+  action = action_named(cells.first() else "") else return :unclear(:no_cell)
+  :moves(Size.of(version) else return :unclear(:no_version), action)
+}
+
+fn action_named(name: Str) -> Action? {
+  if name == "resign" { Action.resigns } else { Action.claims(try Cell.parse(name)) }
 }
 
 fn cells_in(lines: [Str]) -> List<Text> {

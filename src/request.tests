@@ -2,7 +2,7 @@ import extra/mbox
 import ./samples { referee_after }
 import ./wording
 
-const c4 = Request { game: "harbour", wish: :claims(3, Cell { column: 2, row: 3 }) }
+const c4 = Request { game: "harbour", wish: :moves(3, :claims(Cell { column: 2, row: 3 })) }
 const only_quoted = Request { game: "harbour", wish: :unclear(:only_quoted) }
 
 fn request_in(text: Str, header: Str = "Subject: hello") -> Request? {
@@ -50,7 +50,7 @@ test "nothing is guessed about an unclear move" {
 
 test "any move reads back" (version: Size, cell: Cell) {
   text = "Game: harbour\nVersion: {version}\nClaim: {cell.name()}"
-  expect request_in(text)?.wish == :claims(version, cell)
+  expect request_in(text)?.wish == :moves(version, :claims(cell))
 }
 
 test "a phone that sends only HTML quotes a move without making it" {
@@ -133,7 +133,7 @@ test "the referee's form and another's Version line change no move, before or af
   if not is_first and unicode.trim(visible_part(other)).ends_with("wrote:") {
     expect request_in(text) == only_quoted
   } else {
-    expect request_in(text) == Request { game: "harbour", wish: :claims(1, cell) }
+    expect request_in(text) == Request { game: "harbour", wish: :moves(1, :claims(cell)) }
   }
 }
 
@@ -159,4 +159,18 @@ test "a move in HTML is answered though the plain version beside it is blank" {
   html = "Game: harbour<br>Version: 3<br>Claim: c4"
   parts = "--b\nContent-Type: text/plain\n\n\n--b\nContent-Type: text/html\n\n{html}\n--b--"
   expect request_in(parts, "Content-Type: multipart/alternative; boundary=b") == c4
+}
+
+test "a resignation is read as any move is" {
+  expect request_in("Game: harbour\nVersion: 3\nClaim: {each("resign", "Resign")}")?.wish
+    == :moves(3, :resigns)
+  expect flaw_in("Claim: resign") == :no_version
+  expect flaw_in("Version: 3\nClaim: resign?") == :no_cell
+  expect flaw_in("Version: 3\nClaim: resign\nClaim: c4") == :conflicting
+  expect flaw_in("Version: 3\n{each("> ", "Bob wrote:\n")}Claim: resign") == :only_quoted
+}
+
+test "the invitation says how to resign, but a copy of it doesn't resign" {
+  invitation = wording.invitation(referee_after(""))
+  expect invitation.contains("Claim: resign") and flaw_in(invitation) == :no_cell
 }

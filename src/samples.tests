@@ -34,9 +34,13 @@ pub fn email(id: Int, who: Str, text: Str) -> Text {
 
 pub fn letter_of(raw: Str) -> Letter { Letter.read(mbox.Message { bytes: copy raw.bytes }) }
 
-// Mails each of these cells from whoever has the turn.
-pub fn referee_after(cells: Str) -> Referee {
-  var played = Referee.new(harbour())
+pub fn with_cy(game: Setup) -> Setup {
+  Setup { ..game, players: game.players + [Person { name: "Cy", address: "cy@example.org" }] }
+}
+
+// Mails each of these moves from whoever has the turn.
+pub fn referee_after(cells: Str, game: Setup = harbour()) -> Referee {
+  var played = Referee.new(game)
   for version, cell in cells.words().list() {
     who = played.setup.players[played.game.current().turn else panic("the game is over")].name
     _ = played.judge(letter_of(email(version, who, move_text(version, cell))), noon)

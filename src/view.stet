@@ -100,13 +100,14 @@ fn board_panel(referee: Referee, version: Size) {
 }
 
 fn score_panel(referee: Referee, version: Size) {
-  board = referee.game.positions[version].board
+  position = referee.game.positions[version]
+  board = position.board
   ui.panel("Scores", padding: (1, 0), () => {
     for seat, score in referee.game.scores(version) {
       ui.row(gap: 1, () => {
         ui.label(" {wording.mark(seat)} ", style: board_picture.style_of(seat))
         ui.label(referee.setup.players[seat].name, width: :fill)
-        ui.label("{score}")
+        ui.label(wording.score_text(position, seat, score))
       })
     }
 

@@ -165,3 +165,16 @@ test "no keys or clicks break a screen of any size" (columns: u8, rows: u8, choi
     expect state.selected_row(referee) <= referee.log.size
   }
 }
+
+test "a resignation is a row in the log, and its player is out only from that version on" {
+  played = referee_after("b2 d4 resign")
+  referee = Referee.restore(played.setup, played.log) else panic("it replays")
+  words = screen_after(referee, "").words().list().join(" ")
+  for part in ["X Ann 2 (out)", "O Bob 2 │", "Game over: Bob wins", "3 X resigned Ann", "[O]"] {
+    expect words.contains(part)
+  }
+
+  earlier = screen_after(referee, left)
+  expect earlier.contains("Version 2 of 3") and earlier.contains("Ann to move")
+  expect not earlier.contains("(out)")
+}

@@ -1,5 +1,6 @@
 // How a game is put into words, for the mail and the screen.
 import ./board { Board, Cell, Seat, column_letter }
+import ./game { Position }
 import ./referee { Referee }
 import ./request { blank_claim }
 
@@ -48,11 +49,18 @@ pub fn account_of_move(referee: Referee, version: Size) -> Text {
   }
 }
 
+pub fn score_text(position: Position, seat: Seat, score: Size) -> Text {
+  if position.is_out(seat) { "{score} (out)" } else { "{score}" }
+}
+
 // The current board and the scores, followed by how to make the next move.
 pub fn report(referee: Referee) -> Text {
-  var text = drawing(referee.game.current().board) + "\n\n"
+  position = referee.game.current()
+  var text = drawing(position.board) + "\n\n"
   for seat, score in referee.game.scores(referee.game.version()) {
-    text.add("{mark(seat)} {referee.setup.players[seat].name}: {score}\n")
+    text.add(
+      "{mark(seat)} {referee.setup.players[seat].name}: {score_text(position, seat, score)}\n"
+    )
   }
 
   "{text}\n{prompt(referee)}"
@@ -78,7 +86,10 @@ pub fn invitation(referee: Referee) -> Text {
     Take turns to claim a free cell that touches your territory by a side or a
     corner. You also take every cell, free or not, that then has no way to the
     edge by steps up, down, left and right without crossing your territory.
-    When the board is full, whoever has the most cells wins.
+    When nobody has a cell to claim, whoever has the most cells wins.
+
+    To give up, send "Claim: resign" as your move. You're then out, and can't
+    win. If only one player is left, they win whatever the score.
 
     {report(referee)}
     """
