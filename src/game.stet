@@ -2,7 +2,8 @@
 import json { Json }
 import ./board { Board, Cell, PlayerCount, Seat, Side, is_full_or_has_move }
 
-pub type Action = claims(Cell) | resigns
+// A turn that's missed counts as a move, which the referee makes for the player.
+pub type Action = claims(Cell) | resigns | misses
 
 // `version` is the version of the board that the move was made against.
 pub data Move { seat: Seat, version: Size, action: Action }
@@ -26,13 +27,21 @@ pub fn Move.cell(self) -> Cell? {
 pub type Foul =
   | game_over
   | player_out
+  | ran_out_of_time
   | wrong_version
   | out_of_turn
   | off_board(Cell)
   | taken(Cell)
   | not_touching(Cell)
 
-pub type Status = playing | out
+// A player is warned if they missed their last turn.
+pub type Status = playing | warned | out
+
+table status_after(status: Status, action: Action) -> Status {
+  _        | :claims(_) => :playing
+  :playing | :misses    => :warned
+  _        | _          => :out
+}
 
 // `turn` is none once the game is over. A seat that has no player is out from the start.
 pub data Position { board: Board, turn: Seat?, statuses: [Status; 4] }
@@ -160,6 +169,7 @@ fn Game.foul(self, move: Move) -> Foul? {
   Position { board, turn, .. } = @current()
   if turn is none { return :game_over }
   if move.seat < @player_count and @current().is_out(move.seat) { return :player_out }
+  if @moves.get(move.version) == Move { ..move, action: :misses } { return :ran_out_of_time }
   if move.version != @version() { return :wrong_version }
   if turn != move.seat { return :out_of_turn }
   cell = try move.cell()
@@ -179,14 +189,12 @@ fn Position.after(self, move: Move, player_count: PlayerCount) -> Position {
   }
 
   var board = copy @board, statuses = @statuses
-  match move.action {
-    :claims(cell) => {
-      board = board.after_claim(cell, move.seat)
-      proof is_full_or_has_move(board, cell)
-    }
-    :resigns => statuses[move.seat] = :out
+  if move.action is :claims(cell) {
+    board = board.after_claim(cell, move.seat)
+    proof is_full_or_has_move(board, cell)
   }
 
+  statuses[move.seat] = status_after(statuses[move.seat], move.action)
   Position { turn: next_turn(board, statuses, move.seat, player_count), board, statuses }
 }
 

@@ -3,6 +3,7 @@ import random
 fn move_of(seat: Seat, version: Size, name: Str) -> Move {
   action: Action = match name {
     "resign" => :resigns
+    "miss" => :misses
     else => :claims(Cell.parse(name) else panic("{name} isn't a cell"))
   }
 
@@ -104,4 +105,54 @@ test "a player who is out is passed over, and can't win or tie" {
 test "the cells of a player who is out still count, and can be enclosed" {
   game = game_after("b2 d4 d2 c2 e4 c3 b3 d5 resign d3 c5 c4", 3)
   expect game.scores(11)[2] == 3 and game.scores(12)[2] == 2 and game.enclosed_by(11) == 1
+}
+
+test "a miss raises the version and passes the turn, and only its player is told of it later" {
+  var game = game_after("miss")
+  expect game.version() == 1 and game.current().turn == 1
+  expect game.current().board == game.positions[0].board
+  expect game.play(move_of(0, 0, each("b2", "resign"))) == :ran_out_of_time
+  expect game.play(move_of(1, 0, "d4")) == :wrong_version
+  expect game.play(move_of(0, 1, "b2")) == :out_of_turn
+}
+
+test "two misses in a row put a player out, but not two with a claim between them" {
+  game = game_after(each("miss miss miss", "miss d4 miss"))
+  expect game.current().is_out(0) and game.current().turn is none and game.leaders() == [1]
+
+  forgiven = game_after("miss d4 b2 c3 miss").current()
+  expect not forgiven.is_out(0) and forgiven.turn == 1
+}
+
+test "being passed over isn't a miss, so the walled-in player can still win" {
+  walled_in = "b2 d5 c3 e4 c4 d4 c5 e3 d3 e2 d2 e1 d1"
+  expect game_after("{walled_in} miss b1 miss").current().turn == 0
+
+  game = game_after("{walled_in} miss miss")
+  expect game.current().turn is none and game.leaders() == [1]
+}
+
+test "in a random game, whoever resigns or misses twice running is out for good" (
+  player_count: PlayerCount,
+  seed: u32,
+) {
+  var rng = random.new(seed), game = Game.new(5, player_count)
+  var misses = [0; 4], still_in = List.filled_by(player_count, seat => Seat(seat))
+  while game.current().turn is some(seat) {
+    expect still_in.has(seat) and still_in.size > 1
+    name = match rng.below(200) {
+      0 => "resign"
+      1..=9 => "miss"
+      else => Cell { column: rng.below(5), row: rng.below(5) }.name()
+    }
+
+    if game.play(move_of(seat, game.version(), name)) is not none { continue }
+    misses[seat] = if name == "miss" { misses[seat] + 1 } else { 0 }
+    if name == "resign" or misses[seat] == 2 { still_in.retain(other => other != seat) }
+  }
+
+  board = game.current().board
+  expect still_in.size == 1 or still_in.all(seat => not board.can_move(seat))
+  best = still_in.map(seat => board.score(seat)).max()
+  expect game.leaders() == still_in.filter(seat => board.score(seat) == best)
 }

@@ -206,6 +206,7 @@ fn explain_foul(foul: Foul, move: Move, game: Game, setup: Setup) -> Text {
   match foul {
     :game_over => "The game is over."
     :player_out => you_are_out
+    :ran_out_of_time => "Your time for version {move.version} ran out."
     :wrong_version =>
       "The move names version {move.version}, but the board is at version {game.version()}."
     :out_of_turn => {

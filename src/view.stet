@@ -158,6 +158,7 @@ fn summary_of(move: Move, game: Game) -> Text {
       if enclosed > 0 { "{cell.name().pad_end(3)} +{enclosed}" } else { cell.name() }
     }
     :resigns => "resigned"
+    :misses => "missed"
   }
 }
 

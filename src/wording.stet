@@ -46,6 +46,9 @@ pub fn account_of_move(referee: Referee, version: Size) -> Text {
       "{name} claimed {cell.name()}{gain}"
     }
     :resigns => "{name} resigned"
+    :misses if referee.game.positions[version + 1].is_out(move.seat) =>
+      "{name} missed a second turn and is out"
+    :misses => "{name} missed a turn"
   }
 }
 
