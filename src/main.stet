@@ -9,6 +9,7 @@ import ./board { Side }
 import ./desk { Damaged, Desk, OneMailbox }
 import ./referee { Referee }
 import ./setup { GameName, Person, Setup }
+import ./time_limit { TimeLimit }
 import ./view { View }
 import ./wording
 
@@ -20,9 +21,10 @@ type Command =
 type Players = List<Text> where 2 <= it.size <= 4, "needs 2 to 4 addresses"
 
 data NewOptions {
-  name: GameName,  // what the players call the game in their mail
-  from: Text,      // the referee's own address
-  size: Side = 7,  // how many cells wide and high the board is
+  name: GameName,        // what the players call the game in their mail
+  from: Text,            // the referee's own address
+  size: Side = 7,        // how many cells wide and high the board is
+  deadline: TimeLimit?,  // the time allowed for each turn, such as 90m or 3d
 }
 
 data Mailboxes {
@@ -31,7 +33,11 @@ data Mailboxes {
 }
 
 Command is cli.Cli
-NewOptions is cli.Cli { name as "--name NAME", from as "--from ADDRESS" }
+
+NewOptions is cli.Cli {
+  name as "--name NAME", from as "--from ADDRESS", deadline as "--deadline TIME"
+}
+
 Mailboxes is cli.Cli
 
 type Failure { exit_code: u8 = 1, message: LogLine }
@@ -51,7 +57,14 @@ fn person(text: Str) -> Person {
 
 fn set_up(folder: Path, addresses: Players, options: NewOptions) {
   players = addresses.map(address => person(address))
-  chosen = Setup { name: options.name, side: options.size, referee: person(options.from), players }
+  chosen = Setup {
+    name: options.name,
+    side: options.size,
+    referee: person(options.from),
+    players,
+    time_limit: options.deadline,
+  }
+
   if chosen.repeated_address() is some(address) {
     fail Failure { exit_code: 2, message: "{address} is listed twice" }
   }

@@ -275,3 +275,16 @@ test "one file can't be both mailboxes, even if it doesn't exist at the start" w
     expect becomes_true(5s, () => answers() == ["1 Accepted: ann claimed b2."])
   })
 }
+
+test "`new` takes a deadline from 2 seconds to 60 days, and refuses anything else" with scenarios {
+  scenarios.run(main, autostart: false, () => {
+    for time in ["1s", "61d", "3", "1.5d", "3w", "99999999999999999999d"] {
+      expect is_refused("{new_game} --deadline {time}", 2, "from 2s to 60d")
+    }
+
+    expect read_file("game/game.json") is none
+    (time, words) = each(("2s", "2 seconds"), ("90m", "90 minutes"), ("60d", "60 days"))
+    result = run_command("{new_game} --deadline {time}")
+    expect result.exit_code == 0 and result.stdout.contains("for each turn is {words},")
+  })
+}

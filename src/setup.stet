@@ -1,8 +1,10 @@
-// What the host chooses for a game: its name, its size, its players and the referee's address.
+// What the host chooses for a game: its name, size, players and time limit, and the referee's
+// address.
 import json { Json }
 import smtp
 import extra/mime
 import ./board { Seat, Side }
+import ./time_limit { TimeLimit }
 
 const name_bytes = ascii_set_where(c => c is 'a'..='z' | '0'..='9' | '-')
 
@@ -39,8 +41,13 @@ fn spelling(address: Str) -> Text {
 }
 
 // The players are in the order of their seats.
-pub data Setup { name: GameName, side: Side, referee: Person, players: List<Person> }
-  where 2 <= players.size <= 4, "a game has 2 to 4 players"
+pub data Setup {
+  name: GameName,
+  side: Side,
+  referee: Person,
+  players: List<Person>,
+  time_limit: TimeLimit? = none,
+} where 2 <= players.size <= 4, "a game has 2 to 4 players"
 
 pub Setup is Json
 

@@ -85,6 +85,13 @@ pub fn prompt(referee: Referee) -> Text {
 
 // For the host to send to the players.
 pub fn invitation(referee: Referee) -> Text {
+  timing = referee.setup.time_limit.map(limit => """
+
+    The time allowed for each turn is {limit.in_words()}, and you get a reminder halfway.
+    If it runs out you miss the turn, and if you miss two in a row you're out.
+
+    """)
+
   """
     Take turns to claim a free cell that touches your territory by a side or a
     corner. You also take every cell, free or not, that then has no way to the
@@ -93,7 +100,7 @@ pub fn invitation(referee: Referee) -> Text {
 
     To give up, send "Claim: resign" as your move. You're then out, and can't
     win. If only one player is left, they win whatever the score.
-
+    {timing else ""}
     {report(referee)}
     """
 }
