@@ -10,9 +10,10 @@ import ./outbox { Pending }
 import ./referee { Entry, Referee }
 import ./reply { Reply }
 import ./setup { Setup, have_own_addresses }
+import ./timer { Timer }
 
 // The board isn't saved, since it's always replayed from the log.
-data Saved { setup: Setup, log: List<Entry>, pending: Pending }
+data Saved { setup: Setup, log: List<Entry>, pending: Pending, timer: Timer? = none }
 
 Saved is Json { is_saved = true }
 
@@ -55,8 +56,9 @@ pub fn Desk.open(take folder: Path, take inbox: Path, take outbox: Path) -> Desk
     fail Damaged { why: "{address} is listed twice" }
   }
 
-  referee = Referee.restore(saved.setup, saved.log)
+  var referee = Referee.restore(saved.setup, saved.log)
     else fail Damaged { why: "its log doesn't replay" }
+  referee.start_clock(saved.timer, Clock.now())
   Desk {
     referee,
     waiting: [],
@@ -67,6 +69,11 @@ pub fn Desk.open(take folder: Path, take inbox: Path, take outbox: Path) -> Desk
     outbox,
     _lock: lock,
   }
+}
+
+// The first turn's time has to outlast a run that ends, or is paused, before any check for mail.
+pub fn Desk.save_clock(self) {
+  if @referee.timer is not none { save(@folder, @referee, @pending) }
 }
 
 // Answers any new mail. After a failure, the next call carries on from where this one got to.
@@ -191,11 +198,15 @@ fn Desk.deliver(edit self) {
 fn save(folder: Path, referee: Referee, pending: Pending) {
   claim if succeeds {
     any io.save(path, text, durable) returned _ {
-      path == game_file(folder)
-        and durable
-        and json.spells(text, Saved { setup: referee.setup, log: referee.log, pending })
+      path == game_file(folder) and durable and json.spells(text, Saved {
+        setup: referee.setup,
+        log: referee.log,
+        pending,
+        timer: referee.timer,
+      })
     }
   }
 
-  io.save(game_file(folder), json.encode(Saved { setup: referee.setup, log: referee.log, pending }))
+  saved = Saved { setup: referee.setup, log: referee.log, pending, timer: referee.timer }
+  io.save(game_file(folder), json.encode(saved))
 }

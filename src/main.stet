@@ -101,9 +101,9 @@ fn open_desk(folder: Path, inbox: Path, outbox: Path) -> Desk {
 }
 
 // The referee never gives up on a file, but shows the problem and tries again.
-fn check_mail(edit current: Desk) -> Text? {
+fn problem_with<E: Shown>(work: fn() fails E) -> Text? {
   // A signal mustn't come between adding replies and saving that they're in.
-  as_cleanup(() => current.check_mail()) catch e { return "{e}" }
+  as_cleanup(() => work()) catch e { return "{e}" }
   none
 }
 
@@ -111,9 +111,10 @@ fn check_mail(edit current: Desk) -> Text? {
 fn watch(edit current: Desk) -> u8 {
   var state = View {}
   (ending, received) = terminal.full_screen(time_to_stop, screen => with ScreenIo = screen.io() {
+    state.problem = problem_with(() => current.save_clock())
     ui.run_without_undo((edit provider) => with ui.View = edit provider {
       if ui.every("mail", mail_interval) and not state.is_paused {
-        state.problem = check_mail(edit current)
+        state.problem = problem_with(() => current.check_mail())
       }
 
       state.show(current.referee)

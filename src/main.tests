@@ -1,5 +1,6 @@
 // These tests run the real main on a simulated machine, where waiting takes no time.
 import sim
+import time
 import extra/tui
 import server/scenarios {
   HostProcess, becomes_true, power_loss, read_file, run_command, start_command, wait, write_file,
@@ -286,5 +287,42 @@ test "`new` takes a deadline from 2 seconds to 60 days, and refuses anything els
     (time, words) = each(("2s", "2 seconds"), ("90m", "90 minutes"), ("60d", "60 days"))
     result = run_command("{new_game} --deadline {time}")
     expect result.exit_code == 0 and result.stdout.contains("for each turn is {words},")
+  })
+}
+
+fn with_deadline(time_allowed: Str, scene: fn()) {
+  scenarios.run(main, autostart: false, files: [("in", "")], () => {
+    players = "'Ann <ann@example.org>' 'Bob <bob@example.org>'"
+    options = "--name harbour --from referee@example.org --deadline {time_allowed}"
+    expect run_command("new game {players} {options}").exit_code == 0
+    scene()
+  })
+}
+
+fn quit(process: HostProcess) {
+  process.type_text("q")
+  expect process.wait_for_exit(1s) == 0
+}
+
+// The deadline that the latest mail gives.
+fn stated_deadline() -> Moment {
+  mailbox = read_file("out") else ""
+  stated = mailbox.split_text("'s deadline is ").last() else ""
+  time.parse("{stated[..10]}T{stated[11..19]}Z") else panic("no deadline is given in {mailbox}")
+}
+
+test "the first turn's time starts with the first run, however short that is" with scenarios {
+  with_deadline("1h", () => {
+    expect is_refused(run_game, 1, "can't use the terminal")
+    wait(10m)
+    (started_at, process) = (Clock.now(), start_referee())
+    wait(200ms)
+    if each(true, false) { quit(process) } else { power_loss() }
+
+    wait(10m)
+    post(1, "bob", 0, "f6")
+    expect comes_to_show(start_referee(), "Ann's deadline is")
+    expect becomes_true(5s, () => answers() == ["1 Rejected: It's Ann's turn."])
+    expect 1h <= stated_deadline() - started_at <= 1h + 1s
   })
 }

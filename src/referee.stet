@@ -6,6 +6,7 @@ import ./game { Foul, Game, Move, same_moves_same_game }
 import ./letter { Letter }
 import ./request { Flaw, Request }
 import ./setup { Setup, have_own_addresses }
+import ./timer { Timer }
 
 // Anyone can send a huge message, so the log keeps only this much of its subject and its text.
 const excerpt_bytes = 8192
@@ -34,6 +35,7 @@ pub type Referee {
   pub readonly setup: Setup,
   pub readonly game: Game,
   pub readonly log: List<Entry>,
+  pub readonly timer: Timer?,  // the current turn's, once the game has been run
   judged: Set<Text>,
 }
   claim have_own_addresses(@setup.players)
@@ -49,12 +51,29 @@ pub type Referee {
   // Each entry names the version that the accepted moves up to there give.
   claim every n, entry in @log { entry.version == moves_in(@log[..=n]).size }
 
+  // A finished game has no deadline, and nor does one without a time limit.
+  claim @timer is none or is_timed(@setup, @game)
+
+fn is_timed(setup: Setup, game: Game) -> Bool {
+  setup.time_limit is not none and game.current().turn is not none
+}
+
+fn new_timer(setup: Setup, game: Game, now: Moment) -> Timer? {
+  if is_timed(setup, game) { Timer { started_at: now } } else { none }
+}
+
 pub spec fn moves_in(log: [Entry]) -> [Move] { log.filter_map(entry => entry.move()) }
 
 pub fn Referee.new(take setup: Setup) -> Referee {
   proved require have_own_addresses(setup.players)
 
-  Referee { game: Game.new(setup.side, setup.players.size), setup, log: [], judged: Set() }
+  Referee {
+    game: Game.new(setup.side, setup.players.size),
+    setup,
+    log: [],
+    timer: none,
+    judged: Set(),
+  }
 }
 
 // Replays a saved log. Returns none if no referee could have written it.
@@ -69,7 +88,7 @@ pub fn Referee.restore(take setup: Setup, log: [Entry]) -> Referee? {
 
   var referee = Referee.new(setup)
   for at, entry in log {
-    invariant referee.log == log[..at] and referee.setup == old setup
+    invariant referee.log == log[..at] and referee.setup == old setup and referee.timer is none
 
     prove every saver: Referee {
       if saver.setup == old setup and saver.log == log { referee.can_replay(entry) }
@@ -90,8 +109,9 @@ pub fn Referee.restore(take setup: Setup, log: [Entry]) -> Referee? {
 }
 
 fn Referee.replay(edit self, entry: Entry) -> Bool {
+  proved require @timer is none
   claim result == (old self).can_replay(entry)
-  claim @setup == old @setup and if result { @log == old @log + [entry] }
+  claim @setup == old @setup and @timer is none and if result { @log == old @log + [entry] }
 
   if @judged.has(entry.key) { return false }
   if entry.version != @game.version() + if entry.move() is none { 0 } else { 1 } { return false }
@@ -100,6 +120,13 @@ fn Referee.replay(edit self, entry: Entry) -> Bool {
   @log.push(entry)
   true
 }
+
+// Carries on with the turn's time as it was saved, or starts it if this is the game's first run.
+pub fn Referee.start_clock(edit self, saved: Timer?, now: Moment) {
+  if is_timed(@setup, @game) { @timer = saved else Timer { started_at: now } }
+}
+
+pub fn Referee.deadline(self) -> Moment? { (try @timer).deadline(try @setup.time_limit) }
 
 // Whether the letter names a game, and hasn't been ruled on.
 pub fn Referee.owes_reply(self, letter: Letter) -> Bool {
@@ -150,9 +177,13 @@ pub fn Referee.judge(edit self, letter: Letter, now: Moment) -> Entry? {
   claim if result is some(entry) { entry.version == @game.version() }
   claim @setup == old @setup
 
+  // Each turn's time starts when it's given, and rejected mail doesn't restart it.
+  claim @timer == if @game == old @game { old @timer } else { new_timer(@setup, @game, now) }
+
   if @judged.has(letter.key) { return none }
   request = try Request.find(letter, @setup.name)
   verdict = rule_on(edit @game, @setup, letter.sender?.as_str(), request)
+  if verdict is :accepted(_) { @timer = new_timer(@setup, @game, now) }
   entry = Entry {
     key: letter.key,
     judged_at: now,

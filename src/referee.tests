@@ -1,4 +1,4 @@
-import ./samples { email, harbour, letter_of, move_text, noon, referee_after, whole_game }
+import ./samples { email, harbour, letter_of, move_text, noon, referee_after, timed, whole_game }
 import ./setup { Person }
 
 // The reason that this message gets once Ann has claimed b2.
@@ -92,4 +92,24 @@ test "a player whose domain has an umlaut can move, though mail spells it in ASC
   var referee = Referee.new(Setup { ..harbour(), players: [ann, harbour().players[1]] })
   _ = referee.judge(letter_of("From: ann@xn--mller-kva.de\n\n{move_text(0, "b2")}"), noon)
   expect referee.game.version() == 1
+}
+
+test "a turn's time starts when it's given, and neither a rejection nor a restart starts it again" {
+  var referee = Referee.new(timed("4s"))
+  expect referee.deadline() is none
+  referee.start_clock(none, noon)
+  _ = referee.judge(letter_of(email(1, "ann", move_text(0, "e4"))), noon + 1s)
+  expect referee.deadline() == noon + 4s
+
+  _ = referee.judge(letter_of(email(2, "ann", move_text(0, "b2"))), noon + 9500ms)
+  var restored = Referee.restore(referee.setup, referee.log) else panic("it replays")
+  restored.start_clock(referee.timer, noon + 1h)
+  expect restored.deadline() == noon + 14s
+}
+
+test "a finished game has no deadline, and nor does one without a limit" {
+  var referee = each(referee_after("b2 resign", timed("4s")), referee_after("b2"))
+  expect referee.deadline() is none
+  referee.start_clock(each(none, Timer { started_at: noon }), noon)
+  expect referee.deadline() is none
 }

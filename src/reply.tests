@@ -1,4 +1,4 @@
-import ./samples { email, harbour, letter_of, move_text, noon, referee_after, with_cy }
+import ./samples { email, harbour, letter_of, move_text, noon, referee_after, timed, with_cy }
 import ./setup { Person, Setup }
 
 // The reply to this message, once Ann has claimed b2.
@@ -175,4 +175,13 @@ test "a game goes on without a player who is out, and may end with a cell free" 
   expect reply.contains("\n 2 X X X # .\n")
   expect read_back(reply).text
     .ends_with("\nX Ann: 10\nO Bob: 9\n# Cy: 5 (out)\n\nVersion 22. Game over: Ann wins.")
+}
+
+test "each reply that has the form gives the deadline" {
+  var played = referee_after("b2", timed("3d"))
+  expect read_back(answer(edit played, each("ann", "bob"), "e1")).text
+    .ends_with("such as b2)\n\nBob's deadline is 2027-01-10 12:00:00 UTC.")
+  expect not answer(edit played, "eve", "e1").contains("deadline")
+  expect answer(edit played, "bob", "d4").contains("\nAnn's deadline is 2027-01-10 12:00:00 UTC.\n")
+  expect not answer(edit played, "ann", "resign").contains("deadline")
 }

@@ -5,6 +5,7 @@ import ./board { Board, Cell, PlayerCount, Side }
 import ./letter { Letter }
 import ./referee { Referee }
 import ./setup { Person, Setup }
+import ./time_limit { TimeLimit }
 
 pub const noon = Moment.from_ms(1_799_323_200_000)
 
@@ -33,6 +34,10 @@ pub fn email(id: Int, who: Str, text: Str) -> Text {
 }
 
 pub fn letter_of(raw: Str) -> Letter { Letter.read(mbox.Message { bytes: copy raw.bytes }) }
+
+pub fn timed(limit: Str) -> Setup {
+  Setup { ..harbour(), time_limit: TimeLimit.read(limit) else panic("{limit} isn't a limit") }
+}
 
 pub fn with_cy(game: Setup) -> Setup {
   Setup { ..game, players: game.players + [Person { name: "Cy", address: "cy@example.org" }] }

@@ -117,6 +117,10 @@ fn score_panel(referee: Referee, version: Size) {
       align: :right,
     )
     ui.text(wording.standing(referee, version), style: Style { bold: true })
+    if wording.deadline(referee) is some((whose, when)) {
+      ui.label(whose)
+      ui.label(when)
+    }
   })
 }
 

@@ -1,7 +1,7 @@
 // A Session runs the view with no terminal.
 import ./board { PlayerCount, Side }
 import ./samples {
-  email, harbour, letter_of, move_text, noon, random_referee, referee_after, replayed_marks,
+  email, harbour, letter_of, move_text, noon, random_referee, referee_after, replayed_marks, timed,
   whole_game,
 }
 import ./setup { Setup }
@@ -177,4 +177,10 @@ test "a resignation is a row in the log, and its player is out only from that ve
   earlier = screen_after(referee, left)
   expect earlier.contains("Version 2 of 3") and earlier.contains("Ann to move")
   expect not earlier.contains("(out)")
+}
+
+test "the screen has the current deadline, whichever version is on view" {
+  screen = screen_after(referee_after("b2", timed("3d")), each("", left))
+  expect screen.contains("Bob's deadline is") and screen.contains("2027-01-10 12:00:00 UTC")
+  expect not screen_after(referee_after("b2"), "").contains("deadline")
 }

@@ -1,4 +1,5 @@
 // How a game is put into words, for the mail and the screen.
+import time
 import ./board { Board, Cell, Seat, column_letter }
 import ./game { Position }
 import ./referee { Referee }
@@ -73,7 +74,7 @@ pub fn prompt(referee: Referee) -> Text {
   version = referee.game.version()
   headline = "Version {version}. {standing(referee, version)}"
   if referee.game.current().turn is none { return "{headline}.\n" }
-  """
+  form = """
     {headline}, by mailing these lines to {referee.setup.referee.address}:
 
     Game: {referee.setup.name}
@@ -81,6 +82,16 @@ pub fn prompt(referee: Referee) -> Text {
     Claim: {blank_claim}
 
     """
+
+  (whose, when) = deadline(referee) else return form
+  "{form}\n{whose} {when}.\n"
+}
+
+// Such as "Ann's deadline is" and "2027-01-10 12:00:00 UTC", which take a line each on the screen.
+pub fn deadline(referee: Referee) -> (Text, Text)? {
+  moment = try referee.deadline()
+  name = referee.setup.players[try referee.game.current().turn].name
+  ("{name}'s deadline is", "{time.date(moment)} {time.format(moment)[11..19]} UTC")
 }
 
 // For the host to send to the players.
