@@ -76,8 +76,27 @@ pub fn Desk.save_clock(self) {
   if @referee.timer is not none { save(@folder, @referee, @pending) }
 }
 
-// Answers any new mail. After a failure, the next call carries on from where this one got to.
-pub fn Desk.check_mail(edit self) {
+// Does all that's due. After a failure, the next call carries on from where this one got to.
+pub fn Desk.attend(edit self) {
+  @check_mail() catch e {
+    // A player is reminded even if their answer couldn't be read yet.
+    if @pending.replies.is_empty() { @remind() }
+    fail e
+  }
+
+  @remind()
+}
+
+fn Desk.remind(edit self) {
+  now = Clock.now()
+  if not @referee.is_reminder_due(now) { return }
+  @referee.note_reminder(now, is_sent: false)
+  @pending.reminder = Reply.reminder(@referee)
+  @deliver()
+}
+
+// Answers any new mail.
+fn Desk.check_mail(edit self) {
   claim if succeeds {
     @waiting.is_empty() and @pending.replies.is_empty() and @is_durable
   }
@@ -152,7 +171,7 @@ spec fn answers_each_ruling(
 }
 
 fn Desk.deliver(edit self) {
-  claim @referee == old @referee and @waiting == old @waiting
+  claim @referee.is_same_but_for_time(old @referee) and @waiting == old @waiting
   claim if succeeds { @pending.replies.is_empty() and @is_durable }
 
   // Only a delivery changes what's owed, and it's given all of that.
@@ -182,10 +201,14 @@ fn Desk.deliver(edit self) {
 
   claim if fails and outbox.deliver returned _ { not @is_durable }
 
-  if not @pending.replies.is_empty() {
+  is_reminding = @referee.owes_reminder()
+  if not @pending.replies.is_empty() or is_reminding {
     // This can't be known at the start, when either file may be missing.
     if io.is_same_file(@inbox.path, @outbox) { fail OneMailbox {} }
-    outbox.deliver(@outbox, edit @pending, noted => save(@folder, @referee, noted))
+    if is_reminding { @referee.note_reminder(Clock.now(), is_sent: false) }
+    reminder = Reply.reminder(@referee)
+    outbox.deliver(@outbox, edit @pending, noted => save(@folder, @referee, noted), reminder)
+    if is_reminding { @referee.note_reminder(Clock.now(), is_sent: true) }
     @is_durable = false
   }
 

@@ -1,11 +1,12 @@
 import system { FakeDisk }
 import tasks
-import ./samples { answers_in, email, harbour, move_text, stored }
+import ./samples { answers_in, email, harbour, move_text, stored, timed }
+import ./wording
 
 with Fs, Disk, FileInfo, FileControl = FakeDisk.new()
 
-fn new_desk() -> Desk {
-  create("game", harbour())
+fn new_desk(game: Setup = harbour()) -> Desk {
+  create("game", game)
   io.save("in", "")
   Desk.open("game", "in", "out")
 }
@@ -13,9 +14,9 @@ fn new_desk() -> Desk {
 fn post(id: Int, who: Str, text: Str) { io.append_lines("in", stored(email(id, who, text))) }
 
 fn Desk.catch_up(edit self) {
-  @check_mail()
+  @attend()
   _ = tasks.sleep(2s)
-  @check_mail()
+  @attend()
 }
 
 fn answers() -> List<Text> { answers_in(io.read_text("out")) }
@@ -209,4 +210,54 @@ test "a game that was saved in the first format sends no mail of its own, and ca
   expect answers() == ["2 Accepted: Bob resigned."]
   expect io.read_text("out").contains("Version 2. Game over: Ann wins.")
   expect not io.read_text("out").contains("deadline")
+}
+
+const reminder = " Reminder: it's your turn."
+
+// Attends once a second, as main does, whatever fails.
+fn Desk.run_for(edit self, seconds: Int) {
+  for _ in 0..seconds {
+    _ = tasks.sleep(1s)
+    @attend() catch _ {}
+  }
+}
+
+fn Desk.time_left(self) -> Duration {
+  (@referee.deadline() else panic("it has a deadline")) - Clock.now()
+}
+
+test "a reminder that's held up gives a deadline that leaves half the time" {
+  var desk = new_desk(timed("10s"))
+  lock = io.lock("out")
+  desk.run_for(60)
+  _ = take lock
+  desk.run_for(1)
+  expect answers() == [reminder] and 5s <= desk.time_left() < 6s
+
+  (_, when) = wording.deadline(desk.referee) else panic("it has a deadline")
+  expect io.read_text("out").contains("Ann's deadline is {when}.")
+}
+
+test "a reminder is sent though mail can't be read" {
+  var desk = new_desk(timed("10s"))
+  io.remove("in")
+  desk.run_for(4)
+  expect not io.exists("out")
+  desk.run_for(1)
+  expect answers() == [reminder]
+}
+
+test "whichever write fails, the same run still reminds once, though the host keeps sending" {
+  var desk = new_desk(timed("20s"))
+  io.save("sent", "")
+  Fs.failing_changes = [each(0..25)]
+  for _ in 0..15 {
+    desk.run_for(1)
+    if Fs.files.has("out") {
+      Fs.files["sent"] += copy Fs.files["out"]
+      Fs.files["out"] = []
+    }
+  }
+
+  expect answers_in(io.read_text("sent")) == [reminder]
 }

@@ -114,7 +114,7 @@ fn watch(edit current: Desk) -> u8 {
     state.problem = problem_with(() => current.save_clock())
     ui.run_without_undo((edit provider) => with ui.View = edit provider {
       if ui.every("mail", mail_interval) and not state.is_paused {
-        state.problem = problem_with(() => current.check_mail())
+        state.problem = problem_with(() => current.attend())
       }
 
       state.show(current.referee)

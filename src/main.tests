@@ -326,3 +326,22 @@ test "the first turn's time starts with the first run, however short that is" wi
     expect 1h <= stated_deadline() - started_at <= 1h + 1s
   })
 }
+
+const reminder = " Reminder: it's your turn."
+
+test "a reminder that's late moves the deadline, and isn't sent again" with scenarios {
+  with_deadline("4s", () => {
+    first = start_referee()
+    wait(500ms)
+    quit(first)
+    wait(5s)
+
+    second = start_referee()
+    expect becomes_true(1500ms, () => answers() == [reminder])
+    expect 1500ms <= stated_deadline() - Clock.now() <= 3s
+    quit(second)
+    _ = start_referee()
+    wait(1500ms)
+    expect answers() == [reminder]
+  })
+}

@@ -6,8 +6,8 @@ import ./letter { Letter }
 import ./reply { Reply }
 
 // The replies that aren't known to be in the mailbox. `attempt_at` is the mailbox's size when the
-// last attempt to add them began.
-pub data Pending { replies: List<Reply> = [], attempt_at: Size? = none }
+// last attempt to add them began. A reminder is kept apart, since its words change while it waits.
+pub data Pending { replies: List<Reply> = [], reminder: Reply? = none, attempt_at: Size? = none }
 
 pub Pending is Json
 
@@ -18,11 +18,13 @@ pub NotAMailbox is Shown {
 }
 
 // Empties `pending` into the mailbox. Before any reply is written, `note` has to save what it's
-// given, which is what a later run needs to finish the job.
+// given, which is what a later run needs to finish the job. A reminder that still has to be written
+// gives way to `fresh_reminder`, which has the deadline as it is now.
 pub fn deliver<E>(
   path: Path,
   edit pending: Pending,
   note: fn(Pending) fails E | io.Error | NotAMailbox,
+  fresh_reminder: Reply? = none,
 ) fails E | io.Error | NotAMailbox {
   // A first attempt writes all of the replies. A later one leaves out only those that it has found
   // in the mailbox, and synced.
@@ -49,8 +51,12 @@ pub fn deliver<E>(
     mailbox.sync()
     letters = letters_in(mailbox.file)
     pending.replies.retain(reply => not is_among(reply, letters))
+    if pending.reminder is some(reminder) and is_among(reminder, letters) {
+      pending.reminder = none
+    }
   }
 
+  if pending.reminder is not none { pending.reminder = fresh_reminder }
   if mailbox.size > 0 and mailbox.file.read_exact(mailbox.size - 1, 1) != "\n" {
     mailbox.add("\n")
     mailbox.sync()
@@ -90,9 +96,10 @@ fn add_batch(edit mailbox: io.Appender, pending: Pending) {
 }
 
 fn Pending.batch(self) -> Text {
-  claim result.bytes == @replies.flat_map(reply => reply.text.bytes)
+  claim result.bytes
+    == @replies.flat_map(reply => reply.text.bytes) + (@reminder?.text else "").bytes
 
-  @replies.map(reply => reply.text).join("")
+  @replies.map(reply => reply.text).join("") + (@reminder?.text else "")
 }
 
 // Removes the end of the mailbox if that's all or part of the batch. Even a whole one is written

@@ -85,3 +85,17 @@ test "replies are added to just the files that can be read as mailboxes, and rea
   expect mbox.parse(after_delivery(contents, attempt_at))
     == earlier + mbox.parse(message(2) + message(3))
 }
+
+test "a reminder is written once, in its latest words unless it's already in the mailbox" {
+  (stale, fresh) = (message(2), message(2).replace("reply 2", "later"))
+  (contents, expected) = each(
+    ("", fresh),
+    (stale[..60], fresh),
+    (stale, fresh),
+    (stale + message(4), stale + message(4)),
+  )
+  io.save("out", contents)
+  var pending = Pending { reminder: Reply { text: stale }, attempt_at: 0 }
+  deliver("out", edit pending, _ => {}, Reply { text: fresh })
+  expect io.read_text("out") == expected and pending == Pending {}
+}

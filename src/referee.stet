@@ -62,6 +62,10 @@ fn new_timer(setup: Setup, game: Game, now: Moment) -> Timer? {
   if is_timed(setup, game) { Timer { started_at: now } } else { none }
 }
 
+pub spec fn Referee.is_same_but_for_time(self, other: Referee) -> Bool {
+  @setup == other.setup and @game == other.game and @log == other.log and @judged == other.judged
+}
+
 pub spec fn moves_in(log: [Entry]) -> [Move] { log.filter_map(entry => entry.move()) }
 
 pub fn Referee.new(take setup: Setup) -> Referee {
@@ -127,6 +131,17 @@ pub fn Referee.start_clock(edit self, saved: Timer?, now: Moment) {
 }
 
 pub fn Referee.deadline(self) -> Moment? { (try @timer).deadline(try @setup.time_limit) }
+
+pub fn Referee.is_reminder_due(self, now: Moment) -> Bool {
+  @timer is some(timer) and @setup.time_limit is some(limit) and timer.is_reminder_due(limit, now)
+}
+
+pub fn Referee.owes_reminder(self) -> Bool { @timer?.reminder is some(:owed(_)) }
+
+// Moves the deadline if need be, for a reminder that's about to be written or has been.
+pub fn Referee.note_reminder(edit self, now: Moment, is_sent: Bool) {
+  @timer = @timer.map(timer => timer.after_reminding(now, is_sent))
+}
 
 // Whether the letter names a game, and hasn't been ruled on.
 pub fn Referee.owes_reply(self, letter: Letter) -> Bool {

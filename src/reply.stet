@@ -1,6 +1,8 @@
-// Writes the reply to a letter, ready to be added to the outgoing mailbox.
+// Writes the reply to a letter, or a reminder, ready to be added to the outgoing mailbox.
+import codec
 import json { Json }
 import printf
+import sha256
 import smtp
 import extra/mbox
 import ./letter { Letter }
@@ -28,19 +30,43 @@ pub fn Reply.compose(referee: Referee, letter: Letter, entry: Entry) -> Reply {
     cc: copied_players(referee, entry),
     subject: subject_for(entry.subject, referee.setup.name),
     text: body(referee, entry),
-    headers: thread_headers(letter)
-      + [smtp.Header { name: "Auto-Submitted", value: "auto-replied" }],
+    headers: thread_headers(letter),
   }
 
-  var written = "", stored = List<u8>()
-  mail.write(entry.judged_at, "reply-{entry.key}", edit written) catch e {
-    panic("a reply's fields are all cleaned, but {e}")
+  finish(mail, entry.judged_at, "reply-{entry.key}")
+}
+
+// Returns none unless a reminder is owed. However often it's composed, it has one Message-ID.
+pub fn Reply.reminder(referee: Referee) -> Reply? {
+  timer = try referee.timer
+  :owed(now) = timer.reminder else return none
+  seat = referee.game.current().turn else panic("a finished game has no timer")
+  mail = smtp.Mail {
+    sender: referee.setup.referee.mailbox(),
+    to: [referee.setup.players[seat].mailbox()],
+    subject: "{subject_tag(referee.setup.name)} Reminder: it's your turn",
+    text: "Reminder: it's your turn.\n\n{wording.report(referee)}",
   }
+
+  finish(mail, now, "reminder-{turn_id(referee, timer.started_at)}")
+}
+
+// The time tells this game from an earlier one with the same name.
+fn turn_id(referee: Referee, started_at: Moment) -> Text {
+  codec.hex(sha256.sha256("{referee.setup.name} {referee.game.version()} {started_at}")[..16])
+}
+
+fn finish(take mail: smtp.Mail, now: Moment, id: Str) -> Reply {
+  // Even mail that answers nothing has this mark, since it's the one that no referee answers.
+  mail.headers.push(smtp.Header { name: "Auto-Submitted", value: "auto-replied" })
+
+  var written = "", stored = List<u8>()
+  mail.write(now, id, edit written) catch e { panic("a reply's fields are all cleaned, but {e}") }
 
   message = mbox.Message {
     bytes: written.replace("\r\n", "\n").into_bytes(),
-    sender: own.address.as_str(),
-    received_at: entry.judged_at,
+    sender: mail.sender.address.as_str(),
+    received_at: now,
   }
 
   mbox.write(message, edit stored)

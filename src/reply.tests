@@ -185,3 +185,18 @@ test "each reply that has the form gives the deadline" {
   expect answer(edit played, "bob", "d4").contains("\nAnn's deadline is 2027-01-10 12:00:00 UTC.\n")
   expect not answer(edit played, "ann", "resign").contains("deadline")
 }
+
+test "a reminder goes to the player alone, with the board, the scores and the form" {
+  var played = referee_after("b2", timed("2d"))
+  expect Reply.reminder(played) is none
+  played.note_reminder(noon + 30h, is_sent: false)
+  first = Reply.reminder(played)?.text else panic("it's owed")
+  expect first.contains("\nTo: Bob <bob@example.org>\n") and not first.contains("Cc:")
+  expect read_back(first).text == "Reminder: it's your turn.\n\n{wording.report(played).trim_end()}"
+  expect first.contains("Bob's deadline is 2027-01-09 18:00:00 UTC.")
+  expect read_back(first).is_automatic_reply
+
+  played.note_reminder(noon + 31h, is_sent: false)
+  second = Reply.reminder(played)?.text else panic("it's still owed")
+  expect second.contains("19:00:00 UTC.") and read_back(second).key == read_back(first).key
+}
