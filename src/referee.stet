@@ -14,9 +14,10 @@ const excerpt_bytes = 8192
 // A rejection keeps the words that its sender was given.
 pub type Verdict = accepted(Move) | rejected(reason: Text)
 
-// One message that named a game, and the ruling on it. `version` is the board's after that ruling.
+// One message that named a game and the ruling on it, or a missed turn, which has no message.
+// `version` is the board's after that ruling.
 pub data Entry {
-  key: Text,
+  key: Text?,
   judged_at: Moment,
   sender: Text?,
   subject: Text,
@@ -41,7 +42,9 @@ pub type Referee {
   claim have_own_addresses(@setup.players)
 
   // No message is ruled on twice.
-  claim every entry in @log { @judged.has(entry.key) }
+  claim every entry in @log {
+    if entry.key is some(key) { @judged.has(key) }
+  }
   claim every key in @judged { @log.count(entry => entry.key == key) == 1 }
 
   // The game has exactly the moves that the log shows as accepted.
@@ -117,10 +120,10 @@ fn Referee.replay(edit self, entry: Entry) -> Bool {
   claim result == (old self).can_replay(entry)
   claim @setup == old @setup and @timer is none and if result { @log == old @log + [entry] }
 
-  if @judged.has(entry.key) { return false }
+  if entry.key is some(key) and @judged.has(key) { return false }
   if entry.version != @game.version() + if entry.move() is none { 0 } else { 1 } { return false }
   if entry.move() is some(move) and @game.play(move) is not none { return false }
-  @judged.add(entry.key)
+  if entry.key is some(key) { @judged.add(key) }
   @log.push(entry)
   true
 }
@@ -141,6 +144,32 @@ pub fn Referee.owes_reminder(self) -> Bool { @timer?.reminder is some(:owed(_)) 
 // Moves the deadline if need be, for a reminder that's about to be written or has been.
 pub fn Referee.note_reminder(edit self, now: Moment, is_sent: Bool) {
   @timer = @timer.map(timer => timer.after_reminding(now, is_sent))
+}
+
+pub fn Referee.is_overdue(self, now: Moment) -> Bool {
+  @timer is some(timer) and @setup.time_limit is some(limit) and timer.has_run_out(limit, now)
+}
+
+// Calls the turn missed, and returns the log's new entry.
+pub fn Referee.call_miss(edit self, now: Moment) -> Entry {
+  proved require @is_overdue(now)
+
+  seat = @game.current().turn else panic("a finished game has no timer")
+  move = Move { seat, version: @game.version(), action: :misses }
+  if @game.play(move) is not none { panic("whoever has the turn can miss it") }
+  entry = Entry {
+    key: none,
+    judged_at: now,
+    sender: none,
+    subject: "",
+    text: "",
+    verdict: :accepted(move),
+    version: @game.version(),
+  }
+
+  @timer = new_timer(@setup, @game, now)
+  @log.push(entry)
+  entry
 }
 
 // Whether the letter names a game, and hasn't been ruled on.

@@ -1,4 +1,6 @@
-import ./samples { email, harbour, letter_of, move_text, noon, referee_after, timed, whole_game }
+import ./samples {
+  email, harbour, letter_of, move_text, noon, referee_after, timed, whole_game, with_cy,
+}
 import ./setup { Person }
 
 // The reason that this message gets once Ann has claimed b2.
@@ -112,4 +114,36 @@ test "a finished game has no deadline, and nor does one without a limit" {
   expect referee.deadline() is none
   referee.start_clock(each(none, Timer { started_at: noon }), noon)
   expect referee.deadline() is none
+}
+
+test "a turn is overdue only at its deadline, and half the time after its reminder" {
+  var referee = referee_after("b2", timed("4s"))
+  expect not referee.is_reminder_due(noon + 1999ms) and referee.is_reminder_due(noon + 2s)
+  expect not referee.is_overdue(noon + 1h)
+  referee.note_reminder(noon + 10s, is_sent: false)
+  expect not referee.is_overdue(noon + 1h) and not referee.is_reminder_due(noon + 1h)
+
+  // The clock may be set back meanwhile.
+  (sent_at, deadline) = each((noon + 11s, noon + 13s), (noon - 1h, noon + 12s))
+  referee.note_reminder(sent_at, is_sent: true)
+  expect not referee.is_overdue(deadline - 1ms) and referee.is_overdue(deadline)
+}
+
+test "a move against a version that its player missed is told so, unless they're out" {
+  (moves, who, version, reason) = each(
+    ("miss", "ann", 0, "Your time for version 0 ran out."),
+    ("miss d4 d2", "ann", 0, "Your time for version 0 ran out."),
+    ("miss", "bob", 0, "The move names version 0, but the board is at version 1."),
+    ("miss d4 d2 miss", "ann", 3, "You are out of this game."),
+    ("miss d4 resign miss", "ann", 3, "The game is over."),
+  )
+  var referee = referee_after(moves, with_cy(timed("4s")))
+  entry = referee.judge(letter_of(email(99, who, move_text(version, "b2"))), noon)
+  expect entry?.verdict == :rejected(reason)
+}
+
+test "a log with misses and resignations replays, whatever its times are" (time: Moment) {
+  played = referee_after("miss d4 miss miss c3 resign", with_cy(timed("4s")))
+  log = played.log.map(entry => Entry { ..entry, judged_at: time })
+  expect Referee.restore(played.setup, log)?.game == played.game
 }

@@ -1,4 +1,4 @@
-// Writes the reply to a letter, or a reminder, ready to be added to the outgoing mailbox.
+// Writes the reply to a letter, a reminder or a notice, ready to be added to the outgoing mailbox.
 import codec
 import json { Json }
 import printf
@@ -33,7 +33,7 @@ pub fn Reply.compose(referee: Referee, letter: Letter, entry: Entry) -> Reply {
     headers: thread_headers(letter),
   }
 
-  finish(mail, entry.judged_at, "reply-{entry.key}")
+  finish(mail, entry.judged_at, "reply-{letter.key}")
 }
 
 // Returns none unless a reminder is owed. However often it's composed, it has one Message-ID.
@@ -49,6 +49,19 @@ pub fn Reply.reminder(referee: Referee) -> Reply? {
   }
 
   finish(mail, now, "reminder-{turn_id(referee, timer.started_at)}")
+}
+
+// Call this straight after `call_miss` has returned the entry.
+pub fn Reply.notice(referee: Referee, entry: Entry) -> Reply {
+  account = wording.account_of_move(referee, entry.version - 1)
+  mail = smtp.Mail {
+    sender: referee.setup.referee.mailbox(),
+    to: referee.setup.players.map(player => player.mailbox()),
+    subject: "{subject_tag(referee.setup.name)} {account}",
+    text: "{account}.\n\n{wording.report(referee)}",
+  }
+
+  finish(mail, entry.judged_at, "notice-{turn_id(referee, entry.judged_at)}")
 }
 
 // The time tells this game from an earlier one with the same name.

@@ -1,4 +1,6 @@
-import ./samples { email, harbour, letter_of, move_text, noon, referee_after, timed, with_cy }
+import ./samples {
+  email, harbour, let_time_run_out, letter_of, move_text, noon, referee_after, timed, with_cy,
+}
 import ./setup { Person, Setup }
 
 // The reply to this message, once Ann has claimed b2.
@@ -199,4 +201,52 @@ test "a reminder goes to the player alone, with the board, the scores and the fo
   played.note_reminder(noon + 31h, is_sent: false)
   second = Reply.reminder(played)?.text else panic("it's still owed")
   expect second.contains("19:00:00 UTC.") and read_back(second).key == read_back(first).key
+}
+
+fn next_notice(edit played: Referee) -> Text {
+  entry = let_time_run_out(edit played)
+  Reply.notice(played, entry).text
+}
+
+test "a notice goes to all the players, with the next one's form and deadline" {
+  var played = referee_after("", timed("4s"))
+  notice = next_notice(edit played)
+  expect notice.contains("\nTo: Ann <ann@example.org>,")
+    and notice.contains("Bob <bob@example.org>")
+  expect read_back(notice).text == "Ann missed a turn.\n\n{wording.report(played).trim_end()}"
+  expect notice.contains("\nX Ann: 1\nO Bob: 1\n\nVersion 1. Bob to move")
+  expect notice.contains("Bob's deadline is 2027-01-07 12:00:08 UTC.")
+  expect read_back(notice).is_automatic_reply
+
+  expect read_back(next_notice(edit played)).key != read_back(notice).key
+  last = read_back(next_notice(edit played)).text
+  expect last.starts_with("Ann missed a second turn and is out.\n")
+  expect last.ends_with("\nX Ann: 1 (out)\nO Bob: 1\n\nVersion 3. Game over: Bob wins.")
+}
+
+test "a reminder or a notice can be answered with a move" {
+  var played = referee_after("", timed("4s"))
+  notice = next_notice(edit played)
+  played.note_reminder(noon, is_sent: false)
+  sent = read_back(each(notice, Reply.reminder(played)?.text else ""))
+  quoted = each("", "Referee wrote:\n> {sent.text.replace("\n", "\n> ")}", sent.text)
+  raw = "From: bob@example.org\nSubject: Re: {sent.subject}\n\nVersion: 1\nClaim: d4\n\n{quoted}"
+  _ = played.judge(letter_of(raw), noon)
+  expect played.game.version() == 2
+}
+
+// Composing one panics if smtp refuses it, and the game would then never get past that turn.
+test "whatever a game and its players are called, a reminder and a notice can be written" (
+  name: Field,
+  is_huge: Bool,
+) {
+  times = if is_huge { 200 } else { 1 }
+  plain = timed("4s")
+  ann = Person.parse("\"{spell(name).repeat(times)}\" <zoë@müller.de>") else plain.players[0]
+  var played =
+    Referee.new(Setup { ..plain, name: "harbour".repeat(times), players: [ann, plain.players[1]] })
+  played.start_clock(none, noon)
+  played.note_reminder(noon, is_sent: false)
+  expect read_back(Reply.reminder(played)?.text else "").text.starts_with("Reminder")
+  expect read_back(next_notice(edit played)).text.contains("missed a turn.")
 }

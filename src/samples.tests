@@ -3,7 +3,7 @@ import random
 import extra/mbox
 import ./board { Board, Cell, PlayerCount, Side }
 import ./letter { Letter }
-import ./referee { Referee }
+import ./referee { Entry, Referee }
 import ./setup { Person, Setup }
 import ./time_limit { TimeLimit }
 
@@ -43,12 +43,26 @@ pub fn with_cy(game: Setup) -> Setup {
   Setup { ..game, players: game.players + [Person { name: "Cy", address: "cy@example.org" }] }
 }
 
-// Mails each of these moves from whoever has the turn.
+// Reminds whoever has the turn, and calls it missed at their deadline.
+pub fn let_time_run_out(edit played: Referee) -> Entry {
+  played.start_clock(played.timer, noon)
+  played.note_reminder(noon, is_sent: true)
+  now = played.deadline() else panic("the turn has no deadline")
+  expect played.is_overdue(now)
+  played.call_miss(now)
+}
+
+// Mails each of these moves from whoever has the turn, but lets their time run out for "miss".
 pub fn referee_after(cells: Str, game: Setup = harbour()) -> Referee {
   var played = Referee.new(game)
   for version, cell in cells.words().list() {
     who = played.setup.players[played.game.current().turn else panic("the game is over")].name
-    _ = played.judge(letter_of(email(version, who, move_text(version, cell))), noon)
+    if cell == "miss" {
+      _ = let_time_run_out(edit played)
+    } else {
+      _ = played.judge(letter_of(email(version, who, move_text(version, cell))), noon)
+    }
+
     expect played.game.version() == version + 1
   }
 

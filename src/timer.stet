@@ -33,3 +33,7 @@ pub fn Timer.after_reminding(self, now: Moment, is_sent: Bool) -> Timer {
 
   Timer { ..self, reminder: if is_sent { :sent(at) } else { :owed(at) } }
 }
+
+pub fn Timer.has_run_out(self, limit: TimeLimit, now: Moment) -> Bool {
+  @reminder is :sent(_) and now >= @deadline(limit)
+}

@@ -184,3 +184,14 @@ test "the screen has the current deadline, whichever version is on view" {
   expect screen.contains("Bob's deadline is") and screen.contains("2027-01-10 12:00:00 UTC")
   expect not screen_after(referee_after("b2"), "").contains("deadline")
 }
+
+test "a miss is a row in the log, and Left and Right step through it" {
+  referee = referee_after("miss d4 miss", timed("4s"))
+  screen = screen_after(referee, "")
+  expect screen.contains("1 X missed   Ann") and screen.contains("3 X missed   Ann")
+  expect screen.contains("1 (out)") and not screen.contains("deadline")
+  for keys in [left.repeat(2), home + right] {
+    earlier = screen_after(referee, keys)
+    expect earlier.contains("Version 1 of 3") and not earlier.contains("(out)")
+  }
+}

@@ -2,7 +2,7 @@
 part of referee
 
 spec fn Referee.can_replay(self, entry: Entry) -> Bool {
-  not @judged.has(entry.key)
+  (if entry.key is some(key) { not @judged.has(key) })
     and if entry.move() is some(move) {
       entry.version == @game.version() + 1
         and move.version == @game.version()
@@ -20,8 +20,11 @@ proof fn next_entry_replays(partial: Referee, whole: Referee, at: Int) {
   prove whole.log == partial.log + [entry] + whole.log[at + 1..]
   prove whole.log[..=at] == partial.log + [entry]
   prove whole.game.moves == partial.game.moves + moves_in([entry]) + moves_in(whole.log[at + 1..])
-  prove whole.log.count(each => each.key == entry.key) == 1
-  prove partial.log.count(each => each.key == entry.key) == 0
+  if entry.key is some(key) {
+    prove whole.log.count(each => each.key == key) == 1
+    prove partial.log.count(each => each.key == key) == 0
+  }
+
   same_moves_same_game(partial.game, whole.game)
   if entry.move() is some(move) { prove whole.game.moves[partial.game.moves.size] == move }
 }
