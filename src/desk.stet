@@ -4,7 +4,7 @@
 // wherever a run is stopped, the next one either rules afresh or finishes the delivery.
 import io
 import json { Json }
-import ./inbox { Inbox }
+import ./inbox { Backlog, Inbox }
 import ./letter { Letter }
 import ./outbox { Pending }
 import ./referee { Entry, Referee }
@@ -25,10 +25,14 @@ pub OneMailbox is Shown {
   fn text(self) -> LogLine { "--inbox and --outbox are the same file" }
 }
 
+// How many messages the incoming mailbox had when the turn at this version was first found overdue.
+data Overdue { version: Size, message_count: Size }
+
 pub type Desk {
   pub readonly referee: Referee,
   waiting: List<Letter>,  // fetched, but not yet ruled on
   pending: Pending,
+  overdue: Overdue?,
   is_durable: Bool,  // false if a power cut could bring back replies that have been delivered
   folder: Path,
   inbox: Inbox,
@@ -63,6 +67,7 @@ pub fn Desk.open(take folder: Path, take inbox: Path, take outbox: Path) -> Desk
     referee,
     waiting: [],
     pending: saved.pending,
+    overdue: none,
     is_durable: false,  // The last run's final save may not have reached the disk.
     folder,
     inbox: Inbox.new(inbox),
@@ -85,14 +90,57 @@ pub fn Desk.attend(edit self) {
   }
 
   @remind()
+  @check_deadline()
+  @deliver()
 }
 
 fn Desk.remind(edit self) {
   now = Clock.now()
   if not @referee.is_reminder_due(now) { return }
+
+  // Whoever has moved needs no reminder. If the mail can't be read, they get one in case.
+  has_moved = (@backlog() is some(backlog) and @has_fair_move(backlog)) catch _ { false }
+  if has_moved { return }
   @referee.note_reminder(now, is_sent: false)
   @pending.reminder = Reply.reminder(@referee)
   @deliver()
+}
+
+fn Desk.backlog(self) -> Backlog? { @inbox.backlog(letter => @referee.owes_reply(letter)) }
+
+fn Desk.has_fair_move(self, backlog: Backlog) -> Bool {
+  backlog.letters.any(letter => @referee.would_accept(letter))
+}
+
+// Calls the turn missed if its time has run out, unless mail has to be dealt with first.
+fn Desk.check_deadline(edit self) {
+  proved require @pending.replies.is_empty()
+
+  now = Clock.now()
+  if not @referee.is_overdue(now) { return }
+  backlog = @backlog() else return
+  if @has_fair_move(backlog) { return }
+
+  // The last message may be half of a move, so it's waited for. Those that follow it aren't, or a
+  // stream of them could stall the game.
+  seen = Overdue { version: @referee.game.version(), message_count: backlog.message_count }
+  if @overdue?.version != seen.version { @overdue = seen }
+  if @overdue == seen and not backlog.is_fetched { return }
+
+  outbox.check_ready(@outbox)
+  @save_miss(now)
+  _ = take backlog  // Until now, no move could be added.
+}
+
+// Like a ruling, a miss counts only once it has been saved with its mail.
+fn Desk.save_miss(edit self, now: Moment) {
+  proved require @pending.replies.is_empty(), @referee.is_overdue(now)
+
+  var referee = copy @referee, pending = copy @pending
+  entry = referee.call_miss(now)
+  pending.replies.push(Reply.notice(referee, entry))
+  save(@folder, referee, pending)
+  (@referee, @pending) = (referee, pending)
 }
 
 // Answers any new mail.

@@ -261,3 +261,72 @@ test "whichever write fails, the same run still reminds once, though the host ke
 
   expect answers_in(io.read_text("sent")) == [reminder]
 }
+
+const missed = " Ann missed a turn."
+
+// Ann has been reminded, and her deadline has passed since the last check.
+fn overdue_desk() -> Desk {
+  var desk = new_desk(timed("4s"))
+  desk.run_for(3)
+  expect answers() == [reminder]
+  _ = tasks.sleep(1m)
+  desk
+}
+
+test "no turn is missed while either mailbox is locked, or isn't one" {
+  var desk = overdue_desk()
+  name: Path = "./{each("in", "out")}"
+  is_locked = each(true, false)
+  contents = io.read(name)
+  lock: io.Lock? = if is_locked { io.lock(name) } else { none }
+  if not is_locked { io.save(name, "shopping list\n") }
+  desk.run_for(10)
+  expect desk.referee.log == [] and desk.attend() fails _
+
+  _ = take lock
+  io.save(name, contents)
+  has_moved = each(true, false)
+  if has_moved { post(1, "ann", move_text(0, "b2")) }
+  desk.run_for(3)
+  expect answers()[..2]
+    == [reminder, if has_moved { "1 Accepted: Ann claimed b2." } else { missed }]
+}
+
+test "a move that's still being written when the turn is found overdue is waited for" {
+  var desk = overdue_desk()
+  whole = stored(email(1, "ann", move_text(0, "b2")))
+  written = each(1..=whole.size)
+  io.save("in", whole[..written])
+  desk.run_for(if whole[..written].ends_with("\n") { 2 } else { 30 })
+  io.save("in", whole)
+  desk.run_for(3)
+  expect answers()[..2] == [reminder, "1 Accepted: Ann claimed b2."]
+}
+
+test "mail that's waiting is ruled on before a miss, even if it's rejected" {
+  var desk = overdue_desk()
+  post(1, "ann", move_text(0, "e4"))
+  post(2, "bob", move_text(1, "d4"))
+  desk.run_for(3)
+  expect answers().map(answer => answer.cut(':').0)
+    == [" Reminder", "1 Rejected", "2 Rejected", missed]
+}
+
+test "a stream of other mail doesn't hold up a miss, and doesn't hide a fair move" {
+  var desk = overdue_desk()
+  (other, has_moved) = (each("Lunch?", move_text(0, "e4")), each(true, false))
+  for id in 0..3 {
+    post(id, "ann", if has_moved and id == 1 { move_text(0, "b2") } else { other })
+    desk.run_for(1)
+  }
+
+  expect desk.referee.game.version() == 1 and answers().has(missed) == not has_moved
+}
+
+test "a player whose move is waiting isn't reminded" {
+  var desk = new_desk(timed("4s"))
+  _ = tasks.sleep(1m)
+  post(1, "ann", move_text(0, "b2"))
+  desk.run_for(3)
+  expect answers() == ["1 Accepted: Ann claimed b2."]
+}

@@ -21,9 +21,8 @@ pub fn Inbox.new(take path: Path) -> Inbox { Inbox { path, sighting: none } }
 
 // Returns all the letters that are wanted, in the mailbox's order, unless none of them can be new.
 pub fn Inbox.fetch(edit self, is_wanted: fn(Letter) -> Bool) -> List<Letter> {
-  file = io.open(@path)
-  (stat, now) = (file.stat(), Clock.monotonic())
-  if stat.kind is not :file { fail file.error(:not_file) }  // Reading a pipe would hang.
+  (file, stat) = @open()
+  now = Clock.monotonic()
   if @sighting?.stat != stat { @sighting = Sighting { stat, since: now, fetched: :nothing } }
   edit sighting = @sighting else panic("it has just been set")
 
@@ -38,6 +37,36 @@ pub fn Inbox.fetch(edit self, is_wanted: fn(Letter) -> Bool) -> List<Letter> {
   if file.stat() != stat { return [] }  // What was read may be a mix of old and new.
   sighting.fetched = goal
   letters
+}
+
+// The mailbox as it is, which a host that takes the lock can't add to until this is dropped.
+pub type Backlog {
+  pub readonly letters: List<Letter>,  // all that are wanted, even one that `fetch` is holding back
+  pub readonly message_count: Size,
+  pub readonly is_fetched: Bool,  // whether `fetch` has been through all of it
+  _file: io.File,
+}
+
+// Returns none if the mailbox changed while it was being read.
+pub fn Inbox.backlog(self, is_wanted: fn(Letter) -> Bool) -> Backlog? {
+  (file, stat) = @open()
+  file.lock(wait: 0s, shared: true)
+  var message_count: Size = 0
+  letters = read_letters(file, includes_last: true, letter => {
+    message_count += 1
+    is_wanted(letter)
+  })
+
+  if io.stat(@path) != stat { return none }
+  is_fetched = stat.size == 0 or (@sighting?.stat == stat and @sighting?.fetched == :everything)
+  Backlog { letters, message_count, is_fetched, _file: file }
+}
+
+fn Inbox.open(self) -> (io.File, io.Stat) {
+  file = io.open(@path)
+  stat = file.stat()
+  if stat.kind is not :file { fail file.error(:not_file) }  // Reading a pipe would hang.
+  (file, stat)
 }
 
 // This starts from the top each time, since a mail program may have rewritten any of the file.

@@ -12,6 +12,7 @@ import ./setup { GameName, Person, Setup }
 import ./time_limit { TimeLimit }
 import ./view { View }
 import ./wording
+import ./outbox
 
 // Referees a territory game that's played by email.
 type Command =
@@ -44,7 +45,8 @@ type Failure { exit_code: u8 = 1, message: LogLine }
 
 // Rulings are made and replies are written only where it's proved that they're saved together.
 claim never uses Referee.judge except [Desk.judge_waiting]
-claim never uses io.open_appender except [Desk.deliver]
+claim never uses Referee.call_miss except [Desk.save_miss]
+claim never uses io.open_appender except [Desk.deliver, outbox.check_ready]
 
 const mail_interval = 1s
 

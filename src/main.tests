@@ -345,3 +345,74 @@ test "a reminder that's late moves the deadline, and isn't sent again" with scen
     expect answers() == [reminder]
   })
 }
+
+const missed = " Ann missed a turn."
+
+// Waits for the next mail, and returns its first line.
+fn next_mail(within: Duration = 4s) -> Text {
+  count = answers().size
+  expect becomes_true(within, () => answers().size > count)
+  answers()[count]
+}
+
+test "a silent player is reminded, misses the turn, and is then too late" with scenarios {
+  with_deadline("4s", () => {
+    process = start_referee()
+    wait(1900ms)
+    expect answers() == [] and next_mail(1200ms) == reminder
+    wait(1900ms)
+    expect answers() == [reminder] and next_mail(1200ms) == missed
+    expect (read_file("out") else "").contains("X Ann: 1\nO Bob: 1\n\nVersion 1. Bob to move")
+    expect comes_to_show(process, "Bob's deadline is")
+
+    post(1, "ann", 0, "b2")
+    expect becomes_true(4s, () => answers().has("1 Rejected: Your time for version 0 ran out."))
+  })
+}
+
+test "a move that comes after the deadline, during a pause or a stop, is played" with scenarios {
+  with_deadline("4s", () => {
+    (process, pauses) = (start_referee(), each(true, false))
+    expect next_mail() == reminder
+    if pauses { process.type_text("p") } else { quit(process) }
+    wait(each(3s, 1m))
+    post(1, "ann", 0, "b2")
+    if pauses { process.type_text("p") } else { _ = start_referee() }
+    expect next_mail(5s) == "1 Accepted: Ann claimed b2." and not answers().has(missed)
+    expect 3500ms <= stated_deadline() - Clock.now() <= 5s
+  })
+}
+
+test "a second miss in a row ends a game for two, and no mail follows" with scenarios {
+  with_deadline("4s", () => {
+    process = start_referee()
+    wait(30s)
+    quit(process)
+    expect comes_to_show(start_referee(), "Game over: Bob wins")
+    wait(30s)
+    expect answers() == [
+      reminder,
+      missed,
+      reminder,
+      " Bob missed a turn.",
+      reminder,
+      " Ann missed a second turn and is out.",
+    ]
+
+    expect (read_file("out") else "").contains(
+      "X Ann: 1 (out)\nO Bob: 1\n\nVersion 3. Game over: Bob wins."
+    )
+  })
+}
+
+test "a move between two misses keeps a player in" with scenarios {
+  with_deadline("4s", () => {
+    process = start_referee()
+    expect becomes_true(6s, () => answers().has(missed))
+    post(1, "bob", 1, "f6")
+    post(2, "ann", 2, "b2")
+    post(3, "bob", 3, "e5")
+    expect becomes_true(12s, () => answers().count(answer => answer == missed) == 2)
+    expect comes_to_show(process, "Version 5") and comes_to_show(process, "Bob to move")
+  })
+}

@@ -74,6 +74,14 @@ pub spec fn is_rest_of(rest: Pending, whole: Pending) -> Bool {
   }
 }
 
+// Fails if the mailbox couldn't take a reply now.
+pub fn check_ready(path: Path) {
+  claim never uses io.Appender.add
+  claim never uses io.Appender.cut_to
+
+  check_format(io.open_appender(path, wait: 0s))
+}
+
 // The start of a file shows whether it's a mailbox.
 fn check_format(mailbox: io.Appender) {
   start = mailbox.file.read_exact(0, min(mailbox.size, 4096)) else fail mailbox.file.error(:changed)

@@ -181,6 +181,14 @@ pub fn Referee.owes_reply(self, letter: Letter) -> Bool {
   not @judged.has(letter.key) and Request.find(letter, @setup.name) is not none
 }
 
+// Whether the letter has a move that would be played if it were ruled on now.
+pub fn Referee.would_accept(self, letter: Letter) -> Bool {
+  if @judged.has(letter.key) { return false }
+  request = Request.find(letter, @setup.name) else return false
+  var trial = copy @game
+  rule_on(edit trial, @setup, letter.sender?.as_str(), request) is :accepted(_)
+}
+
 // Rules on the letter and returns the log's new entry, unless no reply is owed.
 pub fn Referee.judge(edit self, letter: Letter, now: Moment) -> Entry? {
   claim (result is not none) == (old self).owes_reply(letter)
