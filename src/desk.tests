@@ -1,6 +1,7 @@
 import system { FakeDisk }
 import tasks
-import ./samples { answers_in, email, harbour, move_text, stored, timed }
+import ./board { Cell, Seat }
+import ./samples { answers_in, email, harbour, move_text, stored, timed, with_cy }
 import ./wording
 
 with Fs, Disk, FileInfo, FileControl = FakeDisk.new()
@@ -329,4 +330,68 @@ test "a player whose move is waiting isn't reminded" {
   post(1, "ann", move_text(0, "b2"))
   desk.run_for(3)
   expect answers() == ["1 Accepted: Ann claimed b2."]
+}
+
+// What the host or a player may do between two checks.
+type Event = nothing | long_pause | restart | fair_move | bad_move | lock_inbox | lock_outbox
+type Events = List<Event> where it.size <= 30
+
+test "whatever happens, nobody misses a turn unfairly, and a silent game still ends" (
+  events: Events,
+) {
+  var desk = new_desk(with_cy(timed("3s"))), moved_at = Set<Size>()
+  var reminded_at = Map<Size, Moment>()
+  io.save("out", "")
+  for id, event in events + List.filled(25, Event.nothing) {
+    turn = desk.referee.game.current().turn else break
+    (version, deadline) = (desk.referee.game.version(), Clock.now() + desk.time_left())
+    who = desk.referee.setup.players[turn].name
+    var lock: io.Lock? = none
+    match event {
+      :nothing => {}
+      :long_pause => _ = tasks.sleep(1m)
+      :restart => {
+        desk.save_clock()
+        _ = take desk
+        desk = Desk.open("game", "in", "out")
+      }
+      :fair_move => if free_cell(desk.referee, turn) is some(cell) {
+        post(id, who, move_text(version, cell.name()))
+        moved_at.add(version)
+      }
+      :bad_move => post(id, who, move_text(version, "z9"))
+      :lock_inbox => lock = io.lock("in")
+      :lock_outbox => lock = io.lock("out")
+    }
+
+    for _ in 0..2 {
+      if desk.referee.game.version() == version { desk.run_for(1) }
+      if desk.referee.game.version() == version and reminders_for(version) > 0 {
+        _ = reminded_at.get_or_insert(version, Clock.now())
+      }
+    }
+
+    if desk.referee.game.version() == version {
+      expect Clock.now() + desk.time_left() >= deadline
+    } else if desk.referee.game.moves[version].action is :misses {
+      expect lock is none and not moved_at.has(version) and reminders_for(version) == 1
+      expect Clock.now() >= deadline and Clock.now() - reminded_at[version] >= 1500ms
+    }
+  }
+
+  misses = desk.referee.game.moves.count(move => move.action is :misses)
+  expect desk.referee.game.current().turn is none
+  expect answers().count(answer => answer.contains("missed a")) == misses
+}
+
+fn free_cell(referee: Referee, seat: Seat) -> Cell? {
+  board = referee.game.current().board
+  List
+    .filled_by(25, n => Cell { column: n % 5, row: n / 5 })
+    .first_where(cell => board.owner(cell) is none and board.touches(cell, seat))
+}
+
+fn reminders_for(version: Size) -> Size {
+  mails = (io.read_text("out") catch _ { panic("it exists") }).split_text("\nDate: ").list()
+  mails.count(mail => mail.contains("Reminder") and mail.contains("\nVersion: {version}\n"))
 }

@@ -3,7 +3,8 @@ import sim
 import time
 import extra/tui
 import server/scenarios {
-  HostProcess, becomes_true, power_loss, read_file, run_command, start_command, wait, write_file,
+  HostProcess, becomes_true, main_host, power_loss, read_file, run_command, start_command, wait,
+  write_file,
 }
 import ./samples { answers_in, email, move_text, stored }
 
@@ -348,6 +349,16 @@ test "a reminder that's late moves the deadline, and isn't sent again" with scen
 
 const missed = " Ann missed a turn."
 
+// All the mail of a game in which nobody writes.
+const silent_game: List<Text> = [
+  reminder,
+  missed,
+  reminder,
+  " Bob missed a turn.",
+  reminder,
+  " Ann missed a second turn and is out.",
+]
+
 // Waits for the next mail, and returns its first line.
 fn next_mail(within: Duration = 4s) -> Text {
   count = answers().size
@@ -390,15 +401,7 @@ test "a second miss in a row ends a game for two, and no mail follows" with scen
     quit(process)
     expect comes_to_show(start_referee(), "Game over: Bob wins")
     wait(30s)
-    expect answers() == [
-      reminder,
-      missed,
-      reminder,
-      " Bob missed a turn.",
-      reminder,
-      " Ann missed a second turn and is out.",
-    ]
-
+    expect answers() == silent_game
     expect (read_file("out") else "").contains(
       "X Ann: 1 (out)\nO Bob: 1\n\nVersion 3. Game over: Bob wins."
     )
@@ -414,5 +417,69 @@ test "a move between two misses keeps a player in" with scenarios {
     post(3, "bob", 3, "e5")
     expect becomes_true(12s, () => answers().count(answer => answer == missed) == 2)
     expect comes_to_show(process, "Version 5") and comes_to_show(process, "Bob to move")
+  })
+}
+
+// Nobody writes. `first_run` has to start a referee, and kill it.
+fn check_silent_game(first_run: fn()) {
+  with_deadline("4s", () => {
+    first_run()
+    _ = start_referee()
+    wait(30s)
+    power_loss()
+    expect answers() == silent_game
+  })
+}
+
+test "whatever fails, each reminder and notice is sent once" with scenarios {
+  check_silent_game(() => simulate(() => kill_after(start_referee(), 6s)))
+}
+
+// Tries faults in the second after `start`, when one more mail is written.
+fn check_own_mail(start: Duration, had: Size) {
+  check_silent_game(() => {
+    process = start_referee()
+    wait(start)
+    expect answers().size == had
+    sim.set_max_delay(1ms)
+    if each(true, false) {
+      simulate(only: [:error], () => kill_after(process, 1s))
+    } else {
+      simulate(except: [:error], () => kill_after(process, 1s))
+    }
+
+    if not Sim.has_faults() { expect answers().size == had + 1 }
+  })
+}
+
+test "no single fault loses or repeats a reminder" with scenarios { check_own_mail(1500ms, 0) }
+
+test "no single fault loses or repeats a notice" with scenarios { check_own_mail(4500ms, 1) }
+
+test "a move that's added just as the turn is called missed is played, or the host had to wait"
+    with scenarios {
+  with_deadline("4s", () => {
+    _ = start_referee()
+    wait(4500ms)
+    operation = each(1..=last_operation)
+    (_, was_in_time) = sim.pause_at_file_operation(
+      operation,
+      1m,
+      () => wait(1s),
+      _ => {
+        is_missed = (read_file("game/game.json") else "").contains("misses")
+        is_added = main_host().run_function(() => {
+          _lock = io.lock("in", wait: 0s) catch _ { return false }
+          true
+        })
+
+        if is_added { post(1, "ann", 0, "b2") }
+        is_added and not is_missed
+      },
+    )
+
+    if operation == last_operation { expect was_in_time is none }  // So no operation was left out.
+    wait(4s)
+    expect answers()[1] == if was_in_time == true { "1 Accepted: Ann claimed b2." } else { missed }
   })
 }
