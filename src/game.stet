@@ -105,11 +105,17 @@ spec fn places_after(last: Int, seat: Int, player_count: Int) -> Int {
   if seat > last { seat - last } else { seat - last + player_count }
 }
 
+spec fn Position.is_decided(self, player_count: PlayerCount) -> Bool {
+  @statuses.count(status => status is not :out) == 1
+    or every seat in 0..player_count { not @can_play(seat) }
+}
+
 spec fn Position.goes_on_until_decided(self, player_count: PlayerCount) -> Bool {
-  left = @statuses.count(status => status is not :out)
-  left >= 1
-    and (@turn is none) == (left == 1 or every seat in 0..player_count { not @can_play(seat) })
-    and (if left == player_count { (@turn is none) == @board.is_full() })
+  (any seat in 0..player_count { not @is_out(seat) })
+    and (@turn is none) == @is_decided(player_count)
+    and (if (every seat in 0..player_count { not @is_out(seat) }) {
+      (@turn is none) == @board.is_full()
+    })
     and if @turn is some(seat) { @can_play(seat) }
 }
 
@@ -200,6 +206,11 @@ fn Position.after(self, move: Move, player_count: PlayerCount) -> Position {
 
 // A player who is out, or has nothing to claim, is passed over.
 fn next_turn(board: Board, statuses: [Status; 4], last: Seat, player_count: PlayerCount) -> Seat? {
+  spec next = Position { board, turn: result, statuses }
+  claim if last < player_count { next.passes_nobody_over(last, player_count) }
+  claim if result is some(seat) { seat < player_count and next.can_play(seat) }
+  claim (result is none) == next.is_decided(player_count)
+
   if statuses.count(status => status is not :out) == 1 { return none }
   for step in 1..=player_count {
     seat = (last + step) % player_count
