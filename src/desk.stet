@@ -95,6 +95,8 @@ pub fn Desk.attend(edit self) {
 }
 
 fn Desk.remind(edit self) {
+  claim before Referee.note_reminder(_, _, is_sent) { not is_sent or outbox.deliver returned _ }
+
   now = Clock.now()
   if not @referee.is_reminder_due(now) { return }
 
@@ -116,6 +118,15 @@ fn Desk.has_fair_move(self, backlog: Backlog) -> Bool {
 fn Desk.check_deadline(edit self) {
   proved require @pending.replies.is_empty()
 
+  // Nobody misses a turn unless both mailboxes work, and none of the waiting mail is a fair move.
+  claim before Desk.save_miss(_, now) {
+    Clock.now returned now
+      and outbox.check_ready returned _
+      and any Inbox.backlog returned some(backlog) {
+        every letter in backlog.letters { not (old @referee).is_fair_move(letter) }
+      }
+  }
+
   now = Clock.now()
   if not @referee.is_overdue(now) { return }
   backlog = @backlog() else return
@@ -135,6 +146,19 @@ fn Desk.check_deadline(edit self) {
 // Like a ruling, a miss counts only once it has been saved with its mail.
 fn Desk.save_miss(edit self, now: Moment) {
   proved require @pending.replies.is_empty(), @referee.is_overdue(now)
+  claim save.calls.size == 1
+  claim before save(folder, referee, pending) {
+    folder == old @folder
+      and referee.log.last() is some(entry)
+      and referee.log == old @referee.log + [entry]
+      and pending.replies == [Reply.notice(referee, entry)]
+  }
+
+  claim if succeeds {
+    any save(_, saved, noted) returned _ { saved.log == @referee.log and noted == @pending }
+  } else {
+    @referee == old @referee and @pending == old @pending
+  }
 
   var referee = copy @referee, pending = copy @pending
   entry = referee.call_miss(now)
@@ -248,6 +272,13 @@ fn Desk.deliver(edit self) {
   }
 
   claim if fails and outbox.deliver returned _ { not @is_durable }
+
+  // A reminder counts as sent only from a time that was read after its delivery.
+  claim before Referee.note_reminder(_, at, is_sent) {
+    if is_sent {
+      outbox.deliver returned _ and after outbox.deliver returned _ { Clock.now returned at }
+    }
+  }
 
   is_reminding = @referee.owes_reminder()
   if not @pending.replies.is_empty() or is_reminding {

@@ -86,9 +86,32 @@ pub type Game {
   // The game ends just when it should, and never waits for a player who is out or has no cell.
   claim every position in @positions { position.goes_on_until_decided(@player_count) }
 
-  // Each claim uses up a free cell.
+  // A player is out exactly when they've resigned or missed two turns running, and that's for good.
+  claim every seat in 0..@player_count {
+    fits(@positions[@moves.size].statuses[seat], @moves.filter(move => move.seat == seat))
+  }
+
+  claim every n in 0..@moves.size {
+    every seat in 0..@player_count {
+      if @positions[n].is_out(seat) { @positions[n + 1].is_out(seat) }
+    }
+  }
+
+  // Each claim uses up a free cell, and any other move is a step toward being out. So no game goes
+  // on for ever.
   claim @moves.count(move => move.action is :claims(_)) + @player_count
     <= @positions[@moves.size].board.claimed_count()
+  claim @moves.size + 8 <= @positions[@moves.size].progress()
+
+spec fn fits(status: Status, own_moves: [Move]) -> Bool {
+  (latest, previous) = (own_moves.last()?.action, own_moves.get(own_moves.size - 2)?.action)
+  (status is :out) == (latest == :resigns or (latest == :misses and previous == :misses))
+    and (status is :playing) == (latest != :resigns and latest != :misses)
+}
+
+spec fn Position.progress(self) -> Int {
+  2 * @board.claimed_count() + @statuses.sum(status => Int(status))
+}
 
 spec fn Position.can_play(self, seat: Seat) -> Bool { not @is_out(seat) and @board.has_move(seat) }
 

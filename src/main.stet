@@ -48,6 +48,10 @@ claim never uses Referee.judge except [Desk.judge_waiting]
 claim never uses Referee.call_miss except [Desk.save_miss]
 claim never uses io.open_appender except [Desk.deliver, outbox.check_ready]
 
+// Nor is a turn missed, or a reminder counted, except where that's proved to be fair.
+claim never uses Desk.save_miss except [Desk.check_deadline]
+claim never uses Referee.note_reminder except [Desk.remind, Desk.deliver]
+
 const mail_interval = 1s
 
 // How long the program has to finish after a signal such as SIGTERM.

@@ -35,6 +35,14 @@ pub fn deliver<E>(
     is_rest_of(pending, old pending)
   }
 
+  // A reminder is written in its fresh words, unless it's found in the mailbox.
+  claim before add_batch(_, written) {
+    if old pending.reminder is some(reminder) {
+      written.reminder == fresh_reminder
+        or any letters_in(_) returned letters { is_among(reminder, letters) }
+    }
+  }
+
   claim add_batch.calls.size <= 1
   claim before letters_in(_) {
     old pending.attempt_at is not none and io.Appender.sync returned _

@@ -130,6 +130,9 @@ fn Referee.replay(edit self, entry: Entry) -> Bool {
 
 // Carries on with the turn's time as it was saved, or starts it if this is the game's first run.
 pub fn Referee.start_clock(edit self, saved: Timer?, now: Moment) {
+  claim @is_same_but_for_time(old self)
+  claim @timer == if is_timed(@setup, @game) { saved else Timer { started_at: now } } else { none }
+
   if is_timed(@setup, @game) { @timer = saved else Timer { started_at: now } }
 }
 
@@ -143,16 +146,41 @@ pub fn Referee.owes_reminder(self) -> Bool { @timer?.reminder is some(:owed(_)) 
 
 // Moves the deadline if need be, for a reminder that's about to be written or has been.
 pub fn Referee.note_reminder(edit self, now: Moment, is_sent: Bool) {
+  claim @is_same_but_for_time(old self)
+
+  // A deadline never moves earlier.
+  claim if (old self).deadline() is some(before) { @deadline() is some(after) and after >= before }
+
+  // A reminder counts from no earlier than the caller says, and only once it says that it's sent.
+  claim if @timer != old @timer and @timer?.reminder is some(:sent(at)) { is_sent and at >= now }
+  claim if (old self).owes_reminder() { @owes_reminder() == not is_sent }
+
   @timer = @timer.map(timer => timer.after_reminding(now, is_sent))
 }
 
 pub fn Referee.is_overdue(self, now: Moment) -> Bool {
+  claim result == (@timer?.reminder is some(:sent(_)) and @deadline() is some(end) and now >= end)
+
+  // The player has had the whole time, and half of it since their reminder.
+  claim if result {
+    @setup.time_limit is some(limit)
+      and @timer is some(Timer { started_at, reminder: :sent(reminded_at) })
+      and now >= started_at + limit.duration()
+      and now >= reminded_at + limit.duration() / 2
+  }
+
   @timer is some(timer) and @setup.time_limit is some(limit) and timer.has_run_out(limit, now)
 }
 
 // Calls the turn missed, and returns the log's new entry.
 pub fn Referee.call_miss(edit self, now: Moment) -> Entry {
   proved require @is_overdue(now)
+  claim (old @game).current().turn is some(turn)
+    and result.verdict
+      == :accepted(Move { seat: turn, version: (old @game).version(), action: :misses })
+  claim @log == old @log + [result] and @game.version() == (old @game).version() + 1
+  claim @game.current().board == (old @game).current().board
+  claim @timer == new_timer(@setup, @game, now) and @setup == old @setup
 
   seat = @game.current().turn else panic("a finished game has no timer")
   move = Move { seat, version: @game.version(), action: :misses }
@@ -183,10 +211,23 @@ pub fn Referee.owes_reply(self, letter: Letter) -> Bool {
 
 // Whether the letter has a move that would be played if it were ruled on now.
 pub fn Referee.would_accept(self, letter: Letter) -> Bool {
+  claim result == @is_fair_move(letter)
+
   if @judged.has(letter.key) { return false }
   request = Request.find(letter, @setup.name) else return false
   var trial = copy @game
   rule_on(edit trial, @setup, letter.sender?.as_str(), request) is :accepted(_)
+}
+
+pub spec fn Referee.is_fair_move(self, letter: Letter) -> Bool {
+  not @log.any(entry => entry.key == letter.key)
+    and @game.current().turn is some(turn)
+    and letter.sender is some(sender)
+    and @setup.players[turn].has_address(sender.as_str())
+    and Request.find(letter, @setup.name) is some(Request { game, wish: :moves(version, action) })
+    and game == @setup.name
+    and version == @game.version()
+    and @game.current().allows(Move { seat: turn, version, action })
 }
 
 // Rules on the letter and returns the log's new entry, unless no reply is owed.
@@ -223,6 +264,9 @@ pub fn Referee.judge(edit self, letter: Letter, now: Moment) -> Entry? {
       and @game.version() == version + 1
       and @game.current().board == before.board_after(Move { seat: turn, version, action })
   }
+
+  // No message can make a player miss a turn.
+  claim if result?.verdict is some(:accepted(move)) { move.action is not :misses }
 
   // The entry tells the truth about what happened to the game.
   claim (result?.verdict is some(:accepted(_))) == (@game != old @game)

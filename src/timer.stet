@@ -10,6 +10,9 @@ pub data Timer { started_at: Moment, reminder: Reminder = :not_yet }
 
 // The players are told it to the second, so it's rounded up to one.
 pub fn Timer.deadline(self, limit: TimeLimit) -> Moment {
+  claim result >= @started_at + limit.duration()
+  claim if @reminder is :owed(at) | :sent(at) { result >= at + limit.duration() / 2 }
+
   planned = @started_at + limit.duration()
   exact = match @reminder {
     :not_yet => planned
