@@ -14,7 +14,8 @@ the host.
 `new` saves the game in a folder, and prints the rules and the first board for you to send to the
 players. The players' names must differ by more than ASCII case, and a bare address gives the name
 before its @. Each needs an address that isn't another's or the referee's. `--size` chooses a board
-of 5 to 19 cells a side, in place of 7.
+of 5 to 19 cells a side, in place of 7. `--deadline 3d` sets the time allowed for each turn, as a whole
+number followed by s, m, h or d, from 2 seconds to 60 days.
 
 `run` carries on wherever the game was, and looks for mail every second. To try it, post a move from
 another terminal:
@@ -35,7 +36,7 @@ another terminal:
 | Left, Right | steps through the versions of the board |
 | Up, Down, Home, End | moves through the log, and End returns to the present |
 | r | shows a rejected message and the reason. Left and Right reach the others, and Esc closes it |
-| p | pauses or resumes. During a pause, mail waits unread |
+| p | pauses or resumes. During a pause, mail waits unread and no turn is missed |
 | q | quits |
 
 On the board, `[X]` is the latest claim, and `+` is a cell that the next player may claim.
@@ -51,7 +52,11 @@ or a message that stalls halfway may be taken for a whole one.
 - You then take every cell that you enclose, whether it's free or an opponent's. A cell is enclosed
   if every way to the edge, by steps up, down, left and right, crosses your territory. So four cells
   in a diamond enclose one, and a cell on the edge is never enclosed.
-- A player with nothing to claim is passed over. When the board is full, the most cells win.
+- `Claim: resign` is a move too, and puts you out. Your cells stay yours, still count in the scores
+  and can be enclosed, and you still get the copies, but you can't move, win or tie.
+- A player who is out, or has nothing to claim, is passed over.
+- If one player is left, they win. Otherwise the game ends when nobody who's still in has a cell to
+  claim, and the most cells among them win.
 
 A move is the three lines `Game:`, `Version:` and `Claim:`, anywhere in the sender's own words.
 `[harbour]` in the subject, which every reply has, can stand in for the first, and so can a quoted
@@ -67,20 +72,36 @@ write the move at the top. Quoted text is:
 
 Any other unmarked quotation is read as the sender's own words, and a move in it can be played.
 
+## Deadlines
+In a game with `--deadline`, each mail that has the form gives the deadline, and so does the screen.
+- A turn's time starts when it's given, and the first turn's when the game is first run. It goes on
+  while the referee is stopped or paused.
+- Halfway there, the player gets one reminder. If that's late, the deadline moves to leave half the
+  time after it.
+- After the deadline they miss the turn. The version rises by one, the turn passes on, and all the
+  players get a notice. Whoever misses two of their own turns in a row is out.
+- A fair move that's in the incoming mailbox before the turn is called missed is played, however late.
+- No turn is missed while either mailbox can't be used. So create the incoming one, even if it's empty.
+
 ## What's proved, and what isn't
 Proved of the game:
 - A move is accepted exactly when it's from the player whose turn it is, names the current version,
-  and claims a free cell that touches their territory. It then raises the version by one, and
-  otherwise the game is unchanged.
+  and either resigns or claims a free cell that touches their territory. It then raises the version by
+  one, and otherwise the game is unchanged.
+- A miss raises the version by one too. Neither a miss nor a resignation changes the board.
+- A player is out exactly when they've resigned or missed two of their own turns in a row, and they
+  stay out.
 - A claim takes its own cell and every cell that then has no way to the edge. All the others stay as
   they were.
-- The first player starts, and the turn always passes to the next one who has a cell to claim.
-- The game is over exactly when the board is full. Until then the player whose turn it is has a move,
-  and each move uses up a free cell.
+- The first player starts, and the turn always passes to the next one who's still in and has a cell to
+  claim.
+- The game is over exactly when one player is left, or nobody who's still in has a cell to claim. If
+  nobody is out, that's when the board is full. No game has an endless number of turns.
 - The scores add up to the number of claimed cells, in every version. The leaders are exactly those
-  with the most cells. Putting them into words is only tested.
-- Every version of the board is what replaying the log's accepted moves from the start gives. Any log
-  that the referee has made does replay, to the same game. Reading it back from disk is only tested.
+  with the most cells among the players still in. Putting them into words is only tested.
+- Every version of the game is what replaying the log's accepted moves and misses from the start
+  gives, and no clock plays a part in that. Any log that the referee has made does replay, to the same
+  game. Reading it back from disk is only tested.
 - The screen is given the board at the log's selected row, or the latest if none is selected. The keys
   that select a row, and drawing the board's cells, are only tested.
 
@@ -99,6 +120,16 @@ Proved of the mail, once a message's sender and move have been read:
 - Replies are written only after a check that the two mailboxes aren't the same file.
 - Looking for the move in a message's text, and playing it, can't crash or hang the referee.
 
+Proved of deadlines, by the host's clock:
+- A turn's time starts when a move or a miss gives that turn, and rejected mail doesn't restart it. A
+  reminder never moves the deadline earlier. A finished game has no deadline, and nor does one
+  without `--deadline`.
+- A turn is missed only after its deadline, once the whole time has passed, and half of it since the
+  reminder was counted as sent. That's counted only after a delivery to the outgoing mailbox.
+- Before a miss, the outgoing mailbox has been opened and the incoming one read, and none of the
+  messages found there was a fair move. No message can cause a miss.
+- A miss is saved together with exactly one notice, which is then delivered as a reply is.
+
 The proofs about saving and writing each cover one check for mail, and stop at a crash.
 
 Only tested:
@@ -111,8 +142,13 @@ Only tested:
   each point where the simulator offers one in two rounds of replies, one fault at a time.
   `slow/faults.py` checks that none was left out, and then combines them for five minutes. They also
   try a SIGTERM at each file operation. NOTES.md has the known ways to get a reply twice.
-- What the replies say and where they go, and that no message makes reading it or composing its reply
-  crash.
+- That reminders and misses do come when they're due, that a pause holds them up, and that a turn's
+  time outlasts a restart.
+- That each reminder and notice reaches the outgoing mailbox exactly once, under the same faults as
+  replies, and that a host who takes the lock can't add a move while a miss is being saved.
+- What the replies, reminders and notices say and where they go, and that no message makes reading it
+  or composing its reply crash.
+- That games which were saved before there were deadlines still open.
 - Which corner each player starts in.
 
 Checked at run time: a saved game is replayed when it's opened, and refused if it doesn't replay.
