@@ -84,6 +84,7 @@ pub spec fn is_rest_of(rest: Pending, whole: Pending) -> Bool {
 
 // Fails if the mailbox couldn't take a reply now.
 pub fn check_ready(path: Path) {
+  claim if succeeds { io.open_appender returned _ and check_format returned _ }
   claim never uses io.Appender.add
   claim never uses io.Appender.cut_to
 

@@ -62,6 +62,9 @@ fn is_timed(setup: Setup, game: Game) -> Bool {
 }
 
 fn new_timer(setup: Setup, game: Game, now: Moment) -> Timer? {
+  claim (result is none) == (setup.time_limit is none or game.current().turn is none)
+  claim if result is some(timer) { timer.started_at == now and timer.reminder is :not_yet }
+
   if is_timed(setup, game) { Timer { started_at: now } } else { none }
 }
 
@@ -136,7 +139,11 @@ pub fn Referee.start_clock(edit self, saved: Timer?, now: Moment) {
   if is_timed(@setup, @game) { @timer = saved else Timer { started_at: now } }
 }
 
-pub fn Referee.deadline(self) -> Moment? { (try @timer).deadline(try @setup.time_limit) }
+pub fn Referee.deadline(self) -> Moment? {
+  claim if @game.current().turn is none or @setup.time_limit is none { result is none }
+
+  (try @timer).deadline(try @setup.time_limit)
+}
 
 pub fn Referee.is_reminder_due(self, now: Moment) -> Bool {
   @timer is some(timer) and @setup.time_limit is some(limit) and timer.is_reminder_due(limit, now)
