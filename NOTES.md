@@ -1,11 +1,11 @@
 # Notes
 
 ## Open questions
-- Which reason does a move get when several fit? For now "The game is over." comes first, then "You
-  are out of this game.", and then "Your time for version N ran out."
-- Should a missed turn be taken back if its notice can't be written? The outgoing mailbox is opened,
-  locked and checked before a turn is called missed. If the write itself then fails, as it may when
-  only that mailbox's disk is full, the miss stands for now, and the game waits for the notice.
+- Is `Version: three` a move's own Version line? For now a line that isn't just a number still doesn't
+  count, since signatures have such lines. So an answer that has one is made against the version of
+  the mail that it answers.
+- Which version does an answer have if its In-Reply-To names several mails with the form? For now
+  it's the latest of them.
 
 ## Rules that must always hold
 1. Only the player whose turn it is can move, and only against the current board version.
@@ -38,6 +38,9 @@
 13. Each reminder, and each notice of a missed turn, is sent once, across restarts too. The only
     exception is the rare second copy in rule 4.
 14. A finished game, or one that was made without `--deadline`, has no deadline, reminder or miss.
+15. When I get the mail that gives me the turn, answering it with a fair Claim line is enough, across
+    restarts and upgrades too.
+16. A move with its own Version line is ruled on the same whatever mail it answers.
 
 ## Other rules
 - A claim may touch by a side or a corner, and the edge of the board is no wall.
@@ -55,12 +58,23 @@
 - A message that names two different games, versions or cells is rejected, and so is one that both
   claims a cell and resigns. A Version line that isn't just a number doesn't count, and nor does the
   Claim line of the referee's own form.
+- A message answers a mail only if its In-Reply-To has that mail's Message-ID. References don't count.
+- An answer with no Version line is made against the version on the form that it answers, so an
+  answer to an old form is rejected as a move with that Version line is. A mail that has no form, or
+  is from another game, gives no version.
+- A game that an older release took past version 0 has no record of its first reminder. There, an
+  answer to any reminder that it doesn't know is rejected as a move against version 0.
+- Each mail that has the form says "Or answer this mail with just the Claim line." below it, and
+  above any deadline. The invitation doesn't.
+- When several reasons fit a move, "The game is over." comes first, then "You are out of this game.",
+  and then "Your time for version N ran out."
 - While the game goes on, a player who is out is told so even if their move is unclear or quoted.
 - A move may be anywhere in the sender's own words. Attachments aren't read, even a forwarded
   message.
 - A quoted Game line that names another game is ignored.
 - If a player's own words have no Claim line and the quoted text has one, that's the reason given,
   unless their own words name another game. The form's blank Claim line counts in neither place.
+- Only the English `wrote:` starts a quotation.
 - Once a `wrote:` line has introduced a marked quotation, a marked line that ends in `wrote:` is
   just part of that. An unmarked one, or a copy of a header, can still make all the rest quoted.
 - A message whose only words are in HTML is read as the lines that a browser would show, with `>`
@@ -80,6 +94,8 @@
 - A missing incoming mailbox is mail that can't be read.
 - A miss waits until the mail that's there when the turn is found overdue has been ruled on. Mail
   that comes later holds it up only if it's a fair move, so a stream of other mail can't stall a game.
+- The outgoing mailbox is opened, locked and checked before a turn is called missed. If writing the
+  notice then fails, the miss stands, and the game waits for the notice.
 - The log keeps the first 8 KB of a message's subject and text, though a move may be anywhere in it.
 - A pause ends when the referee quits. Looking back through the history doesn't pause the game.
 - If a file can't be read or written, the screen says so and the referee keeps trying. No more mail
