@@ -4,7 +4,8 @@
 //     Version: 3
 //     Claim: c4
 //
-// To give up, they write `resign` in place of the cell.
+// To give up, they write `resign` in place of the cell. If they answer a mail that has the form,
+// they may leave out the Version line.
 import unicode
 import ./board { Cell }
 import ./game { Action }
@@ -15,8 +16,9 @@ pub type Wish = moves(version: Size, action: Action) | unclear(Flaw)
 pub type Flaw = no_version | no_cell | conflicting | only_quoted
 
 // Returns none if the letter names no game. `[own_game]` in the subject, or a quoted Game line that
-// names it, stands in for the sender's own Game line.
-pub fn Request.find(letter: Letter, own_game: Str) -> Request? {
+// names it, stands in for the sender's own Game line. `answered_version`, from the form that the
+// letter answers, stands in for their Version line.
+pub fn Request.find(letter: Letter, own_game: Str, answered_version: Size? = none) -> Request? {
   claim never panics
   claim terminates
 
@@ -37,7 +39,7 @@ pub fn Request.find(letter: Letter, own_game: Str) -> Request? {
     return Request { game, wish: :unclear(:only_quoted) }
   }
 
-  Request { game, wish: wish_in(own) }
+  Request { game, wish: wish_in(own, answered_version) }
 }
 
 pub fn subject_tag(game: Str) -> Text { "[{game}]" }
@@ -45,14 +47,20 @@ pub fn subject_tag(game: Str) -> Text { "[{game}]" }
 // What the referee's form has in place of a cell.
 pub const blank_claim = "(a cell, such as b2)"
 
-fn wish_in(lines: [Str]) -> Wish {
-  // Signatures and virus scanners have Version lines too, but not with just a number.
-  versions = values_of("version", lines).filter_map(value => value.parse_digits(10))
+fn wish_in(lines: [Str], answered_version: Size?) -> Wish {
+  numbers = version_numbers_in(lines)
+  versions = numbers.filter_map(number => number.parse_digits(10))
   cells = cells_in(lines)
   if Set.of(versions).size > 1 or Set.of(cells).size > 1 { return :unclear(:conflicting) }
-  version = versions.first() else return :unclear(:no_version)
+  named: Int? = if numbers.is_empty() { answered_version } else { versions.first() }
+  version = named else return :unclear(:no_version)
   action = action_named(cells.first() else "") else return :unclear(:no_cell)
   :moves(Size.of(version) else return :unclear(:no_version), action)
+}
+
+// Signatures and virus scanners have Version lines too, but not with just a number.
+fn version_numbers_in(lines: [Str]) -> List<Text> {
+  values_of("version", lines).filter(value => value.bytes.all(c => c.is_digit()))
 }
 
 fn action_named(name: Str) -> Action? {

@@ -1,5 +1,5 @@
 import extra/mbox
-import ./samples { referee_after }
+import ./samples { letter_of, referee_after }
 import ./wording
 
 const c4 = Request { game: "harbour", wish: :moves(3, :claims(Cell { column: 2, row: 3 })) }
@@ -173,4 +173,27 @@ test "a resignation is read as any move is" {
 test "the invitation says how to resign, but a copy of it doesn't resign" {
   invitation = wording.invitation(referee_after(""))
   expect invitation.contains("Claim: resign") and flaw_in(invitation) == :no_cell
+}
+
+// The wish in a message that answers the form for version 3.
+fn wish_of_answer(text: Str) -> Wish? {
+  Request.find(letter_of("Subject: Re: [harbour] go\n\n{text}"), "harbour", 3)?.wish
+}
+
+test "an answer needs no Version line, and takes none from a signature or a quotation" {
+  below = each("", "Version: GnuPG v2", "Version:", "> Version: 2", "Ann wrote:\nVersion: 2")
+  expect wish_of_answer("Claim: c4\n{below}") == c4.wish
+  expect wish_of_answer("Claim: resign\n{below}") == :moves(3, :resigns)
+  expect wish_of_answer("Nice one!\n{below}") == :unclear(:no_cell)
+}
+
+test "nothing else is guessed about an answer" {
+  expect wish_of_answer("> Claim: c4") == :unclear(:only_quoted)
+  expect wish_of_answer("Claim: c4\nClaim: c5") == :unclear(:conflicting)
+}
+
+test "an answer's own Version line is read as ever, even if its number is too large" {
+  version = each("3", "0", "07", "3\nVersion: 4", "999999999999999999", "99999999999999999999")
+  text = "Game: harbour\nVersion: {version}\n{each("Claim: c4", "", "> Claim: c4")}"
+  expect wish_of_answer(text) == request_in(text)?.wish
 }
