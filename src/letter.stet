@@ -10,6 +10,7 @@ pub data Letter {
   key: Text,  // the same for every copy of one message, however the mailbox is rewritten
   sender: smtp.Address?,
   message_id: Text?,
+  in_reply_to: List<Text>,
   references: List<Text>,
   subject: Text,
   text: Text,
@@ -22,6 +23,7 @@ pub fn Letter.read(message: mbox.Message) -> Letter {
   headers = root.headers
   sender = sender_of(headers)
   message_id: Text? = ids_in(headers, "message-id").first()
+  in_reply_to = ids_in(headers, "in-reply-to")
   references = ids_in(headers, "references")
   subject = headers.get_text("subject") else ""
 
@@ -40,7 +42,8 @@ pub fn Letter.read(message: mbox.Message) -> Letter {
     key: codec.hex(sha256.sha256(identity.join("\n"))[..16]),
     sender,
     message_id,
-    references: if references.is_empty() { ids_in(headers, "in-reply-to") } else { references },
+    references: if references.is_empty() { in_reply_to } else { references },
+    in_reply_to,
     subject,
     text: text_of(root, :marked),
     is_automatic_reply: is_automatic_reply(headers),

@@ -4,6 +4,7 @@ part proofs/restoring
 import json { Json }
 import ./game { Foul, Game, Move, same_moves_same_game }
 import ./letter { Letter }
+import ./mail_id { MailId }
 import ./request { Flaw, Request }
 import ./setup { Setup, have_own_addresses }
 import ./timer { Timer }
@@ -32,12 +33,22 @@ fn Entry.move(self) -> Move? {
   if @verdict is :accepted(move) { move } else { none }
 }
 
+pub fn Entry.is_from_player(self, setup: Setup) -> Bool {
+  @sender is some(address) and setup.seat_of(address) is not none
+}
+
+// The mails that give a player this entry's version. A stranger's reply doesn't give it.
+fn Entry.mails(self, setup: Setup) -> List<MailId> {
+  if @key is some(key) and @is_from_player(setup) { [:reply(key)] } else { [] }
+}
+
 pub type Referee {
   pub readonly setup: Setup,
   pub readonly game: Game,
   pub readonly log: List<Entry>,
   pub readonly timer: Timer?,  // the current turn's, once the game has been run
   judged: Set<Text>,
+  mailed_versions: Map<MailId, Size>,
 }
   claim have_own_addresses(@setup.players)
 
@@ -83,6 +94,7 @@ pub fn Referee.new(take setup: Setup) -> Referee {
     log: [],
     timer: none,
     judged: Set(),
+    mailed_versions: Map(),
   }
 }
 
@@ -127,8 +139,13 @@ fn Referee.replay(edit self, entry: Entry) -> Bool {
   if entry.version != @game.version() + if entry.move() is none { 0 } else { 1 } { return false }
   if entry.move() is some(move) and @game.play(move) is not none { return false }
   if entry.key is some(key) { @judged.add(key) }
+  index_mails(edit @mailed_versions, entry, @setup)
   @log.push(entry)
   true
+}
+
+fn index_mails(edit versions: Map<MailId, Size>, entry: Entry, setup: Setup) {
+  for mail in entry.mails(setup) { versions[mail] = entry.version }
 }
 
 // Carries on with the turn's time as it was saved, or starts it if this is the game's first run.
@@ -203,8 +220,24 @@ pub fn Referee.call_miss(edit self, now: Moment) -> Entry {
   }
 
   @timer = new_timer(@setup, @game, now)
+  index_mails(edit @mailed_versions, entry, @setup)
   @log.push(entry)
   entry
+}
+
+// The version on this mail's form. Once a game is over, its mail has none.
+fn Referee.form_version(self, mail: MailId) -> Size? {
+  version = try @mailed_versions.get(mail)
+  if @game.positions[version].turn is none { none } else { version }
+}
+
+// Whoever answers several forms at once has seen the latest of them.
+fn Referee.answered_version(self, letter: Letter) -> Size? {
+  letter.in_reply_to.filter_map(id => @form_version(try MailId.parse(id, @setup))).max()
+}
+
+pub fn Referee.request_in(self, letter: Letter) -> Request? {
+  Request.find(letter, @setup.name, @answered_version(letter))
 }
 
 // Whether the letter names a game, and hasn't been ruled on.
@@ -221,7 +254,7 @@ pub fn Referee.would_accept(self, letter: Letter) -> Bool {
   claim result == @is_fair_move(letter)
 
   if @judged.has(letter.key) { return false }
-  request = Request.find(letter, @setup.name) else return false
+  request = @request_in(letter) else return false
   var trial = copy @game
   rule_on(edit trial, @setup, letter.sender?.as_str(), request) is :accepted(_)
 }
@@ -231,7 +264,7 @@ pub spec fn Referee.is_fair_move(self, letter: Letter) -> Bool {
     and @game.current().turn is some(turn)
     and letter.sender is some(sender)
     and @setup.players[turn].has_address(sender.as_str())
-    and Request.find(letter, @setup.name) is some(Request { game, wish: :moves(version, action) })
+    and @request_in(letter) is some(Request { game, wish: :moves(version, action) })
     and game == @setup.name
     and version == @game.version()
     and @game.current().allows(Move { seat: turn, version, action })
@@ -251,7 +284,7 @@ pub fn Referee.judge(edit self, letter: Letter, now: Moment) -> Entry? {
     (old @game).current().turn is some(turn)
       and letter.sender is some(sender)
       and @setup.players[turn].has_address(sender.as_str())
-      and Request.find(letter, @setup.name) is some(Request { game, wish: :moves(version, action) })
+      and (old self).request_in(letter) is some(Request { game, wish: :moves(version, action) })
       and game == @setup.name
       and version == (old @game).version()
       and @game.moves == old @game.moves + [Move { seat: turn, version, action }]
@@ -263,7 +296,7 @@ pub fn Referee.judge(edit self, letter: Letter, now: Moment) -> Entry? {
       and before.turn is some(turn)
       and letter.sender is some(sender)
       and @setup.players[turn].has_address(sender.as_str())
-      and Request.find(letter, @setup.name) is some(Request { game, wish: :moves(version, action) })
+      and (old self).request_in(letter) is some(Request { game, wish: :moves(version, action) })
       and game == @setup.name
       and version == (old @game).version()
       and before.allows(Move { seat: turn, version, action }) {
@@ -284,7 +317,7 @@ pub fn Referee.judge(edit self, letter: Letter, now: Moment) -> Entry? {
   claim @timer == if @game == old @game { old @timer } else { new_timer(@setup, @game, now) }
 
   if @judged.has(letter.key) { return none }
-  request = try Request.find(letter, @setup.name)
+  request = try @request_in(letter)
   verdict = rule_on(edit @game, @setup, letter.sender?.as_str(), request)
   if verdict is :accepted(_) { @timer = new_timer(@setup, @game, now) }
   entry = Entry {
@@ -298,6 +331,7 @@ pub fn Referee.judge(edit self, letter: Letter, now: Moment) -> Entry? {
   }
 
   @judged.add(letter.key)
+  index_mails(edit @mailed_versions, entry, @setup)
   @log.push(entry)
   entry
 }

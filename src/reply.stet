@@ -1,11 +1,10 @@
 // Writes the reply to a letter, a reminder or a notice, ready to be added to the outgoing mailbox.
-import codec
 import json { Json }
 import printf
-import sha256
 import smtp
 import extra/mbox
 import ./letter { Letter }
+import ./mail_id { MailId, turn_id }
 import ./referee { Entry, Referee }
 import ./request { subject_tag }
 import ./wording
@@ -33,7 +32,7 @@ pub fn Reply.compose(referee: Referee, letter: Letter, entry: Entry) -> Reply {
     headers: thread_headers(letter),
   }
 
-  finish(mail, entry.judged_at, "reply-{letter.key}")
+  finish(mail, entry.judged_at, :reply(letter.key))
 }
 
 // Returns none unless a reminder is owed. However often it's composed, it has one Message-ID.
@@ -48,7 +47,11 @@ pub fn Reply.reminder(referee: Referee) -> Reply? {
     text: "Reminder: it's your turn.\n\n{wording.report(referee)}",
   }
 
-  finish(mail, now, "reminder-{turn_id(referee, timer.started_at)}")
+  finish(
+    mail,
+    now,
+    :reminder(turn_id(referee.setup.name, referee.game.version(), timer.started_at)),
+  )
 }
 
 // Call this straight after `call_miss` has returned the entry.
@@ -61,20 +64,21 @@ pub fn Reply.notice(referee: Referee, entry: Entry) -> Reply {
     text: "{account}.\n\n{wording.report(referee)}",
   }
 
-  finish(mail, entry.judged_at, "notice-{turn_id(referee, entry.judged_at)}")
+  finish(
+    mail,
+    entry.judged_at,
+    :notice(turn_id(referee.setup.name, entry.version, entry.judged_at)),
+  )
 }
 
-// The time tells this game from an earlier one with the same name.
-fn turn_id(referee: Referee, started_at: Moment) -> Text {
-  codec.hex(sha256.sha256("{referee.setup.name} {referee.game.version()} {started_at}")[..16])
-}
-
-fn finish(take mail: smtp.Mail, now: Moment, id: Str) -> Reply {
+fn finish(take mail: smtp.Mail, now: Moment, id: MailId) -> Reply {
   // Even mail that answers nothing has this mark, since it's the one that no referee answers.
   mail.headers.push(smtp.Header { name: "Auto-Submitted", value: "auto-replied" })
 
   var written = "", stored = List<u8>()
-  mail.write(now, id, edit written) catch e { panic("a reply's fields are all cleaned, but {e}") }
+  mail.write(now, id.local_part(), edit written) catch e {
+    panic("a reply's fields are all cleaned, but {e}")
+  }
 
   message = mbox.Message {
     bytes: written.replace("\r\n", "\n").into_bytes(),
@@ -106,14 +110,9 @@ fn body(referee: Referee, entry: Entry) -> Text {
   match entry.verdict {
     :accepted(move) =>
       "Accepted: {wording.account_of_move(referee, move.version)}.\n\n{wording.report(referee)}"
-    :rejected(reason) => {
-      is_player = entry.sender is some(address) and referee.setup.seat_of(address) is not none
-      if is_player {
-        "Rejected: {reason}\n\n{wording.prompt(referee)}"
-      } else {
-        "Rejected: {reason}\n"
-      }
-    }
+    :rejected(reason) if entry.is_from_player(referee.setup) =>
+      "Rejected: {reason}\n\n{wording.prompt(referee)}"
+    :rejected(reason) => "Rejected: {reason}\n"
   }
 }
 

@@ -1,5 +1,6 @@
 import ./samples {
-  email, harbour, let_time_run_out, letter_of, move_text, noon, referee_after, timed, with_cy,
+  answer_to, email, harbour, let_time_run_out, letter_of, move_text, noon, referee_after, timed,
+  with_cy,
 }
 import ./setup { Person, Setup }
 
@@ -142,6 +143,21 @@ test "whatever its headers hold, a message that names a game gets one reply" (
     Game: x{spell(subject).repeat(times)}
     """)
   expect read_back(reply).text.starts_with("Rejected") and read_back(reply).is_automatic_reply
+}
+
+test "whatever a move's subject is, an answer to its reply names the game" (
+  subject: Field,
+  is_tagged: Bool,
+  is_huge: Bool,
+) {
+  var played = referee_after("")
+  words = spell(subject).repeat(if is_huge { 200 } else { 1 })
+  title = if is_tagged { "{words}[harbour]{words}" } else { words }
+  received = letter_of("From: ann@example.org\nSubject: {title}\n\n{move_text(0, "b2")}")
+  entry = played.judge(received, noon) else panic("it names a game")
+  copied = Reply.compose(played, received, entry).text
+  _ = played.judge(letter_of(answer_to(copied, 1, "bob", "Claim: d4")), noon)
+  expect played.game.version() == 2
 }
 
 fn answer(edit played: Referee, who: Str, cell: Str) -> Text {

@@ -1,6 +1,7 @@
 // A game and its mail, for the other tests.
 import random
 import extra/mbox
+import extra/mime
 import ./board { Board, Cell, PlayerCount, Side }
 import ./letter { Letter }
 import ./referee { Entry, Referee }
@@ -31,6 +32,20 @@ pub fn move_text(version: Int, cell: Str) -> Text {
 // `who` is the part of the sender's address before the @.
 pub fn email(id: Int, who: Str, text: Str) -> Text {
   "From: {who}@example.org\nMessage-ID: <{id}@example.org>\nSubject: my move\n\n{text}\n"
+}
+
+// What a mail program sends when `who` presses Reply on a mail that's as a mailbox holds it.
+pub fn answer_to(mail: Str, id: Int, who: Str, text: Str) -> Text {
+  (root, _) = mime.parse(mail.cut('\n').1 else "", mime.Limits {})
+  """
+    From: {who}@example.org
+    Message-ID: <{id}@example.org>
+    In-Reply-To: {(root.headers.get("message-id") else []).utf8_lossy()}
+    Subject: {(root.headers.get("subject") else []).utf8_lossy()}
+
+    {text}
+
+    """
 }
 
 pub fn letter_of(raw: Str) -> Letter { Letter.read(mbox.Message { bytes: copy raw.bytes }) }

@@ -1,0 +1,125 @@
+// What becomes of a message that answers one of the referee's mails.
+import extra/mime
+import ./referee { Referee }
+import ./reply { Reply }
+import ./samples { answer_to, email, harbour, letter_of, move_text, noon }
+import ./setup { Person, Setup }
+
+fn seven_wide() -> Setup { Setup { ..harbour(), side: 7 } }
+
+// Rules on the message, and returns the reply.
+fn Referee.receive(edit self, raw: Str) -> Text {
+  received = letter_of(raw)
+  entry = @judge(received, noon) else panic("it's owed a reply")
+  Reply.compose(self, received, entry).text
+}
+
+fn Referee.answer(edit self, mail: Str, who: Str, text: Str) -> Text {
+  @receive(answer_to(mail, @log.size, who, text))
+}
+
+// A new game in which Ann has claimed b2 with all three lines, and the reply to that.
+fn after_b2(game: Setup = seven_wide()) -> (Referee, Text) {
+  var played = Referee.new(game)
+  reply = played.receive(email(0, "ann", move_text(0, "b2")))
+  (played, reply)
+}
+
+fn text_of(mail: Str) -> Text { letter_of(mail.cut('\n').1 else "").text }
+
+fn first_line(mail: Str) -> Text { text_of(mail).cut('\n').0 }
+
+const accepted_f6 = "Accepted: Bob claimed f6."
+
+const no_version =
+  `Rejected: The move names no board version. It needs a line such as "Version: 3".`
+
+test "the Claim line is enough, whatever is quoted below it" {
+  var (played, copied) = after_b2()
+  (wrote, whole) = ("On Thursday, the referee wrote:", text_of(copied))
+  below = each("", "{wrote}\n{whole}", "{wrote}\n> {whole.replace("\n", "\n> ")}")
+  reply = played.answer(copied, "bob", "Claim: f6\n{below}")
+  expect first_line(reply) == accepted_f6 and reply.contains("\nCc: Ann <ann@example.org>\n")
+  expect text_of(reply).contains("Version 2. Ann to move")
+}
+
+test "a rejection can be answered, and so can the mail before it" {
+  var (played, copied) = after_b2()
+  rejection = played.answer(copied, "bob", "Claim: a7")
+  expect first_line(rejection) == "Rejected: a7 doesn't touch your territory."
+  expect first_line(played.answer(each(rejection, copied), "bob", "Claim: f6")) == accepted_f6
+}
+
+test "an answer that's out of turn, or to an old form, is rejected" {
+  var (played, first) = after_b2()
+  expect first_line(played.answer(first, "ann", "Claim: c3")) == "Rejected: It's Bob's turn."
+  _ = played.answer(first, "bob", "Claim: f6")
+  expect first_line(played.answer(first, "ann", "Claim: {each("c3", "resign")}"))
+    == "Rejected: The move names version 1, but the board is at version 2."
+}
+
+test "an answer needs a Claim line of its own, and its own Version line comes first" {
+  var (played, copied) = after_b2()
+  expect first_line(played.answer(copied, "bob", "Nice one!"))
+    == `Rejected: The move names no cell. It needs a line such as "Claim: c4".`
+  expect first_line(played.answer(copied, "bob", "> Claim: f6")).contains("is in quoted text")
+  expect first_line(played.answer(copied, "bob", "Version: 7\nClaim: f6"))
+    == "Rejected: The move names version 7, but the board is at version 1."
+
+  _ = played.answer(copied, "bob", "Claim: f6")
+  expect first_line(played.answer(copied, "ann", "Version: 2\nClaim: c3"))
+    == "Accepted: Ann claimed c3."
+}
+
+fn id_of(mail: Str) -> Text {
+  mime.parse(mail.cut('\n').1 else "", mime.Limits {}).0.headers.get_text("message-id") else ""
+}
+
+fn claim_by(who: Str, cell: Str, header: Str) -> Text {
+  "From: {who}@example.org\n{header}Subject: [harbour]\n\nClaim: {cell}"
+}
+
+test "any other message still needs a Version line" {
+  var (played, copied) = after_b2()
+  header = each(
+    "",
+    "In-Reply-To: <0@example.org>\n",
+    "References: {id_of(copied)}\n",
+    "In-Reply-To: <0@example.org>\nReferences: {id_of(copied)}\n",
+    "In-Reply-To: {id_of(copied).replace("@example.org", "@example.com")}\n",
+    "In-Reply-To: {id_of(copied).replace("reply-", "reply-0")}\n",
+  )
+  expect first_line(played.receive(claim_by("bob", "f6", header))) == no_version
+}
+
+test "a mail that has no form gives no version" {
+  var (played, copied) = after_b2()
+  to_stranger = played.answer(copied, "eve", "Claim: f6")
+  expect first_line(to_stranger) == "Rejected: eve@example.org isn't playing in this game."
+  expect first_line(played.answer(to_stranger, "bob", "Claim: f6")) == no_version
+
+  last = played.answer(copied, "bob", "Claim: resign")
+  expect first_line(played.answer(last, "ann", "Claim: c3")) == no_version
+  expect first_line(played.answer(copied, "ann", "Claim: c3")) == "Rejected: The game is over."
+}
+
+test "an answer to several mails is made against the latest form among them" {
+  var (played, first) = after_b2()
+  (older, newer) = (id_of(first), id_of(played.answer(first, "bob", "Claim: f6")))
+  ids = each("{older} {newer}", "{newer} {older}", "<0@example.org>\n {newer} (the referee's)")
+  expect first_line(played.receive(claim_by("ann", "c3", "In-Reply-To: {ids}\n")))
+    == "Accepted: Ann claimed c3."
+}
+
+test "mail can be answered whatever the referee's address is" {
+  address = each(
+    "R@Example.ORG",
+    "zoë@example.org",
+    "r@müller.de",
+    "r@xn--mller-kva.de",
+    "a..b@[192.0.2.1]",
+    "r@[IPv6:::1]",
+  )
+  var (played, copied) = after_b2(Setup { ..seven_wide(), referee: Person { name: "R", address } })
+  expect first_line(played.answer(copied, "bob", "Claim: f6")) == accepted_f6
+}
