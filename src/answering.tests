@@ -2,7 +2,7 @@
 import extra/mime
 import ./referee { Referee }
 import ./reply { Reply }
-import ./samples { answer_to, email, harbour, letter_of, move_text, noon }
+import ./samples { answer_to, email, harbour, let_time_run_out, letter_of, move_text, noon, timed }
 import ./setup { Person, Setup }
 
 fn seven_wide() -> Setup { Setup { ..harbour(), side: 7 } }
@@ -122,4 +122,46 @@ test "mail can be answered whatever the referee's address is" {
   )
   var (played, copied) = after_b2(Setup { ..seven_wide(), referee: Person { name: "R", address } })
   expect first_line(played.answer(copied, "bob", "Claim: f6")) == accepted_f6
+}
+
+fn timed_game(started_at: Moment = noon) -> Referee {
+  var played = Referee.new(Setup { ..timed("4s"), side: 7 })
+  played.start_clock(none, started_at)
+  played
+}
+
+fn Referee.send_reminder(edit self) -> Text {
+  @note_reminder(noon, is_sent: false)
+  Reply.reminder(self)?.text else panic("it's owed")
+}
+
+fn Referee.send_notice(edit self) -> Text {
+  entry = let_time_run_out(edit self)
+  Reply.notice(self, entry).text
+}
+
+test "a notice or a reminder can be answered with a resignation" {
+  var played = timed_game()
+  notice = played.send_notice()
+  reminder = played.send_reminder()
+  reply = played.answer(each(notice, reminder), "bob", "Claim: resign")
+  expect first_line(reply) == "Accepted: Bob resigned."
+  expect text_of(reply).ends_with("\nVersion 2. Game over: Ann wins.")
+}
+
+test "an answer to the reminder of a turn that was missed is too late, even in a later turn" {
+  var played = timed_game()
+  _ = played.receive(email(0, "ann", move_text(0, "b2")))
+  reminder = played.send_reminder()
+  notice = played.send_notice()
+  if each(true, false) { _ = played.answer(notice, "ann", "Claim: c3") }
+  expect first_line(played.answer(reminder, "bob", "Claim: f6"))
+    == "Rejected: Your time for version 1 ran out."
+}
+
+test "the notice that ends a game gives no version" {
+  var played = timed_game()
+  for _ in 0..2 { _ = played.send_notice() }
+  last = played.send_notice()
+  expect first_line(played.answer(last, "bob", "Claim: f6")) == no_version
 }

@@ -4,7 +4,7 @@ part proofs/restoring
 import json { Json }
 import ./game { Foul, Game, Move, same_moves_same_game }
 import ./letter { Letter }
-import ./mail_id { MailId }
+import ./mail_id { MailId, turn_id }
 import ./request { Flaw, Request }
 import ./setup { Setup, have_own_addresses }
 import ./timer { Timer }
@@ -37,9 +37,18 @@ pub fn Entry.is_from_player(self, setup: Setup) -> Bool {
   @sender is some(address) and setup.seat_of(address) is not none
 }
 
-// The mails that give a player this entry's version. A stranger's reply doesn't give it.
+// The mails that may give a player this entry's version: its reply or notice, and the reminder of
+// the turn that it starts. A stranger's reply doesn't give it.
 fn Entry.mails(self, setup: Setup) -> List<MailId> {
-  if @key is some(key) and @is_from_player(setup) { [:reply(key)] } else { [] }
+  var mails = List<MailId>()
+  if @key is some(key) and @is_from_player(setup) { mails.push(:reply(key)) }
+  if @move() is some(move) {
+    turn = turn_id(setup.name, @version, @judged_at)
+    if move.action is :misses { mails.push(:notice(turn)) }
+    if setup.time_limit is not none { mails.push(:reminder(turn)) }
+  }
+
+  mails
 }
 
 pub type Referee {
