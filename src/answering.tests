@@ -1,8 +1,11 @@
 // What becomes of a message that answers one of the referee's mails.
 import extra/mime
+import ./board { Cell }
 import ./referee { Referee }
 import ./reply { Reply }
-import ./samples { answer_to, email, harbour, let_time_run_out, letter_of, move_text, noon, timed }
+import ./samples {
+  answer_to, email, harbour, let_time_run_out, letter_of, move_text, noon, timed, with_cy,
+}
 import ./setup { Person, Setup }
 
 fn seven_wide() -> Setup { Setup { ..harbour(), side: 7 } }
@@ -164,4 +167,84 @@ test "the notice that ends a game gives no version" {
   for _ in 0..2 { _ = played.send_notice() }
   last = played.send_notice()
   expect first_line(played.answer(last, "bob", "Claim: f6")) == no_version
+}
+
+test "the first reminder can be answered, but not once its turn has been missed" {
+  var played = timed_game()
+  (reminder, is_late) = (played.send_reminder(), each(true, false))
+  if is_late { _ = played.send_notice() }
+  expect first_line(played.answer(reminder, "ann", "Claim: b2"))
+    == if is_late {
+      "Rejected: Your time for version 0 ran out."
+    } else {
+      "Accepted: Ann claimed b2."
+    }
+}
+
+test "mail from an earlier game with the same name gives no version" {
+  var earlier = timed_game(noon - 24h), played = timed_game()
+  mails = [earlier.send_reminder(), earlier.send_notice(), earlier.send_reminder()]
+  if each(true, false) { _ = played.send_notice() }
+  expect first_line(played.answer(mails[each(0..3)], each("ann", "bob"), "Claim: resign"))
+    == no_version
+}
+
+// What may happen next in a game. An answer is to one of the mails so far, counting back.
+type Step =
+  | fair_answer
+  | any_answer(back: u8, seat: u8, resigns: Bool)
+  | stranger
+  | remind
+  | miss
+  | restart
+
+type Steps = List<Step> where it.size <= 25
+
+fn fair_claim(played: Referee) -> Text {
+  position = played.game.current()
+  cell = List
+    .filled_by(25, n => Cell { column: n % 5, row: n / 5 })
+    .first_where(
+      cell => position.board.owner(cell) is none
+        and position.board.touches(cell, position.turn else 0)
+    )
+  "Claim: {cell?.name() else "a1"}"
+}
+
+test "in any game, an answer is ruled on as if it had the Version line of the mail that it answers" (
+  steps: Steps,
+) {
+  var played = Referee.new(with_cy(timed("4s"))), mails = List<Text>()
+  played.start_clock(none, noon - 1s)
+  var turn_giver = played.send_reminder()
+  for step in steps {
+    if not mails.has(turn_giver) { mails.push(turn_giver) }
+    (turn, version) = (played.game.current().turn, played.game.version())
+    match step {
+      :fair_answer => if turn is some(seat) {
+        mails.push(played.answer(turn_giver, played.setup.players[seat].name, fair_claim(played)))
+        expect played.game.version() == version + 1
+      }
+      :any_answer(back, seat, resigns) => {
+        (mail, who) = (mails[mails.size - 1 - back % mails.size], ["ann", "bob", "cy"][seat % 3])
+        text = if resigns { "Claim: resign" } else { fair_claim(played) }
+        line: Text =
+          text_of(mail).lines().first_where(each => each.starts_with("Version: ")) else ""
+        var twin = copy played
+        written_out = twin.receive(email(twin.log.size, who, "Game: harbour\n{line}\n{text}"))
+        mails.push(played.answer(mail, who, text))
+        expect text_of(mails[mails.size - 1]) == text_of(written_out)
+      }
+      :stranger => mails.push(played.answer(turn_giver, "eve", fair_claim(played)))
+      :remind => if turn is not none { mails.push(played.send_reminder()) }
+      :miss => if turn is not none { mails.push(played.send_notice()) }
+      :restart => {
+        var restored = Referee.restore(played.setup, played.log) else panic("it replays")
+        restored.start_clock(played.timer, noon + 1h, played.first_turn_at)
+        played = restored
+      }
+    }
+
+    if played.game.version() > version { turn_giver = mails[mails.size - 1] }
+  }
 }

@@ -13,7 +13,13 @@ import ./setup { Setup, have_own_addresses }
 import ./timer { Timer }
 
 // The board isn't saved, since it's always replayed from the log.
-data Saved { setup: Setup, log: List<Entry>, pending: Pending, timer: Timer? = none }
+data Saved {
+  setup: Setup,
+  log: List<Entry>,
+  pending: Pending,
+  timer: Timer? = none,
+  first_turn_at: Moment? = none,
+}
 
 Saved is Json { is_saved = true }
 
@@ -62,7 +68,7 @@ pub fn Desk.open(take folder: Path, take inbox: Path, take outbox: Path) -> Desk
 
   var referee = Referee.restore(saved.setup, saved.log)
     else fail Damaged { why: "its log doesn't replay" }
-  referee.start_clock(saved.timer, Clock.now())
+  referee.start_clock(saved.timer, Clock.now(), saved.first_turn_at)
   Desk {
     referee,
     waiting: [],
@@ -305,10 +311,18 @@ fn save(folder: Path, referee: Referee, pending: Pending) {
         log: referee.log,
         pending,
         timer: referee.timer,
+        first_turn_at: referee.first_turn_at,
       })
     }
   }
 
-  saved = Saved { setup: referee.setup, log: referee.log, pending, timer: referee.timer }
+  saved = Saved {
+    setup: referee.setup,
+    log: referee.log,
+    pending,
+    timer: referee.timer,
+    first_turn_at: referee.first_turn_at,
+  }
+
   io.save(game_file(folder), json.encode(saved))
 }

@@ -1,7 +1,7 @@
 import system { FakeDisk }
 import tasks
 import ./board { Cell, Seat }
-import ./samples { answers_in, email, harbour, move_text, stored, timed, with_cy }
+import ./samples { answer_to, answers_in, email, harbour, move_text, stored, timed, with_cy }
 import ./wording
 
 with Fs, Disk, FileInfo, FileControl = FakeDisk.new()
@@ -394,4 +394,72 @@ fn free_cell(referee: Referee, seat: Seat) -> Cell? {
 fn reminders_for(version: Size) -> Size {
   mails = (io.read_text("out") catch _ { panic("it exists") }).split_text("\nDate: ").list()
   mails.count(mail => mail.contains("Reminder") and mail.contains("\nVersion: {version}\n"))
+}
+
+// Posts an answer to the referee's mail that has this before the @ of its Message-ID.
+fn post_answer(id: Int, who: Str, mail: Str, cell: Str) {
+  raw = email(id, who, "Claim: {cell}").replace("my move", "Re: [harbour] my move")
+  io.append_lines("in", stored("In-Reply-To: <{mail}@example.org>\n{raw}"))
+}
+
+test "a copy that was sent before answers were taken can be answered" {
+  var desk = old_desk()
+  post_answer(2, "bob", "reply-19105558ef1451f2ebd94d815bc57cae", "f6")
+  desk.catch_up()
+  expect answers() == ["2 Accepted: Bob claimed f6."]
+}
+
+// What the referee saved before it took answers, in Ann's first turn and once she had missed it.
+const timed_setup = `{"setup":{"name":"harbour","side":7,`
+  + `"referee":{"name":"referee","address":"referee@example.org"},`
+  + `"players":[{"name":"Ann","address":"ann@example.org"},`
+  + `{"name":"Bob","address":"bob@example.org"}],"time_limit":"4s"},`
+
+const in_first_turn = timed_setup
+  + `"log":[],"pending":{"replies":[]},`
+  + `"timer":{"started_at":"2027-01-07T16:18:21.235Z",`
+  + `"reminder":{"sent":"2027-01-07T16:18:23.239546Z"}}}`
+
+const in_second_turn = timed_setup
+  + `"log":[{"judged_at":"2027-01-07T16:18:26.764648Z","subject":"","text":"",`
+  + `"verdict":{"accepted":{"stet_version":2,"seat":0,"version":0,"action":"misses"}},`
+  + `"version":1}],"pending":{"replies":[]},`
+  + `"timer":{"started_at":"2027-01-07T16:18:26.764648Z",`
+  + `"reminder":{"sent":"2027-01-07T16:18:28.766818Z"}}}`
+
+test "a reminder or a notice that was sent before answers were taken can be answered" {
+  (first, turn) = ("reminder-bd7591672e0032be6851d80f5bd2e7ce", "921fc678c60adafcb6543382adb4ffda")
+  (saved, who, mail, cell, answer) = each(
+    (in_first_turn, "ann", first, "b2", "Accepted: Ann claimed b2."),
+    (in_second_turn, "ann", first, "b2", "Rejected: Your time for version 0 ran out."),
+    (in_second_turn, "bob", "notice-{turn}", "f6", "Accepted: Bob claimed f6."),
+    (in_second_turn, "bob", "reminder-{turn}", "f6", "Accepted: Bob claimed f6."),
+  )
+  io.make_folders("game")
+  io.save("game/game.json", saved)
+  post_answer(1, who, mail, cell)
+  var desk = Desk.open("game", "in", "out")
+  desk.catch_up()
+  expect answers()[0] == "1 {answer}"
+}
+
+test "an answer that's waiting when the turn is found overdue is played" {
+  var desk = overdue_desk()
+  io.append_lines("in", stored(answer_to(io.read_text("out"), 1, "ann", "Claim: b2")))
+  desk.run_for(3)
+  expect answers() == [reminder, "1 Accepted: Ann claimed b2."]
+}
+
+test "the first reminder is told from any other after its turn, and after a restart" {
+  var first = overdue_desk()
+  late = answer_to(io.read_text("out"), 1, "ann", "Claim: b2")
+  first.run_for(1)
+  _ = take first
+
+  io.append_lines("in", stored(late))
+  post_answer(2, "ann", "reminder-bd7591672e0032be6851d80f5bd2e7ce", "b2")
+  var second = Desk.open("game", "in", "out")
+  second.catch_up()
+  expect answers()[..3] == [reminder, missed, "1 Rejected: Your time for version 0 ran out."]
+  expect answers()[3].starts_with("2 Rejected: The move names no board version.")
 }

@@ -6,7 +6,7 @@ import server/scenarios {
   HostProcess, becomes_true, main_host, power_loss, read_file, run_command, start_command, wait,
   write_file,
 }
-import ./samples { answers_in, email, move_text, stored }
+import ./samples { answer_to, answers_in, email, move_text, stored }
 
 const new_game =
   "new game --name harbour --from referee@example.org ann@example.org bob@example.org"
@@ -481,5 +481,35 @@ test "a move that's added just as the turn is called missed is played, or the ho
     if operation == last_operation { expect was_in_time is none }  // So no operation was left out.
     wait(4s)
     expect answers()[1] == if was_in_time == true { "1 Accepted: Ann claimed b2." } else { missed }
+  })
+}
+
+// Presses Reply on the latest mail.
+fn post_answer(id: Int, who: Str, text: Str) {
+  latest = (read_file("out") else "").split_text("\n\nFrom ").last() else ""
+  write_file("in", ((read_file("in") else "").bytes) + stored(answer_to(latest, id, who, text)))
+}
+
+test "a copy can be answered after the host has sent it, quit and run the game again"
+    with scenarios {
+  with_game(() => {
+    process = start_referee()
+    post(1, "ann", 0, "b2")
+    expect next_mail(5s) == "1 Accepted: ann claimed b2."
+    quit(process)
+
+    post_answer(2, "bob", "Claim: f6")
+    write_file("out", "")
+    _ = start_referee()
+    expect next_mail(5s) == "2 Accepted: bob claimed f6."
+  })
+}
+
+test "a player who answers the reminder at once misses no turn" with scenarios {
+  with_deadline("4s", () => {
+    _ = start_referee()
+    expect next_mail() == reminder
+    post_answer(1, "ann", "Claim: b2")
+    expect next_mail(5s) == "1 Accepted: Ann claimed b2." and not answers().has(missed)
   })
 }

@@ -55,7 +55,8 @@ pub type Referee {
   pub readonly setup: Setup,
   pub readonly game: Game,
   pub readonly log: List<Entry>,
-  pub readonly timer: Timer?,  // the current turn's, once the game has been run
+  pub readonly timer: Timer?,           // the current turn's, once the game has been run
+  pub readonly first_turn_at: Moment?,  // when the first timer started, which the log doesn't say
   judged: Set<Text>,
   mailed_versions: Map<MailId, Size>,
 }
@@ -102,6 +103,7 @@ pub fn Referee.new(take setup: Setup) -> Referee {
     setup,
     log: [],
     timer: none,
+    first_turn_at: none,
     judged: Set(),
     mailed_versions: Map(),
   }
@@ -158,11 +160,12 @@ fn index_mails(edit versions: Map<MailId, Size>, entry: Entry, setup: Setup) {
 }
 
 // Carries on with the turn's time as it was saved, or starts it if this is the game's first run.
-pub fn Referee.start_clock(edit self, saved: Timer?, now: Moment) {
+pub fn Referee.start_clock(edit self, saved: Timer?, now: Moment, first_turn_at: Moment? = none) {
   claim @is_same_but_for_time(old self)
   claim @timer == if is_timed(@setup, @game) { saved else Timer { started_at: now } } else { none }
 
   if is_timed(@setup, @game) { @timer = saved else Timer { started_at: now } }
+  @first_turn_at = if @game.version() == 0 { @timer?.started_at } else { first_turn_at }
 }
 
 pub fn Referee.deadline(self) -> Moment? {
@@ -236,8 +239,20 @@ pub fn Referee.call_miss(edit self, now: Moment) -> Entry {
 
 // The version on this mail's form. Once a game is over, its mail has none.
 fn Referee.form_version(self, mail: MailId) -> Size? {
-  version = try @mailed_versions.get(mail)
-  if @game.positions[version].turn is none { none } else { version }
+  if @mailed_versions.get(mail) is some(version) {
+    return if @game.positions[version].turn is none { none } else { version }
+  }
+
+  if @is_first_reminder(mail) { 0 } else { none }
+}
+
+fn Referee.is_first_reminder(self, mail: MailId) -> Bool {
+  :reminder(turn) = mail else return false
+  if @first_turn_at is some(at) { return turn == turn_id(@setup.name, 0, at) }
+
+  // Earlier releases forgot that time after the first turn. A wrong guess here can only change the
+  // reason for a rejection, since version 0 is past.
+  @setup.time_limit is not none and @game.version() > 0
 }
 
 // Whoever answers several forms at once has seen the latest of them.
