@@ -34,6 +34,8 @@ fn first_line(mail: Str) -> Text { text_of(mail).cut('\n').0 }
 
 const accepted_f6 = "Accepted: Bob claimed f6."
 
+const offer = "Or answer this mail with just the Claim line."
+
 const no_version =
   `Rejected: The move names no board version. It needs a line such as "Version: 3".`
 
@@ -43,7 +45,7 @@ test "the Claim line is enough, whatever is quoted below it" {
   below = each("", "{wrote}\n{whole}", "{wrote}\n> {whole.replace("\n", "\n> ")}")
   reply = played.answer(copied, "bob", "Claim: f6\n{below}")
   expect first_line(reply) == accepted_f6 and reply.contains("\nCc: Ann <ann@example.org>\n")
-  expect text_of(reply).contains("Version 2. Ann to move")
+  expect text_of(reply).contains("Version 2. Ann to move") and text_of(reply).ends_with(offer)
 }
 
 test "a rejection can be answered, and so can the mail before it" {
@@ -149,7 +151,7 @@ test "a notice or a reminder can be answered with a resignation" {
   reminder = played.send_reminder()
   reply = played.answer(each(notice, reminder), "bob", "Claim: resign")
   expect first_line(reply) == "Accepted: Bob resigned."
-  expect text_of(reply).ends_with("\nVersion 2. Game over: Ann wins.")
+  expect text_of(reply).ends_with("\nVersion 2. Game over: Ann wins.") and not reply.contains(offer)
 }
 
 test "an answer to the reminder of a turn that was missed is too late, even in a later turn" {
@@ -246,5 +248,10 @@ test "in any game, an answer is ruled on as if it had the Version line of the ma
     }
 
     if played.game.version() > version { turn_giver = mails[mails.size - 1] }
+  }
+
+  for mail in mails {
+    expect text_of(mail).contains("such as b2)\n\n{offer}") == text_of(mail).contains("\nVersion: ")
+    expect text_of(mail).count(offer) == text_of(mail).count("\nVersion: ")
   }
 }

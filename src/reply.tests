@@ -39,6 +39,8 @@ test "an accepted move is answered with the new board, which the other players g
     Game: harbour
     Version: 2
     Claim: (a cell, such as b2)
+
+    Or answer this mail with just the Claim line.
     """
 }
 
@@ -195,10 +197,12 @@ test "a game goes on without a player who is out, and may end with a cell free" 
     .ends_with("\nX Ann: 10\nO Bob: 9\n# Cy: 5 (out)\n\nVersion 22. Game over: Ann wins.")
 }
 
+const offer = "Or answer this mail with just the Claim line."
+
 test "each reply that has the form gives the deadline" {
   var played = referee_after("b2", timed("3d"))
   expect read_back(answer(edit played, each("ann", "bob"), "e1")).text
-    .ends_with("such as b2)\n\nBob's deadline is 2027-01-10 12:00:00 UTC.")
+    .ends_with("such as b2)\n\n{offer}\n\nBob's deadline is 2027-01-10 12:00:00 UTC.")
   expect not answer(edit played, "eve", "e1").contains("deadline")
   expect answer(edit played, "bob", "d4").contains("\nAnn's deadline is 2027-01-10 12:00:00 UTC.\n")
   expect not answer(edit played, "ann", "resign").contains("deadline")

@@ -58,7 +58,9 @@ pub fn score_text(position: Position, seat: Seat, score: Size) -> Text {
 }
 
 // The current board and the scores, followed by how to make the next move.
-pub fn report(referee: Referee) -> Text {
+pub fn report(referee: Referee) -> Text { "{board_and_scores(referee)}\n{prompt(referee)}" }
+
+fn board_and_scores(referee: Referee) -> Text {
   position = referee.game.current()
   var text = drawing(position.board) + "\n\n"
   for seat, score in referee.game.scores(referee.game.version()) {
@@ -67,14 +69,14 @@ pub fn report(referee: Referee) -> Text {
     )
   }
 
-  "{text}\n{prompt(referee)}"
+  text
 }
 
-pub fn prompt(referee: Referee) -> Text {
+pub fn prompt(referee: Referee, can_be_answered: Bool = true) -> Text {
   version = referee.game.version()
   headline = "Version {version}. {standing(referee, version)}"
   if referee.game.current().turn is none { return "{headline}.\n" }
-  form = """
+  var form = """
     {headline}, by mailing these lines to {referee.setup.referee.address}:
 
     Game: {referee.setup.name}
@@ -82,6 +84,10 @@ pub fn prompt(referee: Referee) -> Text {
     Claim: {blank_claim}
 
     """
+
+  if can_be_answered {
+    form.add("\nOr answer this mail with just the Claim line.\n")
+  }
 
   (whose, when) = deadline(referee) else return form
   "{form}\n{whose} {when}.\n"
@@ -112,6 +118,7 @@ pub fn invitation(referee: Referee) -> Text {
     To give up, send "Claim: resign" as your move. You're then out, and can't
     win. If only one player is left, they win whatever the score.
     {timing else ""}
-    {report(referee)}
+    {board_and_scores(referee)}
+    {prompt(referee, can_be_answered: false)}
     """
 }

@@ -52,3 +52,7 @@ test "in any game, a reply's board and scores are what a replay gives" (
     expect lines.has("{sign} {player.name}: {expected.count(sign)}")
   }
 }
+
+test "the invitation has the form, but offers no answer, since the host sends it" {
+  expect invitation(referee_after("")).ends_with("\nClaim: (a cell, such as b2)\n")
+}
