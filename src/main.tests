@@ -487,7 +487,8 @@ test "a move that's added just as the turn is called missed is played, or the ho
 // Presses Reply on the latest mail.
 fn post_answer(id: Int, who: Str, text: Str) {
   latest = (read_file("out") else "").split_text("\n\nFrom ").last() else ""
-  write_file("in", ((read_file("in") else "").bytes) + stored(answer_to(latest, id, who, text)))
+  earlier = read_file("in") else ""
+  write_file("in", "{earlier}{stored(answer_to(latest, id, who, text))}")
 }
 
 test "a copy can be answered after the host has sent it, quit and run the game again"
