@@ -1,5 +1,5 @@
 // Rules on each letter, and keeps the log of those rulings. Nothing here reads or writes a file.
-part proofs/restoring
+part proofs/answering, proofs/restoring
 
 import json { Json }
 import ./game { Foul, Game, Move, same_moves_same_game }
@@ -40,6 +40,10 @@ pub fn Entry.is_from_player(self, setup: Setup) -> Bool {
 // The mails that may give a player this entry's version: its reply or notice, and the reminder of
 // the turn that it starts. A stranger's reply doesn't give it.
 fn Entry.mails(self, setup: Setup) -> List<MailId> {
+  claim every key: Text {
+    result.has(:reply(key)) == (@key == key and @is_from_player(setup))
+  }
+
   var mails = List<MailId>()
   if @key is some(key) and @is_from_player(setup) { mails.push(:reply(key)) }
   if @move() is some(move) {
@@ -74,6 +78,18 @@ pub type Referee {
 
   // Each entry names the version that the accepted moves up to there give.
   claim every n, entry in @log { entry.version == moves_in(@log[..=n]).size }
+
+  // The log alone decides which mail gives which version, so a restart changes none of that.
+  claim every _, version in @mailed_versions { version <= @game.version() }
+  claim every mail, version in @mailed_versions {
+    any entry in @log { entry.version == version and entry.mails(@setup).has(mail) }
+  }
+
+  claim every entry in @log {
+    every mail in entry.mails(@setup) {
+      @mailed_versions.get(mail) is some(version) and version >= entry.version
+    }
+  }
 
   // A finished game has no deadline, and nor does one without a time limit.
   claim @timer is none or is_timed(@setup, @game)
@@ -156,6 +172,11 @@ fn Referee.replay(edit self, entry: Entry) -> Bool {
 }
 
 fn index_mails(edit versions: Map<MailId, Size>, entry: Entry, setup: Setup) {
+  claim every mail: MailId {
+    versions.get(mail)
+      == if entry.mails(setup).has(mail) { entry.version } else { (old versions).get(mail) }
+  }
+
   for mail in entry.mails(setup) { versions[mail] = entry.version }
 }
 
@@ -218,6 +239,10 @@ pub fn Referee.call_miss(edit self, now: Moment) -> Entry {
   claim @game.current().board == (old @game).current().board
   claim @timer == new_timer(@setup, @game, now) and @setup == old @setup
 
+  // Its notice can be answered.
+  claim result.version == @game.version()
+    and result.mails(@setup).has(:notice(turn_id(@setup.name, result.version, result.judged_at)))
+
   seat = @game.current().turn else panic("a finished game has no timer")
   move = Move { seat, version: @game.version(), action: :misses }
   if @game.play(move) is not none { panic("whoever has the turn can miss it") }
@@ -239,6 +264,8 @@ pub fn Referee.call_miss(edit self, now: Moment) -> Entry {
 
 // The version on this mail's form. Once a game is over, its mail has none.
 fn Referee.form_version(self, mail: MailId) -> Size? {
+  claim if result is some(version) { version <= @game.version() }
+
   if @mailed_versions.get(mail) is some(version) {
     return if @game.positions[version].turn is none { none } else { version }
   }
@@ -247,6 +274,11 @@ fn Referee.form_version(self, mail: MailId) -> Size? {
 }
 
 fn Referee.is_first_reminder(self, mail: MailId) -> Bool {
+  // The guess below is never made while it could play a move.
+  claim if result and @game.version() == 0 {
+    @first_turn_at is some(at) and mail == :reminder(turn_id(@setup.name, 0, at))
+  }
+
   :reminder(turn) = mail else return false
   if @first_turn_at is some(at) { return turn == turn_id(@setup.name, 0, at) }
 
@@ -257,6 +289,18 @@ fn Referee.is_first_reminder(self, mail: MailId) -> Bool {
 
 // Whoever answers several forms at once has seen the latest of them.
 fn Referee.answered_version(self, letter: Letter) -> Size? {
+  claim if result is some(version) {
+    any id in letter.in_reply_to {
+      MailId.parse(id, @setup) is some(mail) and @form_version(mail) == version
+    }
+  }
+
+  claim every id in letter.in_reply_to {
+    if MailId.parse(id, @setup) is some(mail) and @form_version(mail) is some(version) {
+      result is some(latest) and latest >= version
+    }
+  }
+
   letter.in_reply_to.filter_map(id => @form_version(try MailId.parse(id, @setup))).max()
 }
 
@@ -327,6 +371,11 @@ pub fn Referee.judge(edit self, letter: Letter, now: Moment) -> Entry? {
     result?.verdict == :accepted(Move { seat: turn, version, action })
       and @game.version() == version + 1
       and @game.current().board == before.board_after(Move { seat: turn, version, action })
+  }
+
+  // The reply that gives the next player the turn can be answered.
+  claim if result is some(entry) and entry.verdict is :accepted(_) {
+    entry.mails(@setup).has(:reply(letter.key))
   }
 
   // No message can make a player miss a turn.

@@ -42,12 +42,26 @@ pub fn Request.find(letter: Letter, own_game: Str, answered_version: Size? = non
   Request { game, wish: wish_in(own, answered_version) }
 }
 
+// Answering a mail matters only to a letter that would otherwise name no version, and gives it no
+// version but that mail's.
+pub proof fn answering_only_supplies_version(letter: Letter, own_game: Str, answered: Size) {
+  spec alone = Request.find(letter, own_game)
+  spec answer = Request.find(letter, own_game, answered)
+  claim answer == alone or (alone?.wish == :unclear(:no_version) and answer?.game == alone?.game)
+  claim if answer != alone and answer?.wish is some(:moves(version, _)) { version == answered }
+}
+
 pub fn subject_tag(game: Str) -> Text { "[{game}]" }
 
 // What the referee's form has in place of a cell.
 pub const blank_claim = "(a cell, such as b2)"
 
 fn wish_in(lines: [Str], answered_version: Size?) -> Wish {
+  // An answer with no Version line is never rejected for the lack of one.
+  claim if answered_version is not none and version_numbers_in(lines).is_empty() {
+    result != :unclear(:no_version)
+  }
+
   numbers = version_numbers_in(lines)
   versions = numbers.filter_map(number => number.parse_digits(10))
   cells = cells_in(lines)
