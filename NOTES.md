@@ -61,7 +61,8 @@
 - A message answers a mail only if its In-Reply-To has that mail's Message-ID. References don't count.
 - An answer with no Version line is made against the version on the form that it answers, so an
   answer to an old form is rejected as a move with that Version line is. A mail that has no form, or
-  is from another game, gives no version.
+  is from another game, gives no version. But two games' replies to the same message can't be told
+  apart if their referees have the same domain.
 - A game that an older release took past version 0 has no record of its first reminder. There, an
   answer to any reminder that it doesn't know is rejected as a move against version 0.
 - Each mail that has the form says "Or answer this mail with just the Claim line." below it, and

@@ -62,6 +62,11 @@ A move is the three lines `Game:`, `Version:` and `Claim:`, anywhere in the send
 `[harbour]` in the subject, which every reply has, can stand in for the first, and so can a quoted
 Game line that names this game.
 
+A player who answers one of the referee's mails that has the form, by pressing Reply, needs only the
+Claim line. The move is then made against that form's version, unless it has a Version line of its
+own. That goes for replies, their copies, reminders and notices, but not for the invitation. An answer
+is known by its In-Reply-To header, so send the referee's mail on with its Message-ID unchanged.
+
 A quoted Version or Claim line is never played. A player whose only Claim line is quoted is told to
 write the move at the top. Quoted text is:
 - A line that's marked with `>`, or an HTML blockquote.
@@ -120,6 +125,13 @@ Proved of the mail, once a message's sender and move have been read:
 - Replies are written only after a check that the two mailboxes aren't the same file.
 - Looking for the move in a message's text, and playing it, can't crash or hang the referee.
 
+Proved of answers, once the IDs in a message's In-Reply-To have been read:
+- While the game goes on, an answer to the reply or the notice that gave the turn is read with the
+  current version in place of a missing Version line, after a replay of the log too.
+- A reply gives an answer no version but the one that the board had when it was composed.
+- Answering a mail changes how a message is read only if it would otherwise be rejected for naming no
+  version.
+
 Proved of deadlines, by the host's clock:
 - A turn's time starts when a move or a miss gives that turn, and rejected mail doesn't restart it. A
   reminder never moves the deadline earlier. A finished game has no deadline, and nor does one
@@ -148,7 +160,11 @@ Only tested:
   replies, and that a host who takes the lock can't add a move while a miss is being saved.
 - What the replies, reminders and notices say and where they go, and that no message makes reading it
   or composing its reply crash.
-- That games which were saved before there were deadlines still open.
+- That a mail's Message-ID is recognized when it comes back, even if an earlier release sent it, and
+  that one from another game, or of a mail with no form, gives no version. So it's only tested that
+  pressing Reply is enough.
+- Answers to reminders, and that an answer to an old notice is rejected.
+- That games which were saved before there were deadlines, or answers, still open.
 - Which corner each player starts in.
 
 Checked at run time: a saved game is replayed when it's opened, and refused if it doesn't replay.
