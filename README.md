@@ -111,42 +111,48 @@ Proved of the game:
   that select a row, and drawing the board's cells, are only tested.
 
 Proved of the mail, once a message's sender and move have been read:
-- A new message changes the game exactly when it names this game and a move that's allowed, and its
-  sender has the address of the player whose turn it is. Only then does the log show it as accepted.
+- A new message changes the game exactly when it names this game, the current version and a move
+  that's allowed, and comes from the address of the player whose turn it is. Only then does the log
+  show it as accepted.
 - No game is run in which two players share an address.
-- No game is created in which two players share a name, or one has the referee's address. That
-  `new` takes other players is only tested.
-- A message that names a game is ruled on if it's new, and the log never has two rulings on one.
+- No game is created in which two players share a name, or one has the referee's address. It's only
+  tested that `new` accepts players who break none of these rules.
+- A new message that names a game is ruled on, unless it's a bounce or an automatic reply. The log
+  never has two rulings on one message.
 - A message that has been fetched is kept until its ruling is saved, even if a save fails.
 - Each new ruling is saved together with exactly one reply, which was composed for that message.
 - A reply is written only after it has been saved. It stays owed until it has been added to the
   outgoing mailbox and synced, or is found there after an attempt that was cut short. No mail is ruled
   on meanwhile.
 - Replies are written only after a check that the two mailboxes aren't the same file.
-- Looking for the move in a message's text, and playing it, can't crash or hang the referee.
+- Looking for the move in a message's text, and playing it, always finish without a panic. That sets
+  no limit on time or memory, and doesn't cover getting the text out of the message.
 
 Proved of answers, once the IDs in a message's In-Reply-To have been read:
-- While the game goes on, an answer to the reply or the notice that gave the turn is read with the
-  current version in place of a missing Version line, after a replay of the log too.
-- A reply gives an answer no version but the one that the board had when it was composed.
-- Answering a mail changes how a message is read only if it would otherwise be rejected for naming no
-  version.
+- While the game goes on, the reply or notice that gave the turn stands for the current version, after
+  a replay of the log too. It's only tested that this version then fills in for a missing Version line.
+- An answer to a reply never takes any version from it but the one that the board had at that reply.
+- Answering a mail makes a difference only to a message that would otherwise be rejected for naming no
+  version. That includes one whose Version line isn't just a number, such as `Version: 7.`
 
 Proved of deadlines, by the host's clock:
 - A turn's time starts when a move or a miss gives that turn, and rejected mail doesn't restart it. A
   reminder never moves the deadline earlier. A finished game has no deadline, and nor does one
   without `--deadline`.
-- A turn is missed only after its deadline, once the whole time has passed, and half of it since the
-  reminder was counted as sent. That's counted only after a delivery to the outgoing mailbox.
+- A turn is missed only after its deadline. By then the player has had the whole time, and half of it
+  since the referee marked their reminder as sent. It does that only after a delivery to the outgoing
+  mailbox, but it's only tested that the reminder is in that delivery.
 - Before a miss, the outgoing mailbox has been opened and the incoming one read, and none of the
   messages found there was a fair move. No message can cause a miss.
 - A miss is saved together with exactly one notice, which is then delivered as a reply is.
 
-The proofs about saving and writing each cover one check for mail, and stop at a crash.
+The proofs about saving and writing cover one check for mail at a time, and not what happens after a
+crash. They also assume that nobody moves or replaces the game's folder while the referee runs.
 
 Only tested:
 - Finding the messages in the incoming mailbox, even while the host rewrites it, reading each one's
   sender and move, and telling whether two messages, or two spellings of an address, are the same.
+- Telling whether a message names a game, and whether it's a bounce or an automatic reply.
 - Telling quoted text from the sender's own words. So it's only tested that a quoted move is never
   played, and that a game which is named in a quotation is noticed.
 - That each reply reaches the outgoing mailbox exactly once across a restart, and that finishing an
@@ -154,8 +160,8 @@ Only tested:
   each point where the simulator offers one in two rounds of replies, one fault at a time.
   `slow/faults.py` checks that none was left out, and then combines them for five minutes. They also
   try a SIGTERM at each file operation. NOTES.md has the known ways to get a reply twice.
-- That reminders and misses do come when they're due, that a pause holds them up, and that a turn's
-  time outlasts a restart.
+- That `--deadline` is read as the right length of time, that reminders and misses do come when
+  they're due, that a pause holds them up, and that a turn's time outlasts a restart.
 - That each reminder and notice reaches the outgoing mailbox exactly once, under the same faults as
   replies, and that a host who takes the lock can't add a move while a miss is being saved.
 - What the replies, reminders and notices say and where they go, and that no message makes reading it
