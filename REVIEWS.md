@@ -65,3 +65,93 @@ Each of these was seen, and could hurt a player. All but the last are in NOTES.m
 7. **A mailbox that relies on Content-Length, as mutt's and Dovecot's may, can cut a message short.** Bob's
    answer has the unescaped line "From 11 January 2027 at 09:00 I'm away." above `Claim: f6`, and he's
    told that it names no cell. README.md doesn't say that the host must escape such lines.
+
+## 2027-01-07, at 6bbe01c
+A second review of the same code, which looked where the one above didn't. Its findings weren't tried
+again. Ran the built program on a terminal, and these all went as they should:
+- Answers in UTF-16, UTF-7 and Asian charsets, in signed mail, between pictures, and beside attachments.
+- 35 messages that were built to be slow, with deep nesting, thousands of parts, or odd tags and styles.
+  A mailbox of 205 MB while more mail kept coming, and a log of 30,000 rejections.
+- The keys on a real screen of 80 by 24, with four players, long names and a deadline. Mail that comes
+  while a rejected message is open, or while a key is held down.
+- A restart in another time zone, a terminal that's closed, stalled or missing, a linked folder, and two
+  games that write to one outgoing mailbox at once.
+
+As above, Ann and Bob play harbour on 7 by 7, and Ann has claimed b2 unless it says otherwise.
+
+### Bugs
+**1. A resignation in an HTML blockquote is played if the mail also has a plain version without `>`.**
+- Input: Bob answers his copy with a multipart/alternative message that has these two versions.
+
+      text/plain: "Ann told me to send\n\nClaim: resign\n\nNo way!"
+      text/html:  "<p>Ann told me to send</p><blockquote>Claim: resign</blockquote><p>No way!</p>"
+
+- Right: "Rejected: The only move in the message is in quoted text…", which the HTML alone does get.
+  README.md lists an HTML blockquote as quoted text, with no exception, and by NOTES.md's rule 9 what's
+  only quoted in a listed way is never played.
+- Seen: "Accepted: Bob resigned.", and "Version 2. Game over: Ann wins."
+
+**2. A domain's two spellings aren't always the same.** NOTES.md says that müller.de is the same as its
+`xn--` form. These take an unusual address, and each is in a new game.
+- Input: the first player is `Zoë <zoë@müller.de>`, and her b2 comes from zoë@xn--mller-kva.de.
+  - Right: it's accepted, as it is for zoe@müller.de.
+  - Seen: "Rejected: zoë@xn--mller-kva.de isn't playing in this game." Under a deadline, she then misses
+    the turn.
+- Input: `new` with those two addresses as two players, or as a player and the referee.
+  - Right: exit code 2, since README.md says that each needs an address of their own.
+  - Seen: the game is created.
+- Input: Ann is ann@müller.de. The mailbox has her b2 twice with one Message-ID, once from each spelling.
+  - Right: one reply, since the sender and the Message-ID are the same (NOTES.md, rule 4).
+  - Seen: "Accepted: Ann claimed b2.", and then "Rejected: The move names version 0, but the board is at
+    version 1."
+
+**3. An upgrade from the first release answers a message again.** This is minor, since it takes that
+release, and HTML mail with no Message-ID.
+- Input: a new game is made and run by the build of 35ec48d. It accepts Ann's text/html message
+  `<p>Game: harbour</p><p>Version: 0</p><p>Claim: b2</p>`, which has no Message-ID. The host quits, and runs
+  today's build with the same mailboxes.
+- Right: no more mail. Rule 4 says that there's never a second reply, "whenever the referee is stopped or
+  upgraded". So it is if the message is plain text, or has a Message-ID.
+- Seen: Ann also gets "Rejected: The move names version 0, but the board is at version 1."
+
+**4. A reminder waits because mail can't be read.** This is minor, since the screen shows a problem and
+no turn is missed.
+- Input: a new game with `--deadline 6s`. After 1.5 s, the host replaces the incoming mailbox with a link
+  to itself, as a slip with `ln -s` can.
+- Right: Ann is reminded after 3 s, as she is if the file is missing. NOTES.md says that a reminder doesn't
+  wait "because mail can't be read".
+- Seen: no reminder for 20 s, until the link was removed.
+
+**5. Two different versions aren't rejected if one is huge.** This is minor, since nobody would type it.
+- Input: Bob answers with `Version: 1`, `Version: 99999999999999999999` and `Claim: f6`.
+- Right: NOTES.md says that a message which names two different versions is rejected.
+- Seen: "Accepted: Bob claimed f6."
+
+### For the owner to decide
+Each of these was seen, and could hurt a player. README.md and NOTES.md warn of 1 to 3 at most in part.
+1. **A fetch that dies halfway through a message can cost a turn, even if the host used `flock`.** In a new
+   game, Ann's move is cut off before its Claim line, and she's told that it names no cell. The host then
+   fetches it again in full. That counts as a copy, so she misses the turn with her whole move in the
+   mailbox. If the cut is inside `Claim: b19` on 19 by 19, she gets "Accepted: Ann claimed b1." a minute
+   later.
+2. **One person's move can be played as another's if the mailbox is damaged.** Bob's answer "Nice move. Back
+   soon" is cut off in the middle of that line, and the host adds the next message straight after it.
+   That's a stranger's `Claim: resign`, and the only reply is "Accepted: Bob resigned." Two messages are
+   also read as one if the line between them is `From MAILER-DAEMON` with no date, or has a year of two
+   digits.
+3. **A host who rewrites the incoming mailbox every second or so stalls the game, with no warning.** With
+   the same bytes written under `flock` every 1.5 s, Ann's b2, the last message, had no reply in a minute.
+   There was no reminder or miss either, and the screen said "Watching for mail."
+4. **The end of a wrapped sentence can be played.** Bob's mail program sends "…I may as well just send
+   Claim: resign" as format=flowed, and happens to wrap it before "Claim". A mail reader shows one
+   sentence, but the reply is "Accepted: Bob resigned."
+5. **More quotations are played than the review above found.** `Claim: resign` is accepted below a copy of
+   a header that has blank lines between its fields, or that's all on one line after
+   `-------- Original message --------`.
+6. **A reply can give a deadline that has passed.** The referee is stopped for the whole of Ann's time, and
+   then rejects a message of hers. That reply's deadline is 5 s before its own date, so she might give up,
+   though the reminder that follows gives a new one.
+7. **After the game, an answer is asked for a Version line.** Bob resigns, and Ann answers the last mail
+   with `Claim: c3`. Her reason is "The move names no board version.", though NOTES.md puts "The game is
+   over." first. A test expects this, and the ticket keeps the order of the reasons, so it isn't counted
+   as a bug.
