@@ -514,3 +514,34 @@ test "a player who answers the reminder at once misses no turn" with scenarios {
     expect next_mail(5s) == "1 Accepted: Ann claimed b2." and not answers().has(missed)
   })
 }
+
+test "a referee whose folder is moved aside leaves the rematch in its place alone" with scenarios {
+  with_game(() => {
+    harbour = start_referee()
+    post(1, "ann", 0, "b2")
+    post(2, "bob", 1, "resign")
+    expect comes_to_show(harbour, "Game over")
+
+    expect main_host().run_function(() => {
+      io.rename("game", "finished") catch _ { return false }
+      true
+    })
+
+    expect run_command(new_game.replace("harbour", "island")).exit_code == 0
+    run_island = "run game --inbox island-in --outbox island-out"
+    write_file("island-in", stored(email(3, "ann", "Game: island\nVersion: 0\nClaim: b2")))
+    island = start_command(run_island, has_terminal: true)
+    expect comes_to_show(island, "Version 1")
+    post_answer(4, "bob", "Good game!")
+    wait(5s)
+    quit(harbour)
+    quit(island)
+
+    expect comes_to_show(start_command(run_island, has_terminal: true), "Version 1: island")
+    finished = start_command("run finished --inbox in --outbox out", has_terminal: true)
+    expect comes_to_show(finished, "Version 2: harbour")
+    wait(5s)
+    expect answers_in(read_file("island-out") else "") == ["3 Accepted: ann claimed b2."]
+    expect answers().map(answer => answer.cut(' ').0) == ["1", "2", "4"]
+  })
+}
