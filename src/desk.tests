@@ -463,3 +463,53 @@ test "the first reminder is told from any other after its turn, and after a rest
   expect answers()[..3] == [reminder, missed, "1 Rejected: Your time for version 0 ran out."]
   expect answers()[3].starts_with("2 Rejected: The move names no board version.")
 }
+
+// How the host makes room for another game while this one's referee is running.
+type Clearing = moves_folder | removes_folder | moves_file | removes_file
+
+// What the referee has left to do by then.
+type Chore = first_save | ruling | reply | reminding | miss
+
+fn desk_with(chore: Chore) -> Desk {
+  if chore is :miss { return overdue_desk() }
+  var desk = new_desk(timed("4s"))
+  io.save("out", "")
+  if chore is not :first_save { desk.attend() }
+  if chore is :ruling | :reply { post(1, "ann", move_text(0, "b2")) }
+  if chore is :reminding { _ = tasks.sleep(1m) }
+  if chore is :reply {
+    _lock = io.lock("out")
+    expect desk.catch_up() fails io.Error { reason: :busy, .. }
+  }
+
+  desk
+}
+
+test "however a game is put aside, its referee says so, and leaves what takes its place alone" {
+  (clearing, chore) = (each(Clearing.all), each(Chore.all))
+  var desk = desk_with(chore)
+  (saved, sent) = (io.read_text("game/game.json"), io.read_text("out"))
+  match clearing {
+    :moves_folder => io.rename("game", "aside")
+    :removes_folder => io.remove_tree("game")
+    :moves_file => io.rename("game/game.json", "aside.json")
+    :removes_file => io.remove("game/game.json")
+  }
+
+  // Even a copy is another game once it's in another folder, where it can have its own referee.
+  is_same_folder = clearing is :moves_file | :removes_file
+  other = each(
+    none,
+    saved.replace("harbour", "island"),
+    if is_same_folder { first_format } else { saved },
+  )
+  if other is some(contents) {
+    io.make_folders("game")
+    io.save("game/game.json", contents)
+  }
+
+  desk.save_clock() catch _ {}
+  desk.run_for(10)
+  expect desk.attend() fails _
+  expect Fs.files.get("game/game.json")?.utf8() == other and io.read_text("out") == sent
+}
