@@ -41,6 +41,8 @@
 15. When I get the mail that gives me the turn, answering it with a fair Claim line is enough, across
     restarts and upgrades too.
 16. A move with its own Version line is ruled on the same whatever mail it answers.
+17. A move that was accepted is never lost, and a referee never changes a game other than the one it
+    opened.
 
 ## Other rules
 - A claim may touch by a side or a corner, and the edge of the board is no wall.
@@ -103,3 +105,5 @@
   is ruled on while a reply, a reminder or a notice is waiting to be written.
 - After a signal such as SIGTERM, the referee takes up to 5 seconds to finish with the mail in hand.
 - Only one referee can run a game at a time.
+- If just game.json is removed or replaced, the screen says so once there's something to save. It has
+  to be a file, and not a link.

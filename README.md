@@ -46,6 +46,9 @@ Either mailbox may be emptied once its mail has been dealt with. To take the rep
 the outgoing one while you read and empty it. Hold it on the incoming one too while you write there,
 or a message that stalls halfway may be taken for a whole one.
 
+If a game's folder is moved, removed or replaced while its referee runs, the screen says so, and that
+referee rules on nothing more. Put the folder back, or quit and run the game from where it now is.
+
 ## The game
 - Each player starts with a corner, and they move in the order that `new` was given.
 - A move claims a free cell that touches your territory by a side or a corner.
@@ -125,6 +128,8 @@ Proved of the mail, once a message's sender and move have been read:
   outgoing mailbox and synced, or is found there after an attempt that was cut short. No mail is ruled
   on meanwhile.
 - Replies are written only after a check that the two mailboxes aren't the same file.
+- A game is saved only after a check that its file holds what this referee last read or wrote. A file
+  that's swapped in during the save itself isn't noticed.
 - Looking for the move in a message's text, and playing it, always finish without a panic. That sets
   no limit on time or memory, and doesn't cover getting the text out of the message.
 
@@ -147,7 +152,7 @@ Proved of deadlines, by the host's clock:
 - A miss is saved together with exactly one notice, which is then delivered as a reply is.
 
 The proofs about saving and writing cover one check for mail at a time, and not what happens after a
-crash. They also assume that nobody moves or replaces the game's folder while the referee runs.
+crash.
 
 Only tested:
 - Finding the messages in the incoming mailbox, even while the host rewrites it, reading each one's
@@ -160,6 +165,7 @@ Only tested:
   each point where the simulator offers one in two rounds of replies, one fault at a time.
   `slow/faults.py` checks that none was left out, and then combines them for five minutes. They also
   try a SIGTERM at each file operation. NOTES.md has the known ways to get a reply twice.
+- That a referee whose folder is moved, removed or replaced stops, and leaves any other game alone.
 - That `--deadline` is read as the right length of time, that reminders and misses do come when
   they're due, that a pause holds them up, and that a turn's time outlasts a restart.
 - That each reminder and notice reaches the outgoing mailbox exactly once, under the same faults as

@@ -4,4 +4,4 @@ stet 55 sha384:26ddffcae810c9e652173bd82c143449b901fbec22662ef3d37be99e9c436ea6b
 limits src/main.stet
   may read $--inbox
   may edit $1, $--outbox
-  only src/main, src/desk, src/inbox, src/outbox may use files
+  only src/main, src/desk, src/game_file, src/inbox, src/outbox may use files

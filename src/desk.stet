@@ -4,6 +4,7 @@
 // wherever a run is stopped, the next one either rules afresh or finishes the delivery.
 import io
 import json { Json }
+import ./game_file { GameFile }
 import ./inbox { Backlog, Inbox }
 import ./letter { Letter }
 import ./outbox { Pending }
@@ -40,28 +41,23 @@ pub type Desk {
   pending: Pending,
   overdue: Overdue?,
   is_durable: Bool,  // false if a power cut could bring back replies that have been delivered
-  folder: Path,
+  file: GameFile,
   inbox: Inbox,
   outbox: Path,
-  _lock: io.Lock,
 }
-
-fn game_file(folder: Path) -> Path { "{folder}/game.json" }
 
 // Fails with `exists` if the folder already has a game.
 pub fn create(folder: Path, setup: Setup) {
   proved require have_own_addresses(setup.players)
   proved require setup.tells_everyone_apart()
 
-  io.make_folders(folder)
-  io.save_new(game_file(folder), json.encode(Saved { setup, log: [], pending: Pending {} }))
+  GameFile.create(folder, json.encode(Saved { setup, log: [], pending: Pending {} }))
 }
 
 // Fails with `busy` if another referee has this game open.
 pub fn Desk.open(take folder: Path, take inbox: Path, take outbox: Path) -> Desk {
-  lock = io.lock("{folder}/", wait: 0s)
-  contents = io.read(game_file(folder))
-  saved = json.decode_saved<Saved>(contents) catch e { fail Damaged { why: "{e}" } }
+  file = GameFile.open(folder)
+  saved = json.decode_saved<Saved>(file.contents) catch e { fail Damaged { why: "{e}" } }
   if saved.setup.repeated_address() is some(address) {
     fail Damaged { why: "{address} is listed twice" }
   }
@@ -75,20 +71,21 @@ pub fn Desk.open(take folder: Path, take inbox: Path, take outbox: Path) -> Desk
     pending: saved.pending,
     overdue: none,
     is_durable: false,  // The last run's final save may not have reached the disk.
-    folder,
+    file,
     inbox: Inbox.new(inbox),
     outbox,
-    _lock: lock,
   }
 }
 
 // The first turn's time has to outlast a run that ends, or is paused, before any check for mail.
-pub fn Desk.save_clock(self) {
-  if @referee.timer is not none { save(@folder, @referee, @pending) }
+pub fn Desk.save_clock(edit self) {
+  if @referee.timer is not none { save(edit @file, @referee, @pending) }
 }
 
 // Does all that's due. After a failure, the next call carries on from where this one got to.
 pub fn Desk.attend(edit self) {
+  // If another game has taken the folder's name, it may have taken the mailboxes' too.
+  @file.check_in_place()
   @check_mail() catch e {
     // A player is reminded even if their answer couldn't be read yet.
     if @pending.replies.is_empty() { @remind() }
@@ -153,9 +150,8 @@ fn Desk.check_deadline(edit self) {
 fn Desk.save_miss(edit self, now: Moment) {
   proved require @pending.replies.is_empty(), @referee.is_overdue(now)
   claim save.calls.size == 1
-  claim before save(folder, referee, pending) {
-    folder == old @folder
-      and referee.log.last() is some(entry)
+  claim before save(_, referee, pending) {
+    referee.log.last() is some(entry)
       and referee.log == old @referee.log + [entry]
       and pending.replies == [Reply.notice(referee, entry)]
   }
@@ -169,7 +165,7 @@ fn Desk.save_miss(edit self, now: Moment) {
   var referee = copy @referee, pending = copy @pending
   entry = referee.call_miss(now)
   pending.replies.push(Reply.notice(referee, entry))
-  save(@folder, referee, pending)
+  save(edit @file, referee, pending)
   (@referee, @pending) = (referee, pending)
 }
 
@@ -204,9 +200,8 @@ fn Desk.judge_waiting(edit self) {
 
   // The one save has each new ruling together with its reply, and has no other reply.
   claim save.calls.size == 1
-  claim before save(folder, referee, pending) {
-    folder == old @folder
-      and answers_each_ruling(old @referee.log, referee.log, old @waiting, pending.replies)
+  claim before save(_, referee, pending) {
+    answers_each_ruling(old @referee.log, referee.log, old @waiting, pending.replies)
   }
 
   // No letter is forgotten until it has a ruling on the disk.
@@ -225,7 +220,7 @@ fn Desk.judge_waiting(edit self) {
     pending.replies.push(Reply.compose(referee, letter, entry))
   }
 
-  save(@folder, referee, pending)
+  save(edit @file, referee, pending)
   (@referee, @pending, @waiting) = (referee, pending, [])
 }
 
@@ -292,21 +287,21 @@ fn Desk.deliver(edit self) {
     if io.is_same_file(@inbox.path, @outbox) { fail OneMailbox {} }
     if is_reminding { @referee.note_reminder(Clock.now(), is_sent: false) }
     reminder = Reply.reminder(@referee)
-    outbox.deliver(@outbox, edit @pending, noted => save(@folder, @referee, noted), reminder)
+    outbox.deliver(@outbox, edit @pending, noted => save(edit @file, @referee, noted), reminder)
     if is_reminding { @referee.note_reminder(Clock.now(), is_sent: true) }
     @is_durable = false
   }
 
   if not @is_durable {
-    save(@folder, @referee, @pending)
+    save(edit @file, @referee, @pending)
     @is_durable = true
   }
 }
 
-fn save(folder: Path, referee: Referee, pending: Pending) {
+fn save(edit file: GameFile, referee: Referee, pending: Pending) {
   claim if succeeds {
-    any io.save(path, text, durable) returned _ {
-      path == game_file(folder) and durable and json.spells(text, Saved {
+    any GameFile.save(_, text) returned _ {
+      json.spells(text, Saved {
         setup: referee.setup,
         log: referee.log,
         pending,
@@ -324,5 +319,5 @@ fn save(folder: Path, referee: Referee, pending: Pending) {
     first_turn_at: referee.first_turn_at,
   }
 
-  io.save(game_file(folder), json.encode(saved))
+  file.save(json.encode(saved))
 }

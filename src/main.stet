@@ -7,6 +7,7 @@ import terminal
 import extra/term_ui as ui
 import ./board { Side }
 import ./desk { Damaged, Desk, OneMailbox }
+import ./game_file { GameFile }
 import ./referee { Referee }
 import ./setup { GameName, Person, Setup }
 import ./time_limit { TimeLimit }
@@ -51,6 +52,11 @@ claim never uses io.open_appender except [Desk.deliver, outbox.check_ready]
 // Nor is a turn missed, or a reminder counted, except where that's proved to be fair.
 claim never uses Desk.save_miss except [Desk.check_deadline]
 claim never uses Referee.note_reminder except [Desk.remind, Desk.deliver]
+
+// A game is saved only where it's proved to replace nothing but itself.
+claim never uses io.save
+claim never uses GameFile.open except [Desk.open]
+claim never uses io.Folder.save except [GameFile.save]
 
 const mail_interval = 1s
 
