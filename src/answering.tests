@@ -255,3 +255,33 @@ test "in any game, an answer is ruled on as if it had the Version line of the ma
     expect text_of(mail).count(offer) == text_of(mail).count("\nVersion: ")
   }
 }
+
+// The first line of the reply when Bob answers his copy with a body of this type.
+fn reply_to_bob(body: Str, content_type: Str = "text/plain") -> Text {
+  var (played, copied) = after_b2()
+  first_line(played.receive("Content-Type: {content_type}\n{answer_to(copied, 1, "bob", body)}"))
+}
+
+fn reply_to_both(plain: Str, page: Str) -> Text {
+  reply_to_bob(
+    "--b\nContent-Type: text/plain\n\n{plain}\n--b\nContent-Type: text/html\n\n{page}\n--b--",
+    "multipart/alternative; boundary=b",
+  )
+}
+
+const only_quoted =
+  "Rejected: The only move in the message is in quoted text, so it wasn't played. "
+    + "To move, write it at the top."
+
+test "a Claim line in a blockquote isn't played, though the plain version doesn't mark it" {
+  expect reply_to_both(
+    "Ann told me to send\n\nClaim: resign\n\nNo way!",
+    "<p>Ann told me to send</p><blockquote>Claim: resign</blockquote><p>No way!</p>",
+  ) == only_quoted
+
+  expect reply_to_both("Claim: f6", "<p>Claim: f6</p>") == accepted_f6
+  expect reply_to_both(
+    "Claim: f6\n\nClaim: b2",
+    "<p>Claim: f6</p><blockquote>Claim: b2</blockquote>",
+  ) == accepted_f6
+}
