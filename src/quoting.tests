@@ -211,3 +211,52 @@ test "a message that names the game anywhere is answered, and is told if its mov
 }
 
 fn has_claim(lines: [Line]) -> Bool { lines.has(:f6) or lines.has(:g6) }
+
+// What a plain version may make of a line that's in a blockquote.
+table Rendering | before: Str | colon: Str  | after: Str {
+  same          | ""          | ": "        | ""
+  indented      | "    "      | ": "        | ""
+  respaced      | "\u{200b}"  | " :\u{a0} " | " "
+  starred       | ""          | ": *"       | "*"
+  marked        | "> "        | ": "        | ""
+  left_out      | ""          | " "         | ""
+}
+
+// How the blockquote has that line. The plain version may have wrapped a longer one around it.
+table Blockquote | before: Str                       | colon: Str    | after: Str {
+  alone          | ""                                | ": "          | ""
+  bold           | "<blockquote><b>"                 | ":</b>&nbsp;" | "</blockquote>"
+  sentence       | "<p>Note: you might as well send" | ":\n"         | " if you dare</p>"
+  broken         | ""                                | ":<br>"       | ""
+}
+
+type MoveLine = Line where it is not :this_game | :other_game | :chat
+type Paragraph = own(MoveLine) | quoted(MoveLine, Blockquote, Rendering)
+
+test "whatever the plain version makes of a blockquote, a message plays just what its own words would" (
+  paragraphs: List<Paragraph>,
+) {
+  added: List<MoveLine> = each([], [:version], [:g6], [:version, :g6])
+  var own = List<Line>(), plain = "Hello\n", page = "<p>Hello</p>"
+  for paragraph in paragraphs + added.map(line => Paragraph.own(line)) {
+    match paragraph {
+      :own(line) => {
+        own.push(line)
+        plain.add("{line.text}\n")
+        page.add("<p>{line.text}</p>")
+      }
+      :quoted(line, form, rendering) => {
+        plain.add("{rendering.before}{line.text.replace(": ", rendering.colon)}{rendering.after}\n")
+        words = line.text.upper_ascii().replace(": ", form.colon)
+        page.add("<blockquote>{form.before} {words}{form.after}</blockquote>")
+      }
+    }
+  }
+
+  alone = answer_to(own.map(line => line.text).join("\n"), tagged) else panic("it's tagged")
+  answer = answer_to(
+    "--b\n\n{plain}--b\n{rich}\n{page}\n--b--\n",
+    "{tagged}Content-Type: multipart/alternative; boundary=b\n",
+  ) else panic("it's tagged")
+  expect answer.starts_with(if alone.starts_with("Accepted") { alone } else { "Rejected" })
+}
