@@ -82,6 +82,8 @@
   just part of that. An unmarked one, or a copy of a header, can still make all the rest quoted.
 - A message whose only words are in HTML is read as the lines that a browser would show, with `>`
   before those of a blockquote.
+- If a message has both versions, its move is read from the plain one. A line there counts as being in
+  a blockquote if the HTML has its label and first word in one, even in the middle of a sentence.
 - A reply goes to the From address, or to the referee's own if there isn't a single valid one. An
   accepted move's reply is copied to the other players.
 - The mailbox's last message is read once the file has been still for 2 seconds, or for a minute if

@@ -285,3 +285,16 @@ test "a Claim line in a blockquote isn't played, though the plain version doesn'
     "<p>Claim: f6</p><blockquote>Claim: b2</blockquote>",
   ) == accepted_f6
 }
+
+test "a line that's outside the blockquote too is played, and one that's only in it is quoted" {
+  again = "<p>Claim: F6</p><blockquote>Claim: f6</blockquote>"
+  expect reply_to_both("Claim: f6\n\nClaim: f6", again) == accepted_f6
+  expect reply_to_both("Claim: f6", "<blockquote>Claim: f61</blockquote>") == accepted_f6
+  expect reply_to_both("No way!", "No way!<BLOCKQUOTE>Claim: f6</BLOCKQUOTE>") == only_quoted
+
+  // Neither a line that only starts the same, nor one that's quoted in another way, vouches for it.
+  signed = "Claim: f6<blockquote>Version: 7</blockquote>Version: 7.2"
+  expect reply_to_both("Claim: f6\nVersion: 7\nVersion: 7.2", signed) == accepted_f6
+  twice = "<blockquote>Claim: resign</blockquote>Ann wrote:<br>Claim: resign"
+  expect reply_to_both("Claim: resign\nAnn wrote:\nClaim: resign", twice) == only_quoted
+}

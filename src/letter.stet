@@ -14,6 +14,7 @@ pub data Letter {
   references: List<Text>,
   subject: Text,
   text: Text,
+  html_version: Text,  // as text, but empty unless it has a blockquote
   is_automatic_reply: Bool,
 }
 
@@ -46,6 +47,7 @@ pub fn Letter.read(message: mbox.Message) -> Letter {
     in_reply_to,
     subject,
     text: text_of(root, :marked),
+    html_version: html_version(root),
     is_automatic_reply: is_automatic_reply(headers),
   }
 }
@@ -76,6 +78,16 @@ fn text_of(root: mime.Part, blockquotes: Blockquotes) -> Text {
   if plain.is_blank() { version_of(root, "text/html", blockquotes) } else { plain }
 }
 
+// This is only needed to tell what a plain version quotes, and HTML is slow to read.
+fn html_version(root: mime.Part) -> Text {
+  has_blockquote = root.is_multipart
+    and root.body_parts("text/html")
+      .any(part => is_html(part) and part.text_lossy().lower_ascii().contains("<blockquote"))
+  if has_blockquote { version_of(root, "text/html", :marked) } else { "" }
+}
+
+fn is_html(part: mime.Part) -> Bool { part.headers.content_type() == "text/html" }
+
 fn version_of(root: mime.Part, preferred_type: Str, blockquotes: Blockquotes) -> Text {
   root.body_parts(preferred_type).map(part => plain_text(part, blockquotes)).join("\n")
 }
@@ -83,7 +95,6 @@ fn version_of(root: mime.Part, preferred_type: Str, blockquotes: Blockquotes) ->
 // Some phones send only HTML.
 fn plain_text(part: mime.Part, blockquotes: Blockquotes) -> Text {
   text = part.text_lossy()
-  is_html = part.headers.content_type() == "text/html"
-  plain = if is_html { without_markup(text, blockquotes) } else { text }
+  plain = if is_html(part) { without_markup(text, blockquotes) } else { text }
   plain.lines().join("\n").trim_end()
 }

@@ -25,8 +25,8 @@ pub fn Request.find(letter: Letter, own_game: Str, answered_version: Size? = non
   // Answering one of these could set two programs writing to each other for ever.
   if letter.is_automatic_reply { return none }
 
-  text = visible_part(letter.text)
-  (own, quoted) = own_and_quoted_lines(text)
+  (text, html_version) = (visible_part(letter.text), visible_part(letter.html_version))
+  (own, quoted) = lines_of_both_versions(text, html_version)
   var games = values_of("game", own)
   is_tagged = letter.subject.lower_ascii().contains(subject_tag(own_game))
   if games.is_empty() and (is_tagged or values_of("game", quoted).has(own_game)) {
@@ -93,6 +93,54 @@ fn visible_part(text: Str) -> Text {
   }
 
   visible
+}
+
+// Returns the sender's own lines and the quoted ones. A plain version may not mark a Version or
+// Claim line that the HTML has only in a blockquote, or may leave it out.
+fn lines_of_both_versions(text: Str, html_version: Str) -> (List<Str>, List<Str>) {
+  var (own, quoted) = own_and_quoted_lines(text)
+  if html_version.is_empty() { return (own, quoted) }
+
+  (html_own, _) = own_and_quoted_lines(html_version)
+  marked = html_version.lines().filter(line => is_marked(line)).map(line => without_marks(line))
+  for label in ["version", "claim"] {
+    found = Whereabouts {
+      label,
+      inside: words_after(label, marked.join(" ")),
+      outside: Set.of(values_of(label, html_own)),
+    }
+
+    quoted.extend(own.filter(line => found.is_only_inside(line)))
+    quoted.extend(marked.filter(line => found.is_only_inside(line)))
+    own.retain(line => not found.is_only_inside(line))
+  }
+
+  (own, quoted)
+}
+
+// What the HTML has after a label: first words in its blockquotes, and whole values in its own
+// lines.
+type Whereabouts { label: Str, inside: Set<Text>, outside: Set<Text> }
+
+fn Whereabouts.is_only_inside(self, line: Str) -> Bool {
+  value = value_of(@label, line) else return false
+  @inside.has(first_word(value)) and not @outside.has(value)
+}
+
+// The word after each "label:", even in a sentence, since a plain version may wrap that anywhere.
+fn words_after(label: Str, text: Str) -> Set<Text> {
+  var words = Set<Text>(), follows_label = false
+  for piece in text.lower_ascii().split(':') {
+    if follows_label { words.add(first_word(piece)) }
+    follows_label = unicode.trim(piece).ends_with(label)
+  }
+
+  words
+}
+
+fn first_word(text: Str) -> Str {
+  (_, rest) = unicode.split_prefix_where(text, c => c is not 'a'..='z' | '0'..='9')
+  unicode.split_prefix_where(rest, c => c is 'a'..='z' | '0'..='9').0
 }
 
 // The quoted lines are returned without their marks.
@@ -166,14 +214,12 @@ fn has_label(line: Str, labels: [Text]) -> Bool {
 }
 
 fn values_of(label: Str, lines: [Str]) -> List<Text> {
-  var values = List<Text>()
-  for line in lines {
-    (before, some(after)) = line.cut(':') else continue
-    value = unicode.trim(after)
-    if unicode.trim(before).equals_no_case_ascii(label) and not value.is_empty() {
-      values.push(value.lower_ascii())
-    }
-  }
+  lines.filter_map(line => value_of(label, line))
+}
 
-  values
+fn value_of(label: Str, line: Str) -> Text? {
+  (before, some(after)) = line.cut(':') else return none
+  value = unicode.trim(after)
+  if value.is_empty() or not unicode.trim(before).equals_no_case_ascii(label) { return none }
+  value.lower_ascii()
 }
