@@ -46,6 +46,10 @@ Either mailbox may be emptied once its mail has been dealt with. To take the rep
 the outgoing one while you read and empty it. Hold it on the incoming one too while you write there,
 or a message that stalls halfway may be taken for a whole one.
 
+A message costs time and memory in proportion to its size, which has no limit. But only the first
+1 MB of a header is read, and the first 10,000 parts of a message, to a depth of 100. In text with
+uuencoded files, only the first 64 bytes of its charset's name are read.
+
 If a game's folder is moved, removed or replaced while its referee runs, the screen says so, and that
 referee rules on nothing more. Put the folder back, or quit and run the game from where it now is.
 
@@ -167,6 +171,7 @@ Only tested:
   `slow/faults.py` checks that none was left out, and then combines them for five minutes. They also
   try a SIGTERM at each file operation. NOTES.md has the known ways to get a reply twice.
 - That a referee whose folder is moved, removed or replaced stops, and leaves any other game alone.
+- That a message's cost is in proportion to its size, for the kinds in test/costly_mail.py.
 - That `--deadline` is read as the right length of time, that reminders and misses do come when
   they're due, that a pause holds them up, and that a turn's time outlasts a restart.
 - That each reminder and notice reaches the outgoing mailbox exactly once, under the same faults as

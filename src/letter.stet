@@ -4,6 +4,7 @@ import sha256
 import smtp
 import extra/mbox
 import extra/mime
+import ./body_parts { BodyPart, body_parts }
 import ./html_text { Blockquotes, without_markup }
 
 pub data Letter {
@@ -73,28 +74,35 @@ fn is_automatic_reply(headers: mime.Headers) -> Bool {
 
 fn text_of(root: mime.Part, blockquotes: Blockquotes) -> Text {
   // A message that declares parts and has none is all text.
-  if root.is_multipart and root.parts.is_empty() { return plain_text(root, blockquotes) }
-  plain = version_of(root, "text/plain", blockquotes)
-  if plain.is_blank() { version_of(root, "text/html", blockquotes) } else { plain }
+  if root.is_multipart and root.parts.is_empty() { return tidied(root.text_lossy()) }
+  plain = version_of(body_parts(root, "text/plain"), blockquotes)
+  if plain.is_blank() { version_of(body_parts(root, "text/html"), blockquotes) } else { plain }
 }
 
 // This is only needed to tell what a plain version quotes, and HTML is slow to read.
 fn html_version(root: mime.Part) -> Text {
-  has_blockquote = root.is_multipart
-    and root.body_parts("text/html")
-      .any(part => is_html(part) and part.text_lossy().lower_ascii().contains("<blockquote"))
-  if has_blockquote { version_of(root, "text/html", :marked) } else { "" }
+  if not root.is_multipart { return "" }
+  parts = body_parts(root, "text/html")
+  if parts.any(part => has_blockquote(part)) { version_of(parts, :marked) } else { "" }
 }
 
-fn is_html(part: mime.Part) -> Bool { part.headers.content_type() == "text/html" }
+fn has_blockquote(part: BodyPart) -> Bool {
+  is_html(part) and part.pieces.any(piece => piece.lower_ascii().contains("<blockquote"))
+}
 
-fn version_of(root: mime.Part, preferred_type: Str, blockquotes: Blockquotes) -> Text {
-  root.body_parts(preferred_type).map(part => plain_text(part, blockquotes)).join("\n")
+fn is_html(part: BodyPart) -> Bool { part.headers.content_type() == "text/html" }
+
+fn version_of(parts: [BodyPart], blockquotes: Blockquotes) -> Text {
+  parts.flat_map(part => plain_pieces(part, blockquotes)).join("\n")
 }
 
 // Some phones send only HTML.
-fn plain_text(part: mime.Part, blockquotes: Blockquotes) -> Text {
-  text = part.text_lossy()
-  plain = if is_html(part) { without_markup(text, blockquotes) } else { text }
-  plain.lines().join("\n").trim_end()
+fn plain_pieces(part: BodyPart, blockquotes: Blockquotes) -> List<Text> {
+  if is_html(part) {
+    return part.pieces.map(page => tidied(without_markup(page, blockquotes)))
+  }
+
+  part.pieces.map(piece => tidied(piece))
 }
+
+fn tidied(text: Str) -> Text { text.lines().join("\n").trim_end() }
