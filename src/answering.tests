@@ -298,3 +298,12 @@ test "a line that's outside the blockquote too is played, and one that's only in
   twice = "<blockquote>Claim: resign</blockquote>Ann wrote:<br>Claim: resign"
   expect reply_to_both("Claim: resign\nAnn wrote:\nClaim: resign", twice) == only_quoted
 }
+
+const flowed = "text/plain; format=flowed"
+
+test "the end of a sentence isn't played because a mail program wrapped it" {
+  sentence = "You're so far ahead that I may as well just send \nClaim: resign"
+  expect reply_to_bob(sentence, flowed).starts_with("Rejected: The move names no cell.")
+  expect reply_to_bob("Claim: f6\n-- \nBob", flowed) == accepted_f6
+  expect reply_to_bob("Here goes \nClaim: f6 \nBob") == accepted_f6
+}
