@@ -74,6 +74,8 @@ Claim line. The move is then made against that form's version, unless it has a V
 own. That goes for replies, their copies, reminders and notices, but not for the invitation. An answer
 is known by its In-Reply-To header, so send the referee's mail on with its Message-ID unchanged.
 
+Mail that's sent as format=flowed is read with its wrapped lines joined, as a mail reader shows it.
+
 A quoted Version or Claim line is never played. A player whose only Claim line is quoted is told to
 write the move at the top. Quoted text is:
 - A line that's marked with `>`, or an HTML blockquote. A Version or Claim line that a mail's HTML

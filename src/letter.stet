@@ -5,6 +5,7 @@ import smtp
 import extra/mbox
 import extra/mime
 import ./body_parts { BodyPart, body_parts }
+import ./flowed { unwrapped }
 import ./html_text { Blockquotes, without_markup }
 
 pub data Letter {
@@ -35,9 +36,7 @@ pub fn Letter.read(message: mbox.Message) -> Letter {
     identity.push(id)
   } else {
     arrival = message.received_at.map(moment => "{moment}") else ""
-
-    // Saved games have keys that were made without blockquotes, and those must still match.
-    identity.extend([arrival, headers.get_text("date") else "", subject, text_of(root, :left_out)])
+    identity.extend([arrival, headers.get_text("date") else "", subject, text_of(root, :for_key)])
   }
 
   Letter {
@@ -47,7 +46,7 @@ pub fn Letter.read(message: mbox.Message) -> Letter {
     references: if references.is_empty() { in_reply_to } else { references },
     in_reply_to,
     subject,
-    text: text_of(root, :marked),
+    text: text_of(root, :as_shown),
     html_version: html_version(root),
     is_automatic_reply: is_automatic_reply(headers),
   }
@@ -72,18 +71,25 @@ fn is_automatic_reply(headers: mime.Headers) -> Bool {
     or headers.content_type() == "multipart/report"
 }
 
-fn text_of(root: mime.Part, blockquotes: Blockquotes) -> Text {
+// Saved games have keys that were made from text with no blockquotes, and with its lines as they
+// were sent. Those must still match.
+table Reading | blockquotes: Blockquotes | unwraps: Bool {
+  as_shown    | :marked                  | true
+  for_key     | :left_out                | false
+}
+
+fn text_of(root: mime.Part, reading: Reading) -> Text {
   // A message that declares parts and has none is all text.
   if root.is_multipart and root.parts.is_empty() { return tidied(root.text_lossy()) }
-  plain = version_of(body_parts(root, "text/plain"), blockquotes)
-  if plain.is_blank() { version_of(body_parts(root, "text/html"), blockquotes) } else { plain }
+  plain = version_of(body_parts(root, "text/plain"), reading)
+  if plain.is_blank() { version_of(body_parts(root, "text/html"), reading) } else { plain }
 }
 
 // This is only needed to tell what a plain version quotes, and HTML is slow to read.
 fn html_version(root: mime.Part) -> Text {
   if not root.is_multipart { return "" }
   parts = body_parts(root, "text/html")
-  if parts.any(part => has_blockquote(part)) { version_of(parts, :marked) } else { "" }
+  if parts.any(part => has_blockquote(part)) { version_of(parts, :as_shown) } else { "" }
 }
 
 fn has_blockquote(part: BodyPart) -> Bool {
@@ -92,17 +98,19 @@ fn has_blockquote(part: BodyPart) -> Bool {
 
 fn is_html(part: BodyPart) -> Bool { part.headers.content_type() == "text/html" }
 
-fn version_of(parts: [BodyPart], blockquotes: Blockquotes) -> Text {
-  parts.flat_map(part => plain_pieces(part, blockquotes)).join("\n")
+fn version_of(parts: [BodyPart], reading: Reading) -> Text {
+  parts.flat_map(part => plain_pieces(part, reading)).join("\n")
 }
 
 // Some phones send only HTML.
-fn plain_pieces(part: BodyPart, blockquotes: Blockquotes) -> List<Text> {
+fn plain_pieces(part: BodyPart, reading: Reading) -> List<Text> {
   if is_html(part) {
-    return part.pieces.map(page => tidied(without_markup(page, blockquotes)))
+    part.pieces.map(page => tidied(without_markup(page, reading.blockquotes)))
+  } else if reading.unwraps {
+    unwrapped(part.pieces, part.headers).map(piece => tidied(piece))
+  } else {
+    part.pieces.map(piece => tidied(piece))
   }
-
-  part.pieces.map(piece => tidied(piece))
 }
 
 fn tidied(text: Str) -> Text { text.lines().join("\n").trim_end() }

@@ -69,12 +69,14 @@ test "a message has the key that earlier releases gave it" {
     "{plain}\nAnn wrote:\n> old\n\nGame: harbour",
     "{rich}\n<p>Game: harbour</p>Ann wrote:{nested}Bob",
     "{rich}\n<blockquote>old</blockquote>",
+    "{plain}Content-Type: text/plain; format=flowed\n\nGame: \n harbour",
   ].map(raw => letter_of(raw).key)
     == [
       "b34906e6cdd1e8f9915c8500223371d1",
       "f964fefe1fcf08d5c54ce21bb86701f7",
       "bd5a170f56658cb01b35bb3268efda17",
       "68be95606bf8f868fab67bab5f84153d",
+      "ae1cbf36f7261b50e6e78c847df171f8",
     ]
 }
 
