@@ -545,3 +545,20 @@ test "a referee whose folder is moved aside leaves the rematch in its place alon
     expect answers().map(answer => answer.cut(' ').0) == ["1", "2", "4"]
   })
 }
+
+test "a domain's two spellings are one, whatever is before the @" with scenarios {
+  scenarios.run(main, autostart: false, files: [("in", "")], () => {
+    who = each("zoë", "zoe")
+    (written, sent) = ("{who}@müller.de", "{who}@xn--mller-kva.de")
+    start = "new game --name harbour 'Zoë <{written}>'"
+    expect is_refused("{start} 'Bob <{sent}>' --from r@example.org", 2, "listed twice")
+    expect is_refused("{start} bob@example.org --from {sent}", 2, "own address")
+    expect run_command("{start} bob@example.org --from r@example.org").exit_code == 0
+
+    move = stored(email(1, "ann", move_text(0, "b2")))
+    write_file("in", [sent, written].map(from => move.replace("ann@example.org", from)).join(""))
+    _ = start_referee()
+    wait(5s)
+    expect answers() == ["1 Accepted: Zoë claimed b2."]
+  })
+}
