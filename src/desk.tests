@@ -1,7 +1,9 @@
+import codec
+import sha256
 import system { FakeDisk }
 import tasks
 import ./board { Cell, Seat }
-import ./samples { answer_to, answers_in, email, harbour, move_text, stored, timed, with_cy }
+import ./samples { answer_to, answers_in, email, harbour, move_text, noon, stored, timed, with_cy }
 import ./wording
 
 with Fs, Disk, FileInfo, FileControl = FakeDisk.new()
@@ -512,4 +514,57 @@ test "however a game is put aside, its referee says so, and leaves what takes it
   desk.run_for(10)
   expect desk.attend() fails _
   expect Fs.files.get("game/game.json")?.utf8() == other and io.read_text("out") == sent
+}
+
+// The last of these is another domain.
+const domains: List<Text> = [
+  "müller.de",
+  "MÜLLER.de",
+  "mu\u{308}ller.de",
+  "xn--mller-kva.de",
+  "XN--Mller-kva.DE",
+  "muller.de",
+]
+
+// Ann's b2, with or without a Message-ID, and the key that releases before this one gave it.
+fn b2_from(address: Str, has_id: Bool) -> (Text, Text) {
+  raw = email(1, "ann", move_text(0, "b2")).replace("ann@example.org", address)
+  rest = if has_id { "1@example.org" } else { "{noon}\n\nmy move\n{move_text(0, "b2")}" }
+  key = codec.hex(sha256.sha256("{address.lower_ascii()}\n{rest}")[..16])
+  (stored(if has_id { raw } else { raw.replace("Message-ID", "Comments") }), key)
+}
+
+test "a message gets one reply in all of its sender's spellings, across restarts and upgrades" {
+  (who, has_id) = (each("ann", "Zoë"), each(true, false))
+  first = "{who}@{domains[each(0..5)]}"
+  (message, old_key) = b2_from(first, has_id)
+  io.make_folders("game")
+  io.save("in", message)
+  io.save("out", "")
+
+  saved = first_format.replace("ann@example.org\"},", "{who}@müller.de\"},")
+  if each(true, false) {
+    answered = saved.replace("ann@example.org", first)
+    io.save("game/game.json", answered.replace("19105558ef1451f2ebd94d815bc57cae", old_key))
+  } else {
+    io.save("game/game.json", saved.cut_text(`"log"`).0 + `"log":[],"pending":{"replies":[]}}`)
+    var earlier = Desk.open("game", "in", "out")
+    earlier.catch_up()
+    expect answers() is [answer] and answer.ends_with("Accepted: Ann claimed b2.")
+    io.save("out", "")
+  }
+
+  for _ in 0..2 {
+    var desk = Desk.open("game", "in", "out")
+    for domain in domains { io.append_lines("in", b2_from("{who}@{domain}", has_id).0) }
+    desk.catch_up()
+    expect answers() is [answer] and answer.contains("{who}@muller.de isn't playing")
+  }
+}
+
+test "a saved game is refused if its players turn out to share an address" {
+  _ = new_desk()
+  saved = io.read_text("game/game.json").replace("ann@example.org", "zoë@müller.de")
+  io.save("game/game.json", saved.replace("bob@example.org", "zoë@xn--mller-kva.de"))
+  expect Desk.open("game", "in", "out") fails Damaged { .. }
 }
