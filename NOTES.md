@@ -55,8 +55,10 @@
   need the same sender, arrival time, date, subject and text, HTML blockquotes aside. So a changed
   message with an old Message-ID is a copy, and isn't played or answered.
 - Addresses, names, labels and cells are compared without regard to ASCII case. A domain such as
-  müller.de is the same as its `xn--` form. Invisible characters in a message's text are ignored.
-- A saved game whose players share a name, or have the referee's address, still opens and plays.
+  müller.de is the same as its `xn--` form, whatever is before the @. Invisible characters in a
+  message's text are ignored.
+- A saved game whose players share a name, or have the referee's address, still opens and plays. One
+  in which two players share an address is refused.
 - A message that names two different games, versions or cells is rejected, and so is one that both
   claims a cell and resigns. A Version line that isn't just a number doesn't count, and nor does the
   Claim line of the referee's own form.
@@ -64,7 +66,8 @@
 - An answer with no Version line is made against the version on the form that it answers, so an
   answer to an old form is rejected as a move with that Version line is. A mail that has no form, or
   is from another game, gives no version. But two games' replies to the same message can't be told
-  apart if their referees have the same domain.
+  apart if their referees have the same domain. And a reply in which an older release took a player
+  for a stranger gives the version that the board had then.
 - A game that an older release took past version 0 has no record of its first reminder. There, an
   answer to any reminder that it doesn't know is rejected as a move against version 0.
 - Each mail that has the form says "Or answer this mail with just the Claim line." below it, and

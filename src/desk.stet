@@ -210,7 +210,7 @@ fn Desk.judge_waiting(edit self) {
       and @waiting.is_empty()
       and every letter in old @waiting { not @referee.owes_reply(letter) }
   } else {
-    @referee == old @referee and @pending == old @pending and @waiting == old @waiting
+    identical(@referee, old @referee) and @pending == old @pending and @waiting == old @waiting
   }
 
   var referee = copy @referee, pending = copy @pending

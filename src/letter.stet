@@ -4,12 +4,14 @@ import sha256
 import smtp
 import extra/mbox
 import extra/mime
+import ./address { standard_spelling }
 import ./body_parts { BodyPart, body_parts }
 import ./flowed { unwrapped }
 import ./html_text { Blockquotes, without_markup }
 
 pub data Letter {
-  key: Text,  // the same for every copy of one message, however the mailbox is rewritten
+  key: Text,       // the same for every copy of one message, however the mailbox is rewritten
+  identity: Text,  // what the key is made from, besides the sender
   sender: smtp.Address?,
   message_id: Text?,
   in_reply_to: List<Text>,
@@ -30,17 +32,16 @@ pub fn Letter.read(message: mbox.Message) -> Letter {
   references = ids_in(headers, "references")
   subject = headers.get_text("subject") else ""
 
-  // The sender is part of the key, so that nobody can use up another's Message-ID.
-  var identity: List<Text> = [sender?.as_str().lower_ascii() else ""]
-  if message_id is some(id) {
-    identity.push(id)
+  identity: Text = if message_id is some(id) {
+    id
   } else {
     arrival = message.received_at.map(moment => "{moment}") else ""
-    identity.extend([arrival, headers.get_text("date") else "", subject, text_of(root, :for_key)])
+    "{arrival}\n{headers.get_text("date") else ""}\n{subject}\n{text_of(root, :for_key)}"
   }
 
   Letter {
-    key: codec.hex(sha256.sha256(identity.join("\n"))[..16]),
+    key: key_of(standard_spelling(sender?.as_str() else ""), identity),
+    identity,
     sender,
     message_id,
     references: if references.is_empty() { in_reply_to } else { references },
@@ -50,6 +51,18 @@ pub fn Letter.read(message: mbox.Message) -> Letter {
     html_version: html_version(root),
     is_automatic_reply: is_automatic_reply(headers),
   }
+}
+
+// The sender is part of the key, so that nobody can use up another's Message-ID.
+fn key_of(sender: Str, identity: Str) -> Text {
+  codec.hex(sha256.sha256("{sender}\n{identity}")[..16])
+}
+
+// The key that earlier releases gave a copy of this message if its sender was spelled like this.
+// Returns none if that's somebody else.
+pub fn Letter.old_key(self, spelling: Str) -> Text? {
+  if standard_spelling(spelling) != standard_spelling((try @sender).as_str()) { return none }
+  key_of(spelling.lower_ascii(), @identity)
 }
 
 // A message with several authors has no sender, since mail programs disagree about who that is.

@@ -2,6 +2,7 @@
 part proofs/answering, proofs/restoring
 
 import json { Json }
+import ./address { standard_spelling }
 import ./game { Foul, Game, Move, same_moves_same_game }
 import ./letter { Letter }
 import ./mail_id { MailId, turn_id }
@@ -25,9 +26,16 @@ pub data Entry {
   text: Text,
   verdict: Verdict,
   version: Size,
+  has_standard_key: Bool = false,  // Earlier releases made keys from the sender as it was spelled.
 }
 
 pub Entry is Json
+
+// The sender as this entry's key has it, unless the message would get the same key today.
+fn Entry.old_spelling(self) -> Text? {
+  sender = try @sender
+  if @has_standard_key or sender.lower_ascii() == standard_spelling(sender) { none } else { sender }
+}
 
 fn Entry.move(self) -> Move? {
   if @verdict is :accepted(move) { move } else { none }
@@ -62,6 +70,7 @@ pub type Referee {
   pub readonly timer: Timer?,           // the current turn's, once the game has been run
   pub readonly first_turn_at: Moment?,  // when the first timer started, which the log doesn't say
   judged: Set<Text>,
+  old_keys: Map<Text, Set<Text>>,  // by their entries' `old_spelling`
   mailed_versions: Map<MailId, Size>,
 }
   claim have_own_addresses(@setup.players)
@@ -71,6 +80,11 @@ pub type Referee {
     if entry.key is some(key) { @judged.has(key) }
   }
   claim every key in @judged { @log.count(entry => entry.key == key) == 1 }
+
+  // Only a message that has a ruling is passed over as an old copy.
+  claim every _, keys in @old_keys {
+    every key in keys { @judged.has(key) }
+  }
 
   // The game has exactly the moves that the log shows as accepted.
   claim @game.moves == moves_in(@log)
@@ -106,7 +120,11 @@ fn new_timer(setup: Setup, game: Game, now: Moment) -> Timer? {
 }
 
 pub spec fn Referee.is_same_but_for_time(self, other: Referee) -> Bool {
-  @setup == other.setup and @game == other.game and @log == other.log and @judged == other.judged
+  @setup == other.setup
+    and @game == other.game
+    and @log == other.log
+    and @judged == other.judged
+    and identical(@old_keys, other.old_keys)
 }
 
 pub spec fn moves_in(log: [Entry]) -> [Move] { log.filter_map(entry => entry.move()) }
@@ -121,6 +139,7 @@ pub fn Referee.new(take setup: Setup) -> Referee {
     timer: none,
     first_turn_at: none,
     judged: Set(),
+    old_keys: Map(),
     mailed_versions: Map(),
   }
 }
@@ -165,7 +184,11 @@ fn Referee.replay(edit self, entry: Entry) -> Bool {
   if entry.key is some(key) and @judged.has(key) { return false }
   if entry.version != @game.version() + if entry.move() is none { 0 } else { 1 } { return false }
   if entry.move() is some(move) and @game.play(move) is not none { return false }
-  if entry.key is some(key) { @judged.add(key) }
+  if entry.key is some(key) {
+    @judged.add(key)
+    if entry.old_spelling() is some(spelling) { @old_keys.get_or_insert(spelling, Set()).add(key) }
+  }
+
   index_mails(edit @mailed_versions, entry, @setup)
   @log.push(entry)
   true
@@ -308,27 +331,38 @@ pub fn Referee.request_in(self, letter: Letter) -> Request? {
   Request.find(letter, @setup.name, @answered_version(letter))
 }
 
+// Whether an earlier release ruled on a copy of the letter, under a key that it wouldn't get today.
+fn Referee.is_old_copy(self, letter: Letter) -> Bool {
+  @old_keys.any((spelling, keys) => letter.old_key(spelling) is some(key) and keys.has(key))
+}
+
+fn Referee.has_judged(self, letter: Letter) -> Bool {
+  @judged.has(letter.key) or @is_old_copy(letter)
+}
+
+spec fn Referee.is_new(self, letter: Letter) -> Bool {
+  not @log.any(entry => entry.key == letter.key) and not @is_old_copy(letter)
+}
+
 // Whether the letter names a game, and hasn't been ruled on.
 pub fn Referee.owes_reply(self, letter: Letter) -> Bool {
-  claim result
-    == (Request.find(letter, @setup.name) is not none
-      and not @log.any(entry => entry.key == letter.key))
+  claim result == (Request.find(letter, @setup.name) is not none and @is_new(letter))
 
-  not @judged.has(letter.key) and Request.find(letter, @setup.name) is not none
+  not @has_judged(letter) and Request.find(letter, @setup.name) is not none
 }
 
 // Whether the letter has a move that would be played if it were ruled on now.
 pub fn Referee.would_accept(self, letter: Letter) -> Bool {
   claim result == @is_fair_move(letter)
 
-  if @judged.has(letter.key) { return false }
+  if @has_judged(letter) { return false }
   request = @request_in(letter) else return false
   var trial = copy @game
   rule_on(edit trial, @setup, letter.sender?.as_str(), request) is :accepted(_)
 }
 
 pub spec fn Referee.is_fair_move(self, letter: Letter) -> Bool {
-  not @log.any(entry => entry.key == letter.key)
+  @is_new(letter)
     and @game.current().turn is some(turn)
     and letter.sender is some(sender)
     and @setup.players[turn].has_address(sender.as_str())
@@ -360,7 +394,7 @@ pub fn Referee.judge(edit self, letter: Letter, now: Moment) -> Entry? {
 
   // A fair move in a new message is always accepted.
   spec before = (old @game).current()
-  claim if not (old @log).any(entry => entry.key == letter.key)
+  claim if (old self).is_new(letter)
       and before.turn is some(turn)
       and letter.sender is some(sender)
       and @setup.players[turn].has_address(sender.as_str())
@@ -384,12 +418,12 @@ pub fn Referee.judge(edit self, letter: Letter, now: Moment) -> Entry? {
   // The entry tells the truth about what happened to the game.
   claim (result?.verdict is some(:accepted(_))) == (@game != old @game)
   claim if result is some(entry) { entry.version == @game.version() }
-  claim @setup == old @setup
+  claim @setup == old @setup and identical(@old_keys, old @old_keys)
 
   // Each turn's time starts when it's given, and rejected mail doesn't restart it.
   claim @timer == if @game == old @game { old @timer } else { new_timer(@setup, @game, now) }
 
-  if @judged.has(letter.key) { return none }
+  if @has_judged(letter) { return none }
   request = try @request_in(letter)
   verdict = rule_on(edit @game, @setup, letter.sender?.as_str(), request)
   if verdict is :accepted(_) { @timer = new_timer(@setup, @game, now) }
@@ -401,6 +435,7 @@ pub fn Referee.judge(edit self, letter: Letter, now: Moment) -> Entry? {
     text: excerpt(letter.text),
     verdict,
     version: @game.version(),
+    has_standard_key: true,
   }
 
   @judged.add(letter.key)

@@ -3,6 +3,7 @@
 import json { Json }
 import smtp
 import extra/mime
+import ./address { standard_spelling }
 import ./board { Seat, Side }
 import ./time_limit { TimeLimit }
 
@@ -32,12 +33,8 @@ pub fn Person.mailbox(self) -> smtp.Mailbox {
   smtp.Mailbox { name: @name, address }
 }
 
-pub fn Person.has_address(self, address: Str) -> Bool { spelling(@address) == spelling(address) }
-
-// Mail usually has a domain such as müller.de in its ASCII form, xn--mller-kva.de.
-fn spelling(address: Str) -> Text {
-  parsed = smtp.Address.parse_international(address) else return address.lower_ascii()
-  parsed.with_ascii_domain().as_str().lower_ascii()
+pub fn Person.has_address(self, address: Str) -> Bool {
+  standard_spelling(@address) == standard_spelling(address)
 }
 
 // The players are in the order of their seats.
