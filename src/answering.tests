@@ -39,6 +39,9 @@ const offer = "Or answer this mail with just the Claim line."
 const no_version =
   `Rejected: The move names no board version. It needs a line such as "Version: 3".`
 
+const no_cell =
+  `Rejected: The move names no cell. It needs a line such as "Claim: c4", with nothing else on it.`
+
 test "the Claim line is enough, whatever is quoted below it" {
   var (played, copied) = after_b2()
   (wrote, whole) = ("On Thursday, the referee wrote:", text_of(copied))
@@ -65,8 +68,7 @@ test "an answer that's out of turn, or to an old form, is rejected" {
 
 test "an answer needs a Claim line of its own, and its own Version line comes first" {
   var (played, copied) = after_b2()
-  expect first_line(played.answer(copied, "bob", "Nice one!"))
-    == `Rejected: The move names no cell. It needs a line such as "Claim: c4".`
+  expect first_line(played.answer(copied, "bob", "Nice one!")) == no_cell
   expect first_line(played.answer(copied, "bob", "> Claim: f6")).contains("is in quoted text")
   expect first_line(played.answer(copied, "bob", "Version: 7\nClaim: f6"))
     == "Rejected: The move names version 7, but the board is at version 1."
@@ -303,7 +305,14 @@ const flowed = "text/plain; format=flowed"
 
 test "the end of a sentence isn't played because a mail program wrapped it" {
   sentence = "You're so far ahead that I may as well just send \nClaim: resign"
-  expect reply_to_bob(sentence, flowed).starts_with("Rejected: The move names no cell.")
+  expect reply_to_bob(sentence, flowed) == no_cell
   expect reply_to_bob("Claim: f6\n-- \nBob", flowed) == accepted_f6
   expect reply_to_bob("Here goes \nClaim: f6 \nBob") == accepted_f6
+}
+
+test "one full stop after the cell or the number is ignored, and nothing else is" {
+  expect reply_to_bob("{each("", "Version: 1.\n")}Claim: f6.") == accepted_f6
+  expect reply_to_bob("Version: 7.\nClaim: f6")
+    == "Rejected: The move names version 7, but the board is at version 1."
+  expect reply_to_bob("Claim: {each("(f6)", "f6 (take that)", "resign.")}") == no_cell
 }
