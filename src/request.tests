@@ -197,3 +197,38 @@ test "an answer's own Version line is read as ever, even if its number is too la
   text = "Game: harbour\nVersion: {version}\n{each("Claim: c4", "", "> Claim: c4")}"
   expect wish_of_answer(text) == request_in(text)?.wish
 }
+
+table Suffix  | text: Str | is_ignored: Bool {
+  nothing     | ""        | true
+  stop        | "."       | true
+  stop_spaces | ". \t"    | true
+  stops       | ".."      | false
+  spaced_stop | " ."      | false
+  decimal     | ".0"      | false
+  sentence    | ". Ha."   | false
+  comma       | ","       | false
+  bang        | "!"       | false
+}
+
+test "any cell and any version may have one full stop after it, but nothing else" (
+  version: Size,
+  cell: Cell,
+) {
+  suffix = each(Suffix.all)
+  (version_line, claim_line) = ("Version: {version}", "Claim: {cell.name()}")
+  move = Wish.moves(version, :claims(cell))
+  expect wish_of_answer("{version_line}\n{claim_line}{suffix.text}")
+    == if suffix.is_ignored { move } else { :unclear(:no_cell) }
+  expect wish_of_answer("{version_line}{suffix.text}\n{claim_line}")
+    == if suffix.is_ignored { move } else { :moves(3, :claims(cell)) }
+
+  // A line with a full stop says the same as one without, and a full stop alone says nothing.
+  expect wish_of_answer("{version_line}.\n{claim_line}.\n{version_line}\n{claim_line}") == move
+  expect wish_of_answer("Version: .\n{claim_line}") == :moves(3, :claims(cell))
+}
+
+test "a resignation has nothing beside it, not even a full stop" {
+  suffix = each(Suffix.all)
+  expect wish_of_answer("Claim: resign{suffix.text}")
+    == if suffix is :nothing { :moves(3, :resigns) } else { :unclear(:no_cell) }
+}
