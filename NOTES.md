@@ -1,11 +1,7 @@
 # Notes
 
 ## Open questions
-- Is `Version: three` a move's own Version line? For now a line that isn't just a number still doesn't
-  count, since signatures have such lines. So an answer that has one is made against the version of
-  the mail that it answers.
-- Which version does an answer have if its In-Reply-To names several mails with the form? For now
-  it's the latest of them.
+None.
 
 ## Rules that must always hold
 1. Only the player whose turn it is can move, and only against the current board version.
@@ -60,9 +56,10 @@
 - A saved game whose players share a name, or have the referee's address, still opens and plays. One
   in which two players share an address is refused.
 - A message that names two different games, versions or cells is rejected, and so is one that both
-  claims a cell and resigns. A Version line that isn't just a number doesn't count, and nor does the
-  Claim line of the referee's own form.
+  claims a cell and resigns. A Version line that isn't just a number, with or without a full stop,
+  doesn't count, even in an answer. Nor does the Claim line of the referee's own form.
 - A message answers a mail only if its In-Reply-To has that mail's Message-ID. References don't count.
+  If it names several mails with the form, the latest version is used.
 - An answer with no Version line is made against the version on the form that it answers, so an
   answer to an old form is rejected as a move with that Version line is. A mail that has no form, or
   is from another game, gives no version. But two games' replies to the same message can't be told

@@ -67,7 +67,8 @@ referee rules on nothing more. Put the folder back, or quit and run the game fro
 
 A move is the three lines `Game:`, `Version:` and `Claim:`, anywhere in the sender's own words.
 `[harbour]` in the subject, which every reply has, can stand in for the first, and so can a quoted
-Game line that names this game.
+Game line that names this game. One full stop straight after the number or the cell is ignored. A Claim
+line may have nothing else on it, so `Claim: resign.` is rejected.
 
 A player who answers one of the referee's mails that has the form, by pressing Reply, needs only the
 Claim line. The move is then made against that form's version, unless it has a Version line of its
@@ -145,7 +146,7 @@ Proved of answers, once the IDs in a message's In-Reply-To have been read:
   a replay of the log too. It's only tested that this version then fills in for a missing Version line.
 - An answer to a reply never takes any version from it but the one that the board had at that reply.
 - Answering a mail makes a difference only to a message that would otherwise be rejected for naming no
-  version. That includes one whose Version line isn't just a number, such as `Version: 7.`
+  version. That includes one whose Version line isn't just a number, such as `Version: three`.
 
 Proved of deadlines, by the host's clock:
 - A turn's time starts when a move or a miss gives that turn, and rejected mail doesn't restart it. A

@@ -74,7 +74,9 @@ fn wish_in(lines: [Str], answered_version: Size?) -> Wish {
 
 // Signatures and virus scanners have Version lines too, but not with just a number.
 fn version_numbers_in(lines: [Str]) -> List<Text> {
-  values_of("version", lines).filter(value => value.bytes.all(c => c.is_digit()))
+  values_of("version", lines)
+    .map(value => without_full_stop(value))
+    .filter(value => value.bytes.all(c => c.is_digit()))
 }
 
 fn action_named(name: Str) -> Action? {
@@ -82,7 +84,18 @@ fn action_named(name: Str) -> Action? {
 }
 
 fn cells_in(lines: [Str]) -> List<Text> {
-  values_of("claim", lines).filter(value => value != blank_claim)
+  values_of("claim", lines)
+    .filter(value => value != blank_claim)
+    .map(value => without_full_stop(value))
+}
+
+// A number or a cell may end a sentence. "resign" may not, since it can't be undone.
+fn without_full_stop(value: Str) -> Text {
+  if value.strip_suffix(".") is some(rest) and rest.bytes.last() is some('0'..='9') {
+    rest
+  } else {
+    value
+  }
 }
 
 // Pasting can leave a byte order mark or a zero-width space, which the player can't see.
