@@ -270,3 +270,10 @@ test "whatever a game and its players are called, a reminder and a notice can be
   expect read_back(Reply.reminder(played)?.text else "").text.starts_with("Reminder")
   expect read_back(next_notice(edit played)).text.contains("missed a turn.")
 }
+
+test "a reply doesn't pass on the control characters in a Game line" {
+  reply = reply_to(email(7, "bob", "Game: a\x1b[2J\x07\x00b\nVersion: 1\nClaim: d4"))
+  text = read_back(reply).text
+  expect text.starts_with("Rejected: There's no game called \"a")
+  expect not text.chars.any(c => c is '\x1b' | '\x07' | '\0')
+}
