@@ -1,3 +1,4 @@
+import extra/mime
 import ./samples {
   answer_to, email, harbour, let_time_run_out, letter_of, move_text, noon, referee_after, timed,
   with_cy,
@@ -276,4 +277,23 @@ test "a reply doesn't pass on the control characters in a Game line" {
   text = read_back(reply).text
   expect text.starts_with("Rejected: There's no game called \"a")
   expect not text.chars.any(c => c is '\x1b' | '\x07' | '\0')
+}
+
+test "wherever a sender puts any control character, the reply has only line ends and tabs" {
+  places = ["ad", "example", "my", "<7", "harbour", "Version: 1", "d4"]
+  raw = email(7, each("bob", "adam"), move_text(1, "d4")).replace("my move", "my [harbour]")
+  for code in 0..0xa0 {
+    if 0x20 <= code < 0x7f { continue }
+    for place in places {
+      var played = referee_after("b2")
+      received = letter_of(raw.replace(place, "{place}{Char(u8(code))}x"))
+      entry = played.judge(received, noon) else continue
+      reply = Reply.compose(played, received, entry).text
+
+      // This is the text as it was sent, since reading a letter drops some line ends.
+      (root, _) = mime.parse(reply.cut('\n').1 else "", mime.Limits {})
+      shown = "{root.headers.get_text("subject") else ""}{root.text_lossy().replace("\r\n", "\n")}"
+      expect "{reply}{shown}".chars.all(c => c is '\n' | '\t' | ' '..='~' or Int(c) >= 0xa0)
+    }
+  }
 }
