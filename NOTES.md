@@ -86,6 +86,8 @@ None.
   a blockquote if the HTML has its label and first word in one, even in the middle of a sentence.
 - A reply goes to the From address, or to the referee's own if there isn't a single valid one. An
   accepted move's reply is copied to the other players.
+- The text of the referee's mail has no control characters but line ends and tabs. Any other that a
+  sender wrote comes back as U+FFFD.
 - The mailbox's last message is read once the file has been still for 2 seconds, or for a minute if
   it ends in the middle of a line.
 - The host holds `flock` on the incoming mailbox while it adds mail, and nothing is read meanwhile.

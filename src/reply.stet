@@ -74,6 +74,7 @@ pub fn Reply.notice(referee: Referee, entry: Entry) -> Reply {
 fn finish(take mail: smtp.Mail, now: Moment, id: MailId) -> Reply {
   // Even mail that answers nothing has this mark, since it's the one that no referee answers.
   mail.headers.push(smtp.Header { name: "Auto-Submitted", value: "auto-replied" })
+  mail.text = without_controls(mail.text)
 
   var written = "", stored = List<u8>()
   mail.write(now, id.local_part(), edit written) catch e {
@@ -88,6 +89,16 @@ fn finish(take mail: smtp.Mail, now: Moment, id: MailId) -> Reply {
 
   mbox.write(message, edit stored)
   Reply { text: stored.into_text() else panic("a reply is written from text") }
+}
+
+// A reason may repeat a sender's words, and the mail may be read in a terminal.
+fn without_controls(text: Str) -> Text {
+  var safe = ""
+  for c in text.chars {
+    safe.push_char(if c.is_unsafe_to_print() and c is not '\n' | '\t' { '\u{fffd}' } else { c })
+  }
+
+  safe
 }
 
 // The other players need the new board too.

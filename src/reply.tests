@@ -297,3 +297,8 @@ test "wherever a sender puts any control character, the reply has only line ends
     }
   }
 }
+
+test "a tab in a Game line comes back as it was" {
+  expect read_back(reply_to(email(7, "eve", "Game: a\tb\x07"))).text
+    == "Rejected: There's no game called \"a\tb\u{fffd}\" here."
+}
