@@ -67,8 +67,8 @@ referee rules on nothing more. Put the folder back, or quit and run the game fro
 
 A move is the three lines `Game:`, `Version:` and `Claim:`, anywhere in the sender's own words.
 `[harbour]` in the subject, which every reply has, can stand in for the first, and so can a quoted
-Game line that names this game. One full stop straight after the number or the cell is ignored. A Claim
-line may have nothing else on it, so `Claim: resign.` is rejected.
+Game line that names this game. One full stop straight after the number or the cell is ignored. A
+Claim line may have nothing else on it, so `Claim: resign.` is rejected.
 
 A player who answers one of the referee's mails that has the form, by pressing Reply, needs only the
 Claim line. The move is then made against that form's version, unless it has a Version line of its
@@ -165,6 +165,7 @@ crash.
 Only tested:
 - Finding the messages in the incoming mailbox, even while the host rewrites it, reading each one's
   sender and move, and telling whether two messages, or two spellings of an address, are the same.
+  That includes recognizing a message that an earlier release answered.
 - Telling whether a message names a game, and whether it's a bounce or an automatic reply.
 - Telling quoted text from the sender's own words. So it's only tested that a quoted move is never
   played, and that a game which is named in a quotation is noticed.
@@ -179,8 +180,8 @@ Only tested:
   they're due, that a pause holds them up, and that a turn's time outlasts a restart.
 - That each reminder and notice reaches the outgoing mailbox exactly once, under the same faults as
   replies, and that a host who takes the lock can't add a move while a miss is being saved.
-- What the replies, reminders and notices say and where they go, and that no message makes reading it
-  or composing its reply crash.
+- What the replies, reminders and notices say and where they go, that they pass on no control
+  characters, and that no message makes reading it or composing its reply crash.
 - That a mail's Message-ID is recognized when it comes back, even if an earlier release sent it, and
   that one from another game, or of a mail with no form, gives no version. So it's only tested that
   pressing Reply is enough.

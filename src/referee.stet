@@ -473,7 +473,7 @@ const you_are_out = "You are out of this game."
 table explain_flaw(flaw: Flaw) -> Text {
   :no_version  => `The move names no board version. It needs a line such as "Version: 3".`
   :no_cell     =>
-    `The move names no cell. It needs a line such as "Claim: c4", ` + "with nothing else on it."
+    `The move names no cell. It needs a line such as "Claim: c4", with nothing else on it.`
   :conflicting => "The message names more than one game, version or cell."
   :only_quoted => "The only move in the message is in quoted text, so it wasn't played. "
     + "To move, write it at the top."
