@@ -26,6 +26,12 @@ pub fn GameFile.create(folder: Path, contents: [u8]) {
 
 // Fails with `busy` if another referee has this game open.
 pub fn GameFile.open(take path: Path) -> GameFile {
+  claim if succeeds {
+    result.attempt is none and any io.Folder.read(_, name, _) returned found {
+      name == file_name and found == result.contents
+    }
+  }
+
   folder = io.Folder.open_to_edit(path)
   lock = folder.lock(wait: 0s)
   GameFile { path, contents: folder.read(file_name), folder, _lock: lock, attempt: none }
@@ -45,6 +51,10 @@ pub fn GameFile.save(edit self, contents: [u8]) {
       and read_name == name
       and (found == old @contents or found == old @attempt)
   }
+
+  // Nor does another game come to pass for this one, even if the save fails.
+  claim @contents == contents or @contents == old @contents or @contents == old @attempt
+  claim @attempt is none or @attempt == contents or @attempt == old @attempt
 
   claim if succeeds {
     @contents == contents and any io.Folder.save(_, name, saved, _, durable) returned _ {
