@@ -316,3 +316,16 @@ test "one full stop after the cell or the number is ignored, and nothing else is
     == "Rejected: The move names version 7, but the board is at version 1."
   expect reply_to_bob("Claim: {each("(f6)", "f6 (take that)", "resign.")}") == no_cell
 }
+
+fn reply_with_attachment(text: Str, attachment: Str) -> Text {
+  reply_to_bob("--b\n\n{text}\n--b\n{attachment}\n--b--", "multipart/mixed; boundary=b")
+}
+
+test "a move in an attachment isn't read, even in a forwarded message" {
+  attachment = each(
+    "Content-Type: text/plain\nContent-Disposition: attachment\n\nClaim: resign",
+    "Content-Type: message/rfc822\n\n{email(2, "bob", "Claim: resign")}",
+  )
+  expect reply_with_attachment("See attached", attachment) == no_cell
+  expect reply_with_attachment("Claim: f6", attachment) == accepted_f6
+}

@@ -1,11 +1,14 @@
 // These tests run the real main on a simulated machine, where waiting takes no time.
+import file_details
 import sim
 import time
+import extra/mbox
 import extra/tui
 import server/scenarios {
   HostProcess, becomes_true, main_host, power_loss, read_file, run_command, start_command, wait,
   write_file,
 }
+import ./letter { Letter }
 import ./samples { answer_to, answers_in, email, move_text, stored }
 
 const new_game =
@@ -29,12 +32,14 @@ fn post(id: Int, who: Str, version: Int, cell: Str) {
 
 fn answers() -> List<Text> { answers_in(read_file("out") else "") }
 
+fn screen_of(process: HostProcess) -> Text {
+  var pane = tui.Pane.new(80, 24, 0)
+  _ = pane.push(process.terminal_output().bytes)
+  pane.frame(0).text()
+}
+
 fn comes_to_show(process: HostProcess, text: Str) -> Bool {
-  becomes_true(10s, () => {
-    var pane = tui.Pane.new(80, 24, 0)
-    _ = pane.push(process.terminal_output().bytes)
-    pane.frame(0).text().contains(text)
-  })
+  becomes_true(10s, () => screen_of(process).contains(text))
 }
 
 test "a move is answered and shown, and q quits" with scenarios {
@@ -291,13 +296,18 @@ test "`new` takes a deadline from 2 seconds to 60 days, and refuses anything els
   })
 }
 
-fn with_deadline(time_allowed: Str, scene: fn()) {
+// Ann and Bob play harbour, and have names as well as addresses.
+fn with_named_players(options: Str, scene: fn()) {
   scenarios.run(main, autostart: false, files: [("in", "")], () => {
     players = "'Ann <ann@example.org>' 'Bob <bob@example.org>'"
-    options = "--name harbour --from referee@example.org --deadline {time_allowed}"
-    expect run_command("new game {players} {options}").exit_code == 0
+    command = "new game {players} --name harbour --from referee@example.org {options}"
+    expect run_command(command).exit_code == 0
     scene()
   })
+}
+
+fn with_deadline(time_allowed: Str, scene: fn()) {
+  with_named_players("--deadline {time_allowed}", scene)
 }
 
 fn quit(process: HostProcess) {
@@ -515,6 +525,10 @@ test "a player who answers the reminder at once misses no turn" with scenarios {
   })
 }
 
+fn rename(from: Path, to: Path) {
+  main_host().run_function(() => io.rename(from, to) catch e { panic("{e}") })
+}
+
 test "a referee whose folder is moved aside leaves the rematch in its place alone" with scenarios {
   with_game(() => {
     harbour = start_referee()
@@ -522,11 +536,7 @@ test "a referee whose folder is moved aside leaves the rematch in its place alon
     post(2, "bob", 1, "resign")
     expect comes_to_show(harbour, "Game over")
 
-    expect main_host().run_function(() => {
-      io.rename("game", "finished") catch _ { return false }
-      true
-    })
-
+    rename("game", "finished")
     expect run_command(new_game.replace("harbour", "island")).exit_code == 0
     run_island = "run game --inbox island-in --outbox island-out"
     write_file("island-in", stored(email(3, "ann", "Game: island\nVersion: 0\nClaim: b2")))
@@ -560,5 +570,118 @@ test "a domain's two spellings are one, whatever is before the @" with scenarios
     _ = start_referee()
     wait(5s)
     expect answers() == ["1 Accepted: Zoë claimed b2."]
+  })
+}
+
+// Starts a referee, and waits until it has accepted Ann's b2.
+fn start_with_b2() -> HostProcess {
+  process = start_referee()
+  post(1, "ann", 0, "b2")
+  expect next_mail(5s) == "1 Accepted: Ann claimed b2."
+  process
+}
+
+test "a referee whose folder is put back carries on without a restart" with scenarios {
+  with_named_players("", () => {
+    process = start_with_b2()
+    rename("game", "aside")
+    post_answer(2, "bob", "Claim: f6")
+    wait(10s)
+    expect answers().size == 1
+    expect comes_to_show(
+      process,
+      "Still trying: the saved game has been moved, removed or replaced",
+    )
+
+    rename("aside", "game")
+    wait(10s)
+    expect answers()[1..] == ["2 Accepted: Bob claimed f6."]
+    expect comes_to_show(process, "Watching for mail.")
+  })
+}
+
+test "a move is accepted while the host looks back" with scenarios {
+  with_named_players("", () => {
+    (process, left, end) = (start_with_b2(), "\x1b[D", "\x1b[F")
+    process.type_text(left)
+    post_answer(2, "bob", "Claim: f6")
+    expect next_mail(5s) == "2 Accepted: Bob claimed f6."
+    expect comes_to_show(process, "Version 0 of 2: harbour")
+    expect comes_to_show(
+      process,
+      "Looking back, and still watching for mail. End returns to the present.",
+    )
+
+    process.type_text(end)
+    expect comes_to_show(process, "Version 2: harbour")
+  })
+}
+
+test "a pause ends when the referee quits" with scenarios {
+  with_named_players("", () => {
+    paused = start_referee()
+    paused.type_text("p")
+    post(1, "ann", 0, "b2")
+    wait(10s)
+    quit(paused)
+    expect answers() == []
+
+    process = start_referee()
+    expect next_mail(5s) == "1 Accepted: Ann claimed b2."
+    expect comes_to_show(process, "Watching for mail.")
+  })
+}
+
+fn sent_mail() -> List<Letter> {
+  messages = mbox.parse(read_file("out") else "") catch _ { panic("it's a mailbox") }
+  messages.map(message => Letter.read(message))
+}
+
+test "a message with no sender is rejected to the host, and shown without one" with scenarios {
+  with_named_players("", () => {
+    reason = "The message isn't from a single, valid address."
+    write_file("in", stored("Message-ID: <1@example.org>\n\n{move_text(0, "b2")}\n"))
+    process = start_referee()
+    expect comes_to_show(process, "! rejected (no sender)")
+    expect sent_mail() is [reply]
+      and reply.subject == "Re: [harbour]"
+      and reply.text == "Rejected: {reason}"
+    expect (read_file("out") else "").contains("\nTo: referee <referee@example.org>\n")
+
+    process.type_text("r")
+    expect comes_to_show(process, reason)
+    expect screen_of(process).cut_text(reason).1 is some(below)
+      and below.contains("From:    (no sender)")
+  })
+}
+
+test "a reminder and a notice say what they are in their subjects" with scenarios {
+  with_deadline("4s", () => {
+    _ = start_referee()
+    wait(6s)
+    expect sent_mail()[..2].map(mail => mail.subject)
+      == ["[harbour] Reminder: it's your turn", "[harbour] Ann missed a turn"]
+  })
+}
+
+fn make_link(target: Path, at: Path) {
+  main_host().run_function(() => file_details.make_symlink(target, at) catch e { panic("{e}") })
+}
+
+test "a game's folder may be a link, and has one referee under either name" with scenarios {
+  with_named_players("", () => {
+    rename("game", "real")
+    make_link("real", "game")
+    _ = start_with_b2()
+    second = "run {each("game", "real")} --inbox in --outbox out"
+    expect is_refused(second, 1, "another referee is running this game")
+  })
+}
+
+test "a game isn't opened if its file is a link" with scenarios {
+  with_named_players("", () => {
+    rename("game/game.json", "game/real.json")
+    make_link("real.json", "game/game.json")
+    expect is_refused(run_game, 1, "can't open the game")
   })
 }
