@@ -445,6 +445,30 @@ test "a reminder or a notice that was sent before answers were taken can be answ
   expect answers()[0] == "1 {answer}"
 }
 
+test "a game that was saved in the middle of a delivery sends just what's still owed" {
+  mail = stored("Message-ID: <1@example.org>\n\nSaved words\n")
+  text = `{"text":` + json.quote(mail) + `}`
+  (not_yet, owed) = (`"not_yet"`, `{"owed":"NOW"}`)
+  (state, unsent, written, expected): (Str, Text, Str, List<Text>) = each(
+    (not_yet, `"replies":[` + text + `]`, mail[..20], [" Saved words", reminder]),
+    (owed, `"replies":[],"reminder":` + text, mail[..20], [reminder]),
+    // All of the attempt was found in the mailbox, and the host has taken it since.
+    (not_yet, `"replies":[]`, "", [reminder]),
+    (owed, `"replies":[]`, "", []),
+  )
+  pending = `"pending":{` + unsent + `,"attempt_at":0}`
+  timer = `"timer":{"started_at":"NOW","reminder":` + state + `}`
+  saved = timed_setup + `"log":[],` + pending + `,` + timer + `}`
+  io.make_folders("game")
+  io.save("game/game.json", saved.replace("NOW", "{Clock.now()}"))
+  io.save("in", "")
+  io.save("out", written)
+
+  var desk = Desk.open("game", "in", "out")
+  desk.run_for(3)
+  expect answers() == expected and desk.referee.timer?.reminder is some(:sent(_))
+}
+
 test "an answer that's waiting when the turn is found overdue is played" {
   var desk = overdue_desk()
   io.append_lines("in", stored(answer_to(io.read_text("out"), 1, "ann", "Claim: b2")))

@@ -70,6 +70,8 @@ test "a message has the key that earlier releases gave it" {
     "{rich}\n<p>Game: harbour</p>Ann wrote:{nested}Bob",
     "{rich}\n<blockquote>old</blockquote>",
     "{plain}Content-Type: text/plain; format=flowed\n\nGame: \n harbour",
+    "{rich}\n<div hidden>Game: harbour</div><main>one</main><aside>line</aside>",
+    "{plain}Date: today\nSubject: go\n\nGame: harbour",
   ].map(raw => letter_of(raw).key)
     == [
       "b34906e6cdd1e8f9915c8500223371d1",
@@ -77,6 +79,8 @@ test "a message has the key that earlier releases gave it" {
       "bd5a170f56658cb01b35bb3268efda17",
       "68be95606bf8f868fab67bab5f84153d",
       "ae1cbf36f7261b50e6e78c847df171f8",
+      "f5531896d495b7178176c03a853f7c28",
+      "5b9fdcdad6423976aa2a064e4a2ba8d3",
     ]
 }
 
