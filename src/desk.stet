@@ -7,8 +7,9 @@ import json { Json }
 import ./game_file { GameFile }
 import ./inbox { Backlog, Inbox }
 import ./letter { Letter }
+import ./log_entry { Entry }
 import ./outbox { Pending }
-import ./referee { Entry, Referee }
+import ./referee { Referee }
 import ./reply { Reply }
 import ./setup { Setup, have_own_addresses }
 import ./timer { Timer }

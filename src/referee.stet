@@ -1,67 +1,14 @@
 // Rules on each letter, and keeps the log of those rulings. Nothing here reads or writes a file.
 part proofs/answering, proofs/restoring
 
-import json { Json }
-import ./address { standard_spelling }
-import ./game { Foul, Game, Move, same_moves_same_game }
+import ./game { Game, Move, same_moves_same_game }
 import ./letter { Letter }
+import ./log_entry { Entry, excerpt, moves_in }
 import ./mail_id { MailId, turn_id }
-import ./request { Flaw, Request }
+import ./request { Request }
+import ./ruling
 import ./setup { Setup, have_own_addresses }
 import ./timer { Timer }
-
-// Anyone can send a huge message, so the log keeps only this much of its subject and its text.
-const excerpt_bytes = 8192
-
-// A rejection keeps the words that its sender was given.
-pub type Verdict = accepted(Move) | rejected(reason: Text)
-
-// One message that named a game and the ruling on it, or a missed turn, which has no message.
-// `version` is the board's after that ruling.
-pub data Entry {
-  key: Text?,
-  judged_at: Moment,
-  sender: Text?,
-  subject: Text,
-  text: Text,
-  verdict: Verdict,
-  version: Size,
-  has_standard_key: Bool = false,  // Earlier releases made keys from the sender as it was spelled.
-}
-
-pub Entry is Json
-
-// The sender as this entry's key has it, unless the message would get the same key today.
-fn Entry.old_spelling(self) -> Text? {
-  sender = try @sender
-  if @has_standard_key or sender.lower_ascii() == standard_spelling(sender) { none } else { sender }
-}
-
-fn Entry.move(self) -> Move? {
-  if @verdict is :accepted(move) { move } else { none }
-}
-
-pub fn Entry.is_from_player(self, setup: Setup) -> Bool {
-  @sender is some(address) and setup.seat_of(address) is not none
-}
-
-// The mails that may give a player this entry's version: its reply or notice, and the reminder of
-// the turn that it starts. A stranger's reply doesn't give it.
-fn Entry.mails(self, setup: Setup) -> List<MailId> {
-  claim every key: Text {
-    result.has(:reply(key)) == (@key == key and @is_from_player(setup))
-  }
-
-  var mails = List<MailId>()
-  if @key is some(key) and @is_from_player(setup) { mails.push(:reply(key)) }
-  if @move() is some(move) {
-    turn = turn_id(setup.name, @version, @judged_at)
-    if move.action is :misses { mails.push(:notice(turn)) }
-    if setup.time_limit is not none { mails.push(:reminder(turn)) }
-  }
-
-  mails
-}
 
 pub type Referee {
   pub readonly setup: Setup,
@@ -126,8 +73,6 @@ pub spec fn Referee.is_same_but_for_time(self, other: Referee) -> Bool {
     and @judged == other.judged
     and identical(@old_keys, other.old_keys)
 }
-
-pub spec fn moves_in(log: [Entry]) -> [Move] { log.filter_map(entry => entry.move()) }
 
 pub fn Referee.new(take setup: Setup) -> Referee {
   proved require have_own_addresses(setup.players)
@@ -358,7 +303,7 @@ pub fn Referee.would_accept(self, letter: Letter) -> Bool {
   if @has_judged(letter) { return false }
   request = @request_in(letter) else return false
   var trial = copy @game
-  rule_on(edit trial, @setup, letter.sender?.as_str(), request) is :accepted(_)
+  ruling.rule_on(edit trial, @setup, letter.sender?.as_str(), request) is :accepted(_)
 }
 
 pub spec fn Referee.is_fair_move(self, letter: Letter) -> Bool {
@@ -425,7 +370,7 @@ pub fn Referee.judge(edit self, letter: Letter, now: Moment) -> Entry? {
 
   if @has_judged(letter) { return none }
   request = try @request_in(letter)
-  verdict = rule_on(edit @game, @setup, letter.sender?.as_str(), request)
+  verdict = ruling.rule_on(edit @game, @setup, letter.sender?.as_str(), request)
   if verdict is :accepted(_) { @timer = new_timer(@setup, @game, now) }
   entry = Entry {
     key: letter.key,
@@ -442,56 +387,4 @@ pub fn Referee.judge(edit self, letter: Letter, now: Moment) -> Entry? {
   index_mails(edit @mailed_versions, entry, @setup)
   @log.push(entry)
   entry
-}
-
-fn excerpt(text: Str) -> Text {
-  if text.size <= excerpt_bytes { text } else { "{text.first_bytes(excerpt_bytes)}…" }
-}
-
-// Makes the move if it's allowed.
-fn rule_on(edit game: Game, setup: Setup, sender: Str?, request: Request) -> Verdict {
-  if request.game != setup.name {
-    return :rejected("There's no game called \"{excerpt(request.game)}\" here.")
-  }
-
-  address = sender else return :rejected("The message isn't from a single, valid address.")
-  seat = setup.seat_of(address) else return :rejected("{address} isn't playing in this game.")
-  match request.wish {
-    :unclear(_) if game.current().turn is not none and game.current().is_out(seat) =>
-      :rejected(you_are_out)
-    :unclear(flaw) => :rejected(explain_flaw(flaw))
-    :moves(version, action) => {
-      move = Move { seat, version, action }
-      foul = game.play(move) else return :accepted(move)
-      :rejected(explain_foul(foul, move, game, setup))
-    }
-  }
-}
-
-const you_are_out = "You are out of this game."
-
-table explain_flaw(flaw: Flaw) -> Text {
-  :no_version  => `The move names no board version. It needs a line such as "Version: 3".`
-  :no_cell     =>
-    `The move names no cell. It needs a line such as "Claim: c4", with nothing else on it.`
-  :conflicting => "The message names more than one game, version or cell."
-  :only_quoted => "The only move in the message is in quoted text, so it wasn't played. "
-    + "To move, write it at the top."
-}
-
-fn explain_foul(foul: Foul, move: Move, game: Game, setup: Setup) -> Text {
-  match foul {
-    :game_over => "The game is over."
-    :player_out => you_are_out
-    :ran_out_of_time => "Your time for version {move.version} ran out."
-    :wrong_version =>
-      "The move names version {move.version}, but the board is at version {game.version()}."
-    :out_of_turn => {
-      turn = game.current().turn else panic("only a game that's going on has turns")
-      "It's {setup.players[turn].name}'s turn."
-    }
-    :off_board(cell) => "{cell.name()} isn't on the board."
-    :taken(cell) => "{cell.name()} is already claimed."
-    :not_touching(cell) => "{cell.name()} doesn't touch your territory."
-  }
 }

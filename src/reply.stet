@@ -4,8 +4,9 @@ import printf
 import smtp
 import extra/mbox
 import ./letter { Letter }
+import ./log_entry { Entry }
 import ./mail_id { MailId, turn_id }
-import ./referee { Entry, Referee }
+import ./referee { Referee }
 import ./request { subject_tag }
 import ./wording
 

@@ -4,7 +4,8 @@ import extra/mbox
 import extra/mime
 import ./board { Board, Cell, PlayerCount, Side }
 import ./letter { Letter }
-import ./referee { Entry, Referee }
+import ./log_entry { Entry }
+import ./referee { Referee }
 import ./setup { Person, Setup }
 import ./time_limit { TimeLimit }
 

@@ -4,7 +4,8 @@ import extra/term_ui as ui
 import extra/tui { Run, Style }
 import ./board_picture
 import ./game { Game, Move }
-import ./referee { Entry, Referee, moves_in }
+import ./log_entry { Entry, moves_in }
+import ./referee { Referee }
 import ./wording
 
 // This leaves room for the largest board on a terminal of 80 by 24.

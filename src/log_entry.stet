@@ -1,0 +1,65 @@
+// What the log keeps of each ruling and each missed turn.
+import json { Json }
+import ./address { standard_spelling }
+import ./game { Move }
+import ./mail_id { MailId, turn_id }
+import ./setup { Setup }
+
+// Anyone can send a huge message, so the log keeps only this much of its subject and its text.
+const excerpt_bytes = 8192
+
+// A rejection keeps the words that its sender was given.
+pub type Verdict = accepted(Move) | rejected(reason: Text)
+
+// One message that named a game and the ruling on it, or a missed turn, which has no message.
+// `version` is the board's after that ruling.
+pub data Entry {
+  key: Text?,
+  judged_at: Moment,
+  sender: Text?,
+  subject: Text,
+  text: Text,
+  verdict: Verdict,
+  version: Size,
+  has_standard_key: Bool = false,  // Earlier releases made keys from the sender as it was spelled.
+}
+
+pub Entry is Json
+
+// The sender as this entry's key has it, unless the message would get the same key today.
+pub fn Entry.old_spelling(self) -> Text? {
+  sender = try @sender
+  if @has_standard_key or sender.lower_ascii() == standard_spelling(sender) { none } else { sender }
+}
+
+pub fn Entry.move(self) -> Move? {
+  if @verdict is :accepted(move) { move } else { none }
+}
+
+pub fn Entry.is_from_player(self, setup: Setup) -> Bool {
+  @sender is some(address) and setup.seat_of(address) is not none
+}
+
+// The mails that may give a player this entry's version: its reply or notice, and the reminder of
+// the turn that it starts. A stranger's reply doesn't give it.
+pub fn Entry.mails(self, setup: Setup) -> List<MailId> {
+  claim every key: Text {
+    result.has(:reply(key)) == (@key == key and @is_from_player(setup))
+  }
+
+  var mails = List<MailId>()
+  if @key is some(key) and @is_from_player(setup) { mails.push(:reply(key)) }
+  if @move() is some(move) {
+    turn = turn_id(setup.name, @version, @judged_at)
+    if move.action is :misses { mails.push(:notice(turn)) }
+    if setup.time_limit is not none { mails.push(:reminder(turn)) }
+  }
+
+  mails
+}
+
+pub spec fn moves_in(log: [Entry]) -> [Move] { log.filter_map(entry => entry.move()) }
+
+pub fn excerpt(text: Str) -> Text {
+  if text.size <= excerpt_bytes { text } else { "{text.first_bytes(excerpt_bytes)}…" }
+}
