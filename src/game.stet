@@ -194,7 +194,7 @@ pub fn Game.play(edit self, move: Move) -> Foul? {
 }
 
 // The version comes before the turn, since a player with an old board can't know whose turn it is.
-fn Game.foul(self, move: Move) -> Foul? {
+pub fn Game.foul(self, move: Move) -> Foul? {
   Position { board, turn, .. } = @current()
   if turn is none { return :game_over }
   if move.seat < @player_count and @current().is_out(move.seat) { return :player_out }

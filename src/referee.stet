@@ -3,7 +3,7 @@ part proofs/answering, proofs/restoring
 
 import ./game { Game, Move, same_moves_same_game }
 import ./letter { Letter }
-import ./log_entry { Entry, excerpt, moves_in }
+import ./log_entry { Entry, Verdict, excerpt, moves_in }
 import ./mail_id { MailId, turn_id }
 import ./request { Request }
 import ./ruling
@@ -101,7 +101,7 @@ pub fn Referee.restore(take setup: Setup, log: [Entry]) -> Referee? {
 
   var referee = Referee.new(setup)
   for at, entry in log {
-    invariant referee.log == log[..at] and referee.setup == old setup and referee.timer is none
+    invariant referee.log == log[..at] and referee.setup == old setup
 
     prove every saver: Referee {
       if saver.setup == old setup and saver.log == log { referee.can_replay(entry) }
@@ -109,7 +109,8 @@ pub fn Referee.restore(take setup: Setup, log: [Entry]) -> Referee? {
       next_entry_replays(referee, saver, at)
     }
 
-    if not referee.replay(entry) { return none }
+    if not referee.can_record(entry) { return none }
+    referee.record(entry)
   }
 
   prove every saver: Referee {
@@ -121,14 +122,33 @@ pub fn Referee.restore(take setup: Setup, log: [Entry]) -> Referee? {
   referee
 }
 
-fn Referee.replay(edit self, entry: Entry) -> Bool {
-  proved require @timer is none
-  claim result == (old self).can_replay(entry)
-  claim @setup == old @setup and @timer is none and if result { @log == old @log + [entry] }
+fn Referee.can_record(self, entry: Entry) -> Bool {
+  claim result == @can_replay(entry)
 
   if entry.key is some(key) and @judged.has(key) { return false }
-  if entry.version != @game.version() + if entry.move() is none { 0 } else { 1 } { return false }
-  if entry.move() is some(move) and @game.play(move) is not none { return false }
+  move = entry.move() else return entry.version == @game.version()
+  entry.version == @game.version() + 1 and @game.foul(move) is none
+}
+
+// Every entry takes effect here, whether it's a ruling, a miss or part of a saved log.
+fn Referee.record(edit self, entry: Entry) {
+  proved require @can_replay(entry)
+  claim @log == old @log + [entry] and @setup == old @setup
+  claim if entry.move() is some(move) {
+    @game.moves == old @game.moves + [move]
+      and @game.current().board == (old @game).current().board_after(move)
+      and @timer == new_timer(@setup, @game, entry.judged_at)
+  } else {
+    @game == old @game and @timer == old @timer
+  }
+
+  claim if entry.has_standard_key { identical(@old_keys, old @old_keys) }
+
+  if entry.move() is some(move) {
+    if @game.play(move) is not none { panic("only a move with no foul is recorded") }
+    @timer = new_timer(@setup, @game, entry.judged_at)
+  }
+
   if entry.key is some(key) {
     @judged.add(key)
     if entry.old_spelling() is some(spelling) { @old_keys.get_or_insert(spelling, Set()).add(key) }
@@ -136,7 +156,6 @@ fn Referee.replay(edit self, entry: Entry) -> Bool {
 
   index_mails(edit @mailed_versions, entry, @setup)
   @log.push(entry)
-  true
 }
 
 fn index_mails(edit versions: Map<MailId, Size>, entry: Entry, setup: Setup) {
@@ -212,21 +231,17 @@ pub fn Referee.call_miss(edit self, now: Moment) -> Entry {
     and result.mails(@setup).has(:notice(turn_id(@setup.name, result.version, result.judged_at)))
 
   seat = @game.current().turn else panic("a finished game has no timer")
-  move = Move { seat, version: @game.version(), action: :misses }
-  if @game.play(move) is not none { panic("whoever has the turn can miss it") }
   entry = Entry {
     key: none,
     judged_at: now,
     sender: none,
     subject: "",
     text: "",
-    verdict: :accepted(move),
-    version: @game.version(),
+    verdict: :accepted(Move { seat, version: @game.version(), action: :misses }),
+    version: @game.version() + 1,
   }
 
-  @timer = new_timer(@setup, @game, now)
-  index_mails(edit @mailed_versions, entry, @setup)
-  @log.push(entry)
+  @record(entry)
   entry
 }
 
@@ -296,14 +311,17 @@ pub fn Referee.owes_reply(self, letter: Letter) -> Bool {
   not @has_judged(letter) and Request.find(letter, @setup.name) is not none
 }
 
+// Returns none if the letter is owed no reply.
+fn Referee.verdict_on(self, letter: Letter) -> Verdict? {
+  if @has_judged(letter) { return none }
+  ruling.verdict(@game, @setup, letter.sender?.as_str(), try @request_in(letter))
+}
+
 // Whether the letter has a move that would be played if it were ruled on now.
 pub fn Referee.would_accept(self, letter: Letter) -> Bool {
   claim result == @is_fair_move(letter)
 
-  if @has_judged(letter) { return false }
-  request = @request_in(letter) else return false
-  var trial = copy @game
-  ruling.rule_on(edit trial, @setup, letter.sender?.as_str(), request) is :accepted(_)
+  @verdict_on(letter) is some(:accepted(_))
 }
 
 pub spec fn Referee.is_fair_move(self, letter: Letter) -> Bool {
@@ -326,30 +344,18 @@ pub fn Referee.judge(edit self, letter: Letter, now: Moment) -> Entry? {
     @log == old @log
   }
 
-  // Nobody can move for someone else, or against an old board.
-  claim if @game != old @game {
-    (old @game).current().turn is some(turn)
-      and letter.sender is some(sender)
-      and @setup.players[turn].has_address(sender.as_str())
-      and (old self).request_in(letter) is some(Request { game, wish: :moves(version, action) })
-      and game == @setup.name
-      and version == (old @game).version()
-      and @game.moves == old @game.moves + [Move { seat: turn, version, action }]
-  }
+  // A fair move is always accepted, and nothing else changes the game.
+  claim (@game != old @game) == (old self).is_fair_move(letter)
 
-  // A fair move in a new message is always accepted.
+  // What's played is just the move that the letter asks for.
   spec before = (old @game).current()
-  claim if (old self).is_new(letter)
-      and before.turn is some(turn)
-      and letter.sender is some(sender)
-      and @setup.players[turn].has_address(sender.as_str())
-      and (old self).request_in(letter) is some(Request { game, wish: :moves(version, action) })
-      and game == @setup.name
-      and version == (old @game).version()
-      and before.allows(Move { seat: turn, version, action }) {
-    result?.verdict == :accepted(Move { seat: turn, version, action })
-      and @game.version() == version + 1
-      and @game.current().board == before.board_after(Move { seat: turn, version, action })
+  claim if @game != old @game {
+    result?.verdict is some(:accepted(move))
+      and before.turn == move.seat
+      and (old self).request_in(letter)?.wish == :moves(move.version, move.action)
+      and @game.moves == old @game.moves + [move]
+      and @game.version() == move.version + 1
+      and @game.current().board == before.board_after(move)
   }
 
   // The reply that gives the next player the turn can be answered.
@@ -368,23 +374,18 @@ pub fn Referee.judge(edit self, letter: Letter, now: Moment) -> Entry? {
   // Each turn's time starts when it's given, and rejected mail doesn't restart it.
   claim @timer == if @game == old @game { old @timer } else { new_timer(@setup, @game, now) }
 
-  if @has_judged(letter) { return none }
-  request = try @request_in(letter)
-  verdict = ruling.rule_on(edit @game, @setup, letter.sender?.as_str(), request)
-  if verdict is :accepted(_) { @timer = new_timer(@setup, @game, now) }
+  verdict = try @verdict_on(letter)
   entry = Entry {
     key: letter.key,
     judged_at: now,
     sender: letter.sender?.as_str(),
     subject: excerpt(letter.subject),
     text: excerpt(letter.text),
+    version: @game.version() + if verdict is :accepted(_) { 1 } else { 0 },
     verdict,
-    version: @game.version(),
     has_standard_key: true,
   }
 
-  @judged.add(letter.key)
-  index_mails(edit @mailed_versions, entry, @setup)
-  @log.push(entry)
+  @record(entry)
   entry
 }

@@ -4,8 +4,7 @@ import ./log_entry { Verdict, excerpt }
 import ./request { Flaw, Request }
 import ./setup { Setup }
 
-// Makes the move if it's allowed.
-pub fn rule_on(edit game: Game, setup: Setup, sender: Str?, request: Request) -> Verdict {
+pub fn verdict(game: Game, setup: Setup, sender: Str?, request: Request) -> Verdict {
   if request.game != setup.name {
     return :rejected("There's no game called \"{excerpt(request.game)}\" here.")
   }
@@ -18,7 +17,7 @@ pub fn rule_on(edit game: Game, setup: Setup, sender: Str?, request: Request) ->
     :unclear(flaw) => :rejected(explain_flaw(flaw))
     :moves(version, action) => {
       move = Move { seat, version, action }
-      foul = game.play(move) else return :accepted(move)
+      foul = game.foul(move) else return :accepted(move)
       :rejected(explain_foul(foul, move, game, setup))
     }
   }
