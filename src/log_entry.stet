@@ -2,7 +2,6 @@
 import json { Json }
 import ./address { standard_spelling }
 import ./game { Move }
-import ./mail_id { MailId, turn_id }
 import ./setup { Setup }
 
 // Anyone can send a huge message, so the log keeps only this much of its subject and its text.
@@ -38,24 +37,6 @@ pub fn Entry.move(self) -> Move? {
 
 pub fn Entry.is_from_player(self, setup: Setup) -> Bool {
   @sender is some(address) and setup.seat_of(address) is not none
-}
-
-// The mails that may give a player this entry's version: its reply or notice, and the reminder of
-// the turn that it starts. A stranger's reply doesn't give it.
-pub fn Entry.mails(self, setup: Setup) -> List<MailId> {
-  claim every key: Text {
-    result.has(:reply(key)) == (@key == key and @is_from_player(setup))
-  }
-
-  var mails = List<MailId>()
-  if @key is some(key) and @is_from_player(setup) { mails.push(:reply(key)) }
-  if @move() is some(move) {
-    turn = turn_id(setup.name, @version, @judged_at)
-    if move.action is :misses { mails.push(:notice(turn)) }
-    if setup.time_limit is not none { mails.push(:reminder(turn)) }
-  }
-
-  mails
 }
 
 pub spec fn moves_in(log: [Entry]) -> [Move] { log.filter_map(entry => entry.move()) }

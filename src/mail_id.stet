@@ -1,5 +1,5 @@
-// Names the referee's own mails, so that an answer to one can be recognized. Players still hold
-// mail that earlier releases sent, so these names must never change.
+// Names the referee's own mails, so that an answer to one can be recognized. A player may answer
+// any mail that was ever sent, so these names must never change.
 import codec
 import sha256
 import ./setup { Setup }

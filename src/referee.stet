@@ -5,6 +5,7 @@ import ./game { Game, Move, same_moves_same_game }
 import ./letter { Letter }
 import ./log_entry { Entry, Verdict, excerpt, moves_in }
 import ./mail_id { MailId, turn_id }
+import ./mailed_versions { MailedVersions, mails_of }
 import ./request { Request }
 import ./ruling
 import ./setup { Setup, have_own_addresses }
@@ -18,7 +19,7 @@ pub type Referee {
   pub readonly first_turn_at: Moment?,  // when the first timer started, which the log doesn't say
   judged: Set<Text>,
   old_keys: Map<Text, Set<Text>>,  // by their entries' `old_spelling`
-  mailed_versions: Map<MailId, Size>,
+  mailed_versions: MailedVersions,
 }
   claim have_own_addresses(@setup.players)
 
@@ -41,14 +42,16 @@ pub type Referee {
   claim every n, entry in @log { entry.version == moves_in(@log[..=n]).size }
 
   // The log alone decides which mail gives which version, so a restart changes none of that.
-  claim every _, version in @mailed_versions { version <= @game.version() }
-  claim every mail, version in @mailed_versions {
-    any entry in @log { entry.version == version and entry.mails(@setup).has(mail) }
+  claim every _, version in @mailed_versions.by_mail { version <= @game.version() }
+  claim every mail, version in @mailed_versions.by_mail {
+    any entry in @log {
+      entry.version == version and mails_of(entry, @setup).has(mail)
+    }
   }
 
   claim every entry in @log {
-    every mail in entry.mails(@setup) {
-      @mailed_versions.get(mail) is some(version) and version >= entry.version
+    every mail in mails_of(entry, @setup) {
+      @mailed_versions.by_mail.get(mail) is some(version) and version >= entry.version
     }
   }
 
@@ -72,6 +75,7 @@ pub spec fn Referee.is_same_but_for_time(self, other: Referee) -> Bool {
     and @log == other.log
     and @judged == other.judged
     and identical(@old_keys, other.old_keys)
+    and identical(@mailed_versions, other.mailed_versions)
 }
 
 pub fn Referee.new(take setup: Setup) -> Referee {
@@ -85,7 +89,7 @@ pub fn Referee.new(take setup: Setup) -> Referee {
     first_turn_at: none,
     judged: Set(),
     old_keys: Map(),
-    mailed_versions: Map(),
+    mailed_versions: MailedVersions.new(),
   }
 }
 
@@ -154,17 +158,8 @@ fn Referee.record(edit self, entry: Entry) {
     if entry.old_spelling() is some(spelling) { @old_keys.get_or_insert(spelling, Set()).add(key) }
   }
 
-  index_mails(edit @mailed_versions, entry, @setup)
+  @mailed_versions.add(entry, @setup)
   @log.push(entry)
-}
-
-fn index_mails(edit versions: Map<MailId, Size>, entry: Entry, setup: Setup) {
-  claim every mail: MailId {
-    versions.get(mail)
-      == if entry.mails(setup).has(mail) { entry.version } else { (old versions).get(mail) }
-  }
-
-  for mail in entry.mails(setup) { versions[mail] = entry.version }
 }
 
 // Carries on with the turn's time as it was saved, or starts it if this is the game's first run.
@@ -228,7 +223,8 @@ pub fn Referee.call_miss(edit self, now: Moment) -> Entry {
 
   // Its notice can be answered.
   claim result.version == @game.version()
-    and result.mails(@setup).has(:notice(turn_id(@setup.name, result.version, result.judged_at)))
+    and mails_of(result, @setup)
+      .has(:notice(turn_id(@setup.name, result.version, result.judged_at)))
 
   seat = @game.current().turn else panic("a finished game has no timer")
   entry = Entry {
@@ -245,50 +241,9 @@ pub fn Referee.call_miss(edit self, now: Moment) -> Entry {
   entry
 }
 
-// The version on this mail's form. Once a game is over, its mail has none.
-fn Referee.form_version(self, mail: MailId) -> Size? {
-  claim if result is some(version) { version <= @game.version() }
-
-  if @mailed_versions.get(mail) is some(version) {
-    return if @game.positions[version].turn is none { none } else { version }
-  }
-
-  if @is_first_reminder(mail) { 0 } else { none }
-}
-
-fn Referee.is_first_reminder(self, mail: MailId) -> Bool {
-  // The guess below is never made while it could play a move.
-  claim if result and @game.version() == 0 {
-    @first_turn_at is some(at) and mail == :reminder(turn_id(@setup.name, 0, at))
-  }
-
-  :reminder(turn) = mail else return false
-  if @first_turn_at is some(at) { return turn == turn_id(@setup.name, 0, at) }
-
-  // Earlier releases forgot that time after the first turn. A wrong guess here can only change the
-  // reason for a rejection, since version 0 is past.
-  @setup.time_limit is not none and @game.version() > 0
-}
-
-// Whoever answers several forms at once has seen the latest of them.
-fn Referee.answered_version(self, letter: Letter) -> Size? {
-  claim if result is some(version) {
-    any id in letter.in_reply_to {
-      MailId.parse(id, @setup) is some(mail) and @form_version(mail) == version
-    }
-  }
-
-  claim every id in letter.in_reply_to {
-    if MailId.parse(id, @setup) is some(mail) and @form_version(mail) is some(version) {
-      result is some(latest) and latest >= version
-    }
-  }
-
-  letter.in_reply_to.filter_map(id => @form_version(try MailId.parse(id, @setup))).max()
-}
-
 pub fn Referee.request_in(self, letter: Letter) -> Request? {
-  Request.find(letter, @setup.name, @answered_version(letter))
+  answered = @mailed_versions.answered_by(letter, @setup, @game, @first_turn_at)
+  Request.find(letter, @setup.name, answered)
 }
 
 // Whether an earlier release ruled on a copy of the letter, under a key that it wouldn't get today.
@@ -360,7 +315,7 @@ pub fn Referee.judge(edit self, letter: Letter, now: Moment) -> Entry? {
 
   // The reply that gives the next player the turn can be answered.
   claim if result is some(entry) and entry.verdict is :accepted(_) {
-    entry.mails(@setup).has(:reply(letter.key))
+    mails_of(entry, @setup).has(:reply(letter.key))
   }
 
   // No message can make a player miss a turn.

@@ -14,7 +14,7 @@ pub proof fn current_mail_gives_version(
 ) {
   require referee.log.has(entry), entry.version == referee.game.version()
   require referee.game.current().turn is not none
-  require entry.mails(referee.setup).has(mail), referee.is_answer(letter, mail)
+  require mails_of(entry, referee.setup).has(mail), referee.is_answer(letter, mail)
   claim referee.request_in(letter)
     == Request.find(letter, referee.setup.name, referee.game.version())
 }
@@ -22,7 +22,9 @@ pub proof fn current_mail_gives_version(
 // An answer to a reply never gets any version but that reply's, so it can't be played on a board
 // that its sender hasn't seen.
 pub proof fn reply_gives_own_version(referee: Referee, key: Text) {
-  claim if referee.form_version(:reply(key)) is some(version) {
+  spec given =
+    referee.mailed_versions.on_form(:reply(key), referee.setup, referee.game, referee.first_turn_at)
+  claim if given is some(version) {
     any entry in referee.log { entry.key == key and entry.version == version }
   }
 }
