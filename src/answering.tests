@@ -244,7 +244,7 @@ test "in any game, an answer is ruled on as if it had the Version line of the ma
       :miss => if turn is not none { mails.push(played.send_notice()) }
       :restart => {
         var restored = Referee.restore(played.setup, played.log) else panic("it replays")
-        restored.start_clock(played.timer, noon + 1h, played.first_turn_at)
+        restored.start_clock(played.clock.timer, noon + 1h, played.clock.first_turn_at)
         played = restored
       }
     }

@@ -80,7 +80,7 @@ pub fn Desk.open(take folder: Path, take inbox: Path, take outbox: Path) -> Desk
 
 // The first turn's time has to outlast a run that ends, or is paused, before any check for mail.
 pub fn Desk.save_clock(edit self) {
-  if @referee.timer is not none { save(edit @file, @referee, @pending) }
+  if @referee.clock.timer is not none { save(edit @file, @referee, @pending) }
 }
 
 // Does all that's due. After a failure, the next call carries on from where this one got to.
@@ -102,7 +102,7 @@ fn Desk.remind(edit self) {
   claim before Referee.note_reminder(_, _, is_sent) { not is_sent or outbox.deliver returned _ }
 
   now = Clock.now()
-  if not @referee.is_reminder_due(now) { return }
+  if not @referee.clock.is_reminder_due(now) { return }
 
   // Whoever has moved needs no reminder. If the mail can't be read, they get one in case.
   has_moved = (@backlog() is some(backlog) and @has_fair_move(backlog)) catch _ { false }
@@ -132,7 +132,7 @@ fn Desk.check_deadline(edit self) {
   }
 
   now = Clock.now()
-  if not @referee.is_overdue(now) { return }
+  if not @referee.clock.is_overdue(now) { return }
   backlog = @backlog() else return
   if @has_fair_move(backlog) { return }
 
@@ -149,7 +149,7 @@ fn Desk.check_deadline(edit self) {
 
 // Like a ruling, a miss counts only once it has been saved with its mail.
 fn Desk.save_miss(edit self, now: Moment) {
-  proved require @pending.replies.is_empty(), @referee.is_overdue(now)
+  proved require @pending.replies.is_empty(), @referee.clock.is_overdue(now)
   claim save.calls.size == 1
   claim before save(_, referee, pending) {
     referee.log.last() is some(entry)
@@ -282,7 +282,7 @@ fn Desk.deliver(edit self) {
     }
   }
 
-  is_reminding = @referee.owes_reminder()
+  is_reminding = @referee.clock.owes_reminder()
   if not @pending.replies.is_empty() or is_reminding {
     // This can't be known at the start, when either file may be missing.
     if io.is_same_file(@inbox.path, @outbox) { fail OneMailbox {} }
@@ -306,8 +306,8 @@ fn save(edit file: GameFile, referee: Referee, pending: Pending) {
         setup: referee.setup,
         log: referee.log,
         pending,
-        timer: referee.timer,
-        first_turn_at: referee.first_turn_at,
+        timer: referee.clock.timer,
+        first_turn_at: referee.clock.first_turn_at,
       })
     }
   }
@@ -316,8 +316,8 @@ fn save(edit file: GameFile, referee: Referee, pending: Pending) {
     setup: referee.setup,
     log: referee.log,
     pending,
-    timer: referee.timer,
-    first_turn_at: referee.first_turn_at,
+    timer: referee.clock.timer,
+    first_turn_at: referee.clock.first_turn_at,
   }
 
   file.save(json.encode(saved))

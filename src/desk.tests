@@ -226,7 +226,7 @@ fn Desk.run_for(edit self, seconds: Int) {
 }
 
 fn Desk.time_left(self) -> Duration {
-  (@referee.deadline() else panic("it has a deadline")) - Clock.now()
+  (@referee.clock.deadline() else panic("it has a deadline")) - Clock.now()
 }
 
 test "a reminder that's held up gives a deadline that leaves half the time" {
@@ -466,7 +466,7 @@ test "a game that was saved in the middle of a delivery sends just what's still 
 
   var desk = Desk.open("game", "in", "out")
   desk.run_for(3)
-  expect answers() == expected and desk.referee.timer?.reminder is some(:sent(_))
+  expect answers() == expected and desk.referee.clock.timer?.reminder is some(:sent(_))
 }
 
 test "an answer that's waiting when the turn is found overdue is played" {

@@ -10,13 +10,13 @@ import ./request { Request }
 import ./ruling
 import ./setup { Setup, have_own_addresses }
 import ./timer { Timer }
+import ./turn_clock { TurnClock }
 
 pub type Referee {
   pub readonly setup: Setup,
   pub readonly game: Game,
   pub readonly log: List<Entry>,
-  pub readonly timer: Timer?,           // the current turn's, once the game has been run
-  pub readonly first_turn_at: Moment?,  // when the first timer started, which the log doesn't say
+  pub readonly clock: TurnClock,
   judged: Set<Text>,
   old_keys: Map<Text, Set<Text>>,  // by their entries' `old_spelling`
   mailed_versions: MailedVersions,
@@ -56,26 +56,13 @@ pub type Referee {
   }
 
   // A finished game has no deadline, and nor does one without a time limit.
-  claim @timer is none or is_timed(@setup, @game)
-
-fn is_timed(setup: Setup, game: Game) -> Bool {
-  setup.time_limit is not none and game.current().turn is not none
-}
-
-fn new_timer(setup: Setup, game: Game, now: Moment) -> Timer? {
-  claim (result is none) == (setup.time_limit is none or game.current().turn is none)
-  claim if result is some(timer) { timer.started_at == now and timer.reminder is :not_yet }
-
-  if is_timed(setup, game) { Timer { started_at: now } } else { none }
-}
+  claim @clock.limit == @setup.time_limit
+  claim if @game.current().turn is none or @setup.time_limit is none {
+    @clock.timer is none and @clock.deadline() is none
+  }
 
 pub spec fn Referee.is_same_but_for_time(self, other: Referee) -> Bool {
-  @setup == other.setup
-    and @game == other.game
-    and @log == other.log
-    and @judged == other.judged
-    and identical(@old_keys, other.old_keys)
-    and identical(@mailed_versions, other.mailed_versions)
+  identical(self, Referee { ..other, clock: @clock })
 }
 
 pub fn Referee.new(take setup: Setup) -> Referee {
@@ -83,10 +70,9 @@ pub fn Referee.new(take setup: Setup) -> Referee {
 
   Referee {
     game: Game.new(setup.side, setup.players.size),
+    clock: TurnClock.new(setup.time_limit),
     setup,
     log: [],
-    timer: none,
-    first_turn_at: none,
     judged: Set(),
     old_keys: Map(),
     mailed_versions: MailedVersions.new(),
@@ -141,16 +127,16 @@ fn Referee.record(edit self, entry: Entry) {
   claim if entry.move() is some(move) {
     @game.moves == old @game.moves + [move]
       and @game.current().board == (old @game).current().board_after(move)
-      and @timer == new_timer(@setup, @game, entry.judged_at)
+      and @clock.timer == @clock.new_timer(@game, entry.judged_at)
   } else {
-    @game == old @game and @timer == old @timer
+    @game == old @game and @clock.timer == old @clock.timer
   }
 
   claim if entry.has_standard_key { identical(@old_keys, old @old_keys) }
 
   if entry.move() is some(move) {
     if @game.play(move) is not none { panic("only a move with no foul is recorded") }
-    @timer = new_timer(@setup, @game, entry.judged_at)
+    @clock.start_turn(@game, entry.judged_at)
   }
 
   if entry.key is some(key) {
@@ -162,64 +148,43 @@ fn Referee.record(edit self, entry: Entry) {
   @log.push(entry)
 }
 
-// Carries on with the turn's time as it was saved, or starts it if this is the game's first run.
+// Call this as a run begins, with what the last run saved of the clock.
 pub fn Referee.start_clock(edit self, saved: Timer?, now: Moment, first_turn_at: Moment? = none) {
   claim @is_same_but_for_time(old self)
-  claim @timer == if is_timed(@setup, @game) { saved else Timer { started_at: now } } else { none }
+  claim @clock.timer
+    == if @clock.is_timing(@game) { saved else Timer { started_at: now } } else { none }
 
-  if is_timed(@setup, @game) { @timer = saved else Timer { started_at: now } }
-  @first_turn_at = if @game.version() == 0 { @timer?.started_at } else { first_turn_at }
+  @clock.start(@game, saved, now, first_turn_at)
 }
-
-pub fn Referee.deadline(self) -> Moment? {
-  claim if @game.current().turn is none or @setup.time_limit is none { result is none }
-
-  (try @timer).deadline(try @setup.time_limit)
-}
-
-pub fn Referee.is_reminder_due(self, now: Moment) -> Bool {
-  @timer is some(timer) and @setup.time_limit is some(limit) and timer.is_reminder_due(limit, now)
-}
-
-pub fn Referee.owes_reminder(self) -> Bool { @timer?.reminder is some(:owed(_)) }
 
 // Moves the deadline if need be, for a reminder that's about to be written or has been.
 pub fn Referee.note_reminder(edit self, now: Moment, is_sent: Bool) {
   claim @is_same_but_for_time(old self)
 
   // A deadline never moves earlier.
-  claim if (old self).deadline() is some(before) { @deadline() is some(after) and after >= before }
-
-  // A reminder counts from no earlier than the caller says, and only once it says that it's sent.
-  claim if @timer != old @timer and @timer?.reminder is some(:sent(at)) { is_sent and at >= now }
-  claim if (old self).owes_reminder() { @owes_reminder() == not is_sent }
-
-  @timer = @timer.map(timer => timer.after_reminding(now, is_sent))
-}
-
-pub fn Referee.is_overdue(self, now: Moment) -> Bool {
-  claim result == (@timer?.reminder is some(:sent(_)) and @deadline() is some(end) and now >= end)
-
-  // The player has had the whole time, and half of it since their reminder.
-  claim if result {
-    @setup.time_limit is some(limit)
-      and @timer is some(Timer { started_at, reminder: :sent(reminded_at) })
-      and now >= started_at + limit.duration()
-      and now >= reminded_at + limit.duration() / 2
+  claim if (old @clock).deadline() is some(before) {
+    @clock.deadline() is some(after) and after >= before
   }
 
-  @timer is some(timer) and @setup.time_limit is some(limit) and timer.has_run_out(limit, now)
+  // A reminder counts from no earlier than the caller says, and only once it says that it's sent.
+  claim if @clock.timer != old @clock.timer and @clock.timer?.reminder is some(:sent(at)) {
+    is_sent and at >= now
+  }
+
+  claim if (old @clock).owes_reminder() { @clock.owes_reminder() == not is_sent }
+
+  @clock.note_reminder(now, is_sent)
 }
 
 // Calls the turn missed, and returns the log's new entry.
 pub fn Referee.call_miss(edit self, now: Moment) -> Entry {
-  proved require @is_overdue(now)
+  proved require @clock.is_overdue(now)
   claim (old @game).current().turn is some(turn)
     and result.verdict
       == :accepted(Move { seat: turn, version: (old @game).version(), action: :misses })
   claim @log == old @log + [result] and @game.version() == (old @game).version() + 1
   claim @game.current().board == (old @game).current().board
-  claim @timer == new_timer(@setup, @game, now) and @setup == old @setup
+  claim @clock.timer == @clock.new_timer(@game, now) and @setup == old @setup
 
   // Its notice can be answered.
   claim result.version == @game.version()
@@ -242,7 +207,7 @@ pub fn Referee.call_miss(edit self, now: Moment) -> Entry {
 }
 
 pub fn Referee.request_in(self, letter: Letter) -> Request? {
-  answered = @mailed_versions.answered_by(letter, @setup, @game, @first_turn_at)
+  answered = @mailed_versions.answered_by(letter, @setup, @game, @clock.first_turn_at)
   Request.find(letter, @setup.name, answered)
 }
 
@@ -327,7 +292,8 @@ pub fn Referee.judge(edit self, letter: Letter, now: Moment) -> Entry? {
   claim @setup == old @setup and identical(@old_keys, old @old_keys)
 
   // Each turn's time starts when it's given, and rejected mail doesn't restart it.
-  claim @timer == if @game == old @game { old @timer } else { new_timer(@setup, @game, now) }
+  claim @clock.timer
+    == if @game == old @game { old @clock.timer } else { @clock.new_timer(@game, now) }
 
   verdict = try @verdict_on(letter)
   entry = Entry {

@@ -98,35 +98,36 @@ test "a player whose domain has an umlaut can move, though mail spells it in ASC
 
 test "a turn's time starts when it's given, and neither a rejection nor a restart starts it again" {
   var referee = Referee.new(timed("4s"))
-  expect referee.deadline() is none
+  expect referee.clock.deadline() is none
   referee.start_clock(none, noon)
   _ = referee.judge(letter_of(email(1, "ann", move_text(0, "e4"))), noon + 1s)
-  expect referee.deadline() == noon + 4s
+  expect referee.clock.deadline() == noon + 4s
 
   _ = referee.judge(letter_of(email(2, "ann", move_text(0, "b2"))), noon + 9500ms)
   var restored = Referee.restore(referee.setup, referee.log) else panic("it replays")
-  restored.start_clock(referee.timer, noon + 1h)
-  expect restored.deadline() == noon + 14s
+  restored.start_clock(referee.clock.timer, noon + 1h)
+  expect restored.clock.deadline() == noon + 14s
 }
 
 test "a finished game has no deadline, and nor does one without a limit" {
   var referee = each(referee_after("b2 resign", timed("4s")), referee_after("b2"))
-  expect referee.deadline() is none
+  expect referee.clock.deadline() is none
   referee.start_clock(each(none, Timer { started_at: noon }), noon)
-  expect referee.deadline() is none
+  expect referee.clock.deadline() is none
 }
 
 test "a turn is overdue only at its deadline, and half the time after its reminder" {
   var referee = referee_after("b2", timed("4s"))
-  expect not referee.is_reminder_due(noon + 1999ms) and referee.is_reminder_due(noon + 2s)
-  expect not referee.is_overdue(noon + 1h)
+  expect not referee.clock.is_reminder_due(noon + 1999ms)
+    and referee.clock.is_reminder_due(noon + 2s)
+  expect not referee.clock.is_overdue(noon + 1h)
   referee.note_reminder(noon + 10s, is_sent: false)
-  expect not referee.is_overdue(noon + 1h) and not referee.is_reminder_due(noon + 1h)
+  expect not referee.clock.is_overdue(noon + 1h) and not referee.clock.is_reminder_due(noon + 1h)
 
   // The clock may be set back meanwhile.
   (sent_at, deadline) = each((noon + 11s, noon + 13s), (noon - 1h, noon + 12s))
   referee.note_reminder(sent_at, is_sent: true)
-  expect not referee.is_overdue(deadline - 1ms) and referee.is_overdue(deadline)
+  expect not referee.clock.is_overdue(deadline - 1ms) and referee.clock.is_overdue(deadline)
 }
 
 test "a move against a version that its player missed is told so, unless they're out" {

@@ -38,7 +38,7 @@ pub fn Reply.compose(referee: Referee, letter: Letter, entry: Entry) -> Reply {
 
 // Returns none unless a reminder is owed. However often it's composed, it has one Message-ID.
 pub fn Reply.reminder(referee: Referee) -> Reply? {
-  timer = try referee.timer
+  timer = try referee.clock.timer
   :owed(now) = timer.reminder else return none
   seat = referee.game.current().turn else panic("a finished game has no timer")
   mail = smtp.Mail {

@@ -61,10 +61,10 @@ pub fn with_cy(game: Setup) -> Setup {
 
 // Reminds whoever has the turn, and calls it missed at their deadline.
 pub fn let_time_run_out(edit played: Referee) -> Entry {
-  played.start_clock(played.timer, noon)
+  played.start_clock(played.clock.timer, noon)
   played.note_reminder(noon, is_sent: true)
-  now = played.deadline() else panic("the turn has no deadline")
-  expect played.is_overdue(now)
+  now = played.clock.deadline() else panic("the turn has no deadline")
+  expect played.clock.is_overdue(now)
   played.call_miss(now)
 }
 

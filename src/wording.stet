@@ -95,7 +95,7 @@ pub fn prompt(referee: Referee, can_be_answered: Bool = true) -> Text {
 
 // Such as "Ann's deadline is" and "2027-01-10 12:00:00 UTC", which take a line each on the screen.
 pub fn deadline(referee: Referee) -> (Text, Text)? {
-  moment = try referee.deadline()
+  moment = try referee.clock.deadline()
   name = referee.setup.players[try referee.game.current().turn].name
   ("{name}'s deadline is", "{time.date(moment)} {time.format(moment)[11..19]} UTC")
 }

@@ -22,8 +22,12 @@ pub proof fn current_mail_gives_version(
 // An answer to a reply never gets any version but that reply's, so it can't be played on a board
 // that its sender hasn't seen.
 pub proof fn reply_gives_own_version(referee: Referee, key: Text) {
-  spec given =
-    referee.mailed_versions.on_form(:reply(key), referee.setup, referee.game, referee.first_turn_at)
+  spec given = referee.mailed_versions.on_form(
+    :reply(key),
+    referee.setup,
+    referee.game,
+    referee.clock.first_turn_at,
+  )
   claim if given is some(version) {
     any entry in referee.log { entry.key == key and entry.version == version }
   }
