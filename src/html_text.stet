@@ -1,4 +1,7 @@
-// Turns HTML into the lines that a browser would show.
+// Turns HTML into lines of text. Unlike a browser, it reads text that a style or an attribute
+// hides, and of the elements that start a line, it knows only `br` and those in `blocks`.
+//
+// Keys are made from this text, so read identity.stet before changing it.
 import html
 import html/appearance
 
@@ -8,31 +11,34 @@ const blocks: List<Text> = [
 ]
 
 const cells: List<Text> = ["td", "th"]
-const unseen: List<Text> = ["style", "script", "title"]
+const not_text: List<Text> = ["style", "script", "title"]
 
 // A blockquote that's marked has > before its lines, as a quotation does in plain text.
 pub type Blockquotes = marked | left_out
 
 pub fn without_markup(source: Str, blockquotes: Blockquotes) -> Text {
-  var page = Page {}, hidden = Span {}, verbatim = Span {}
+  var page = Page {}, skipped = Span {}, verbatim = Span {}
   for token in html.tokenizer(source) {
     match token {
       :start(tag) => {
-        if not hidden.is_open() { page.separate(tag.name) }
+        if not skipped.is_open() { page.separate(tag.name) }
         is_blockquote = tag.name == "blockquote"
-        hidden.start(tag.name, unseen.has(tag.name) or (is_blockquote and blockquotes is :left_out))
-        if is_blockquote and not hidden.is_open() { page.start_quotation() }
+        skipped.start(
+          tag.name,
+          not_text.has(tag.name) or (is_blockquote and blockquotes is :left_out),
+        )
+        if is_blockquote and not skipped.is_open() { page.start_quotation() }
         verbatim.start(tag.name, keeps_line_breaks(tag))
       }
       :end(name) => {
-        hidden.end(name)
+        skipped.end(name)
         verbatim.end(name)
-        if not hidden.is_open() {
+        if not skipped.is_open() {
           page.separate(name)
           page.quotation.end(name)
         }
       }
-      :text(words) => if not hidden.is_open() { page.add(words, verbatim.is_open()) }
+      :text(words) => if not skipped.is_open() { page.add(words, verbatim.is_open()) }
       :comment(_) => {}
     }
   }

@@ -5,9 +5,7 @@ import smtp
 import extra/mbox
 import extra/mime
 import ./address { standard_spelling }
-import ./body_parts { BodyPart, body_parts }
-import ./flowed { unwrapped }
-import ./html_text { Blockquotes, without_markup }
+import ./body_text { Reading, for_moves, text_of, text_with_blockquotes }
 
 pub data Letter {
   key: Text,       // the same for every copy of one message, however the mailbox is rewritten
@@ -18,7 +16,7 @@ pub data Letter {
   references: List<Text>,
   subject: Text,
   text: Text,
-  html_version: Text,  // as text, but empty unless it has a blockquote
+  text_with_blockquotes: Text?,  // from the HTML version of a multipart message, if that has any
   is_automatic_reply: Bool,
 }
 
@@ -36,7 +34,7 @@ pub fn Letter.read(message: mbox.Message) -> Letter {
     id
   } else {
     arrival = message.received_at.map(moment => "{moment}") else ""
-    "{arrival}\n{headers.get_text("date") else ""}\n{subject}\n{text_of(root, :for_key)}"
+    "{arrival}\n{headers.get_text("date") else ""}\n{subject}\n{text_of(root, for_key)}"
   }
 
   Letter {
@@ -47,11 +45,15 @@ pub fn Letter.read(message: mbox.Message) -> Letter {
     references: if references.is_empty() { in_reply_to } else { references },
     in_reply_to,
     subject,
-    text: text_of(root, :as_shown),
-    html_version: html_version(root),
+    text: text_of(root, for_moves),
+    text_with_blockquotes: text_with_blockquotes(root),
     is_automatic_reply: is_automatic_reply(headers),
   }
 }
+
+// Saved games have keys that were made from text with no blockquotes, and with its lines as they
+// were sent. Those must still match.
+const for_key = Reading { blockquotes: :left_out, unwraps: false }
 
 // The sender is part of the key, so that nobody can use up another's Message-ID.
 fn key_of(sender: Str, identity: Str) -> Text {
@@ -83,47 +85,3 @@ fn is_automatic_reply(headers: mime.Headers) -> Bool {
     or headers.get_text("return-path") == "<>"
     or headers.content_type() == "multipart/report"
 }
-
-// Saved games have keys that were made from text with no blockquotes, and with its lines as they
-// were sent. Those must still match.
-table Reading | blockquotes: Blockquotes | unwraps: Bool {
-  as_shown    | :marked                  | true
-  for_key     | :left_out                | false
-}
-
-fn text_of(root: mime.Part, reading: Reading) -> Text {
-  // A message that declares parts and has none is all text.
-  if root.is_multipart and root.parts.is_empty() { return tidied(root.text_lossy()) }
-  plain = version_of(body_parts(root, "text/plain"), reading)
-  if plain.is_blank() { version_of(body_parts(root, "text/html"), reading) } else { plain }
-}
-
-// This is only needed to tell what a plain version quotes, and HTML is slow to read.
-fn html_version(root: mime.Part) -> Text {
-  if not root.is_multipart { return "" }
-  parts = body_parts(root, "text/html")
-  if parts.any(part => has_blockquote(part)) { version_of(parts, :as_shown) } else { "" }
-}
-
-fn has_blockquote(part: BodyPart) -> Bool {
-  is_html(part) and part.pieces.any(piece => piece.lower_ascii().contains("<blockquote"))
-}
-
-fn is_html(part: BodyPart) -> Bool { part.headers.content_type() == "text/html" }
-
-fn version_of(parts: [BodyPart], reading: Reading) -> Text {
-  parts.flat_map(part => plain_pieces(part, reading)).join("\n")
-}
-
-// Some phones send only HTML.
-fn plain_pieces(part: BodyPart, reading: Reading) -> List<Text> {
-  if is_html(part) {
-    part.pieces.map(page => tidied(without_markup(page, reading.blockquotes)))
-  } else if reading.unwraps {
-    unwrapped(part.pieces, part.headers).map(piece => tidied(piece))
-  } else {
-    part.pieces.map(piece => tidied(piece))
-  }
-}
-
-fn tidied(text: Str) -> Text { text.lines().join("\n").trim_end() }

@@ -143,7 +143,9 @@ table Gap | text: Str {
   indent  | " \r\n\t "
 }
 
-test "HTML is read as the lines that a browser shows" (lines: List<(Layout, Gap, u8)>) {
+test "each usual way to lay out HTML gives the lines that were meant" (
+  lines: List<(Layout, Gap, u8)>,
+) {
   var page = ""
   for (layout, gap, number) in lines {
     space = match layout {

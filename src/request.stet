@@ -25,7 +25,8 @@ pub fn Request.find(letter: Letter, own_game: Str, answered_version: Size? = non
   // Answering one of these could set two programs writing to each other for ever.
   if letter.is_automatic_reply { return none }
 
-  (text, html_version) = (visible_part(letter.text), visible_part(letter.html_version))
+  (text, html_version) =
+    (visible_part(letter.text), visible_part(letter.text_with_blockquotes else ""))
   (own, quoted) = lines_of_both_versions(text, html_version)
   var games = values_of("game", own)
   is_tagged = letter.subject.lower_ascii().contains(subject_tag(own_game))
