@@ -1,8 +1,8 @@
 // Tells when two spellings are one email address.
 import smtp
 
-// Mail usually has a domain such as müller.de in its ASCII form, xn--mller-kva.de. Saved games have
-// keys that were made from this spelling, so it must never change.
+// Mail usually has a domain such as müller.de in its ASCII form, xn--mller-kva.de. Keys are made
+// from this spelling, so read identity.stet before changing it.
 pub fn standard_spelling(address: Str) -> Text {
   (local_part, some(domain)) = address.cut_last('@') else return address.lower_ascii()
 

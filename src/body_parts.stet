@@ -3,6 +3,8 @@
 // mime splits plain text at each uuencoded file, and gives every piece its own copy of the header.
 // A long header above many files would cost their product. So mime chooses the parts with their own
 // headers and no files, and then splits each under a short header.
+//
+// Keys are made from this text, so read identity.stet before changing it.
 import extra/mime { Part }
 
 // More than the name of any charset has.

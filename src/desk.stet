@@ -236,7 +236,7 @@ spec fn answers_each_ruling(
     and log.size == earlier.size + replies.size
     and every n, reply in replies {
       any letter in letters {
-        letter.key == log[earlier.size + n].key and any then: Referee {
+        letter.identity.key == log[earlier.size + n].key and any then: Referee {
           then.log == log[..=earlier.size + n]
             and reply == Reply.compose(then, letter, log[earlier.size + n])
         }

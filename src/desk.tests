@@ -550,7 +550,7 @@ const domains: List<Text> = [
   "muller.de",
 ]
 
-// Ann's b2, with or without a Message-ID, and the key that releases before this one gave it.
+// Ann's b2, with or without a Message-ID, and its key in an entry without `has_standard_key`.
 fn b2_from(address: Str, has_id: Bool) -> (Text, Text) {
   raw = email(1, "ann", move_text(0, "b2")).replace("ann@example.org", address)
   rest = if has_id { "1@example.org" } else { "{noon}\n\nmy move\n{move_text(0, "b2")}" }

@@ -1,15 +1,13 @@
-// Reads an email: who it's from, what it answers, and its text.
-import codec
-import sha256
+// Reads an email: who it's from, what it answers, and its text. Keys are made from what's read
+// here, so read identity.stet before changing it.
 import smtp
 import extra/mbox
 import extra/mime
-import ./address { standard_spelling }
-import ./body_text { Reading, for_moves, text_of, text_with_blockquotes }
+import ./body_text { for_moves, text_of, text_with_blockquotes }
+import ./identity { Identity }
 
 pub data Letter {
-  key: Text,       // the same for every copy of one message, however the mailbox is rewritten
-  identity: Text,  // what the key is made from, besides the sender
+  identity: Identity,
   sender: smtp.Address?,
   message_id: Text?,
   in_reply_to: List<Text>,
@@ -30,16 +28,8 @@ pub fn Letter.read(message: mbox.Message) -> Letter {
   references = ids_in(headers, "references")
   subject = headers.get_text("subject") else ""
 
-  identity: Text = if message_id is some(id) {
-    id
-  } else {
-    arrival = message.received_at.map(moment => "{moment}") else ""
-    "{arrival}\n{headers.get_text("date") else ""}\n{subject}\n{text_of(root, for_key)}"
-  }
-
   Letter {
-    key: key_of(standard_spelling(sender?.as_str() else ""), identity),
-    identity,
+    identity: Identity.of(root, sender?.as_str(), message_id, subject, message.received_at),
     sender,
     message_id,
     references: if references.is_empty() { in_reply_to } else { references },
@@ -49,22 +39,6 @@ pub fn Letter.read(message: mbox.Message) -> Letter {
     text_with_blockquotes: text_with_blockquotes(root),
     is_automatic_reply: is_automatic_reply(headers),
   }
-}
-
-// Saved games have keys that were made from text with no blockquotes, and with its lines as they
-// were sent. Those must still match.
-const for_key = Reading { blockquotes: :left_out, unwraps: false }
-
-// The sender is part of the key, so that nobody can use up another's Message-ID.
-fn key_of(sender: Str, identity: Str) -> Text {
-  codec.hex(sha256.sha256("{sender}\n{identity}")[..16])
-}
-
-// The key that earlier releases gave a copy of this message if its sender was spelled like this.
-// Returns none if that's somebody else.
-pub fn Letter.old_key(self, spelling: Str) -> Text? {
-  if standard_spelling(spelling) != standard_spelling((try @sender).as_str()) { return none }
-  key_of(spelling.lower_ascii(), @identity)
 }
 
 // A message with several authors has no sender, since mail programs disagree about who that is.

@@ -1,6 +1,5 @@
 // What the log keeps of each ruling and each missed turn.
 import json { Json }
-import ./address { standard_spelling }
 import ./game { Move }
 import ./setup { Setup }
 
@@ -20,16 +19,10 @@ pub data Entry {
   text: Text,
   verdict: Verdict,
   version: Size,
-  has_standard_key: Bool = false,  // Earlier releases made keys from the sender as it was spelled.
+  has_standard_key: Bool = false,  // identity.stet explains the kinds of key.
 }
 
 pub Entry is Json
-
-// The sender as this entry's key has it, unless the message would get the same key today.
-pub fn Entry.old_spelling(self) -> Text? {
-  sender = try @sender
-  if @has_standard_key or sender.lower_ascii() == standard_spelling(sender) { none } else { sender }
-}
 
 pub fn Entry.move(self) -> Move? {
   if @verdict is :accepted(move) { move } else { none }

@@ -136,5 +136,5 @@ fn undo_attempt(edit mailbox: io.Appender, start: Size, batch: [u8]) {
 fn is_among(reply: Reply, letters: [Letter]) -> Bool {
   messages = mbox.parse(reply.text) catch _ { panic("a reply is stored as a mailbox") }
   sent = Letter.read(messages[0])
-  letters.any(letter => letter.key == sent.key and letter.text == sent.text)
+  letters.any(letter => letter.identity.key == sent.identity.key and letter.text == sent.text)
 }

@@ -2,6 +2,7 @@
 part proofs/answering, proofs/restoring
 
 import ./game { Game, Move, same_moves_same_game }
+import ./identity { JudgedKeys }
 import ./letter { Letter }
 import ./log_entry { Entry, Verdict, excerpt, moves_in }
 import ./mail_id { MailId, turn_id }
@@ -17,22 +18,16 @@ pub type Referee {
   pub readonly game: Game,
   pub readonly log: List<Entry>,
   pub readonly clock: TurnClock,
-  judged: Set<Text>,
-  old_keys: Map<Text, Set<Text>>,  // by their entries' `old_spelling`
+  judged: JudgedKeys,
   mailed_versions: MailedVersions,
 }
   claim have_own_addresses(@setup.players)
 
   // No message is ruled on twice.
   claim every entry in @log {
-    if entry.key is some(key) { @judged.has(key) }
+    if entry.key is some(key) { @judged.keys.has(key) }
   }
-  claim every key in @judged { @log.count(entry => entry.key == key) == 1 }
-
-  // Only a message that has a ruling is passed over as an old copy.
-  claim every _, keys in @old_keys {
-    every key in keys { @judged.has(key) }
-  }
+  claim every key in @judged.keys { @log.count(entry => entry.key == key) == 1 }
 
   // The game has exactly the moves that the log shows as accepted.
   claim @game.moves == moves_in(@log)
@@ -73,8 +68,7 @@ pub fn Referee.new(take setup: Setup) -> Referee {
     clock: TurnClock.new(setup.time_limit),
     setup,
     log: [],
-    judged: Set(),
-    old_keys: Map(),
+    judged: JudgedKeys.new(),
     mailed_versions: MailedVersions.new(),
   }
 }
@@ -115,7 +109,7 @@ pub fn Referee.restore(take setup: Setup, log: [Entry]) -> Referee? {
 fn Referee.can_record(self, entry: Entry) -> Bool {
   claim result == @can_replay(entry)
 
-  if entry.key is some(key) and @judged.has(key) { return false }
+  if entry.key is some(key) and @judged.keys.has(key) { return false }
   move = entry.move() else return entry.version == @game.version()
   entry.version == @game.version() + 1 and @game.foul(move) is none
 }
@@ -132,18 +126,16 @@ fn Referee.record(edit self, entry: Entry) {
     @game == old @game and @clock.timer == old @clock.timer
   }
 
-  claim if entry.has_standard_key { identical(@old_keys, old @old_keys) }
+  claim if entry.has_standard_key {
+    identical(@judged.by_old_spelling, old @judged.by_old_spelling)
+  }
 
   if entry.move() is some(move) {
     if @game.play(move) is not none { panic("only a move with no foul is recorded") }
     @clock.start_turn(@game, entry.judged_at)
   }
 
-  if entry.key is some(key) {
-    @judged.add(key)
-    if entry.old_spelling() is some(spelling) { @old_keys.get_or_insert(spelling, Set()).add(key) }
-  }
-
+  @judged.add(entry)
   @mailed_versions.add(entry, @setup)
   @log.push(entry)
 }
@@ -211,17 +203,11 @@ pub fn Referee.request_in(self, letter: Letter) -> Request? {
   Request.find(letter, @setup.name, answered)
 }
 
-// Whether an earlier release ruled on a copy of the letter, under a key that it wouldn't get today.
-fn Referee.is_old_copy(self, letter: Letter) -> Bool {
-  @old_keys.any((spelling, keys) => letter.old_key(spelling) is some(key) and keys.has(key))
-}
-
-fn Referee.has_judged(self, letter: Letter) -> Bool {
-  @judged.has(letter.key) or @is_old_copy(letter)
-}
+fn Referee.has_judged(self, letter: Letter) -> Bool { @judged.has(letter.identity) }
 
 spec fn Referee.is_new(self, letter: Letter) -> Bool {
-  not @log.any(entry => entry.key == letter.key) and not @is_old_copy(letter)
+  not @log.any(entry => entry.key == letter.identity.key)
+    and not @judged.has_old_copy(letter.identity)
 }
 
 // Whether the letter names a game, and hasn't been ruled on.
@@ -259,7 +245,7 @@ pub spec fn Referee.is_fair_move(self, letter: Letter) -> Bool {
 pub fn Referee.judge(edit self, letter: Letter, now: Moment) -> Entry? {
   claim (result is not none) == (old self).owes_reply(letter)
   claim if result is some(entry) {
-    entry.key == letter.key and @log == old @log + [entry]
+    entry.key == letter.identity.key and @log == old @log + [entry]
   } else {
     @log == old @log
   }
@@ -280,7 +266,7 @@ pub fn Referee.judge(edit self, letter: Letter, now: Moment) -> Entry? {
 
   // The reply that gives the next player the turn can be answered.
   claim if result is some(entry) and entry.verdict is :accepted(_) {
-    mails_of(entry, @setup).has(:reply(letter.key))
+    mails_of(entry, @setup).has(:reply(letter.identity.key))
   }
 
   // No message can make a player miss a turn.
@@ -289,7 +275,7 @@ pub fn Referee.judge(edit self, letter: Letter, now: Moment) -> Entry? {
   // The entry tells the truth about what happened to the game.
   claim (result?.verdict is some(:accepted(_))) == (@game != old @game)
   claim if result is some(entry) { entry.version == @game.version() }
-  claim @setup == old @setup and identical(@old_keys, old @old_keys)
+  claim @setup == old @setup and identical(@judged.by_old_spelling, old @judged.by_old_spelling)
 
   // Each turn's time starts when it's given, and rejected mail doesn't restart it.
   claim @clock.timer
@@ -297,7 +283,7 @@ pub fn Referee.judge(edit self, letter: Letter, now: Moment) -> Entry? {
 
   verdict = try @verdict_on(letter)
   entry = Entry {
-    key: letter.key,
+    key: letter.identity.key,
     judged_at: now,
     sender: letter.sender?.as_str(),
     subject: excerpt(letter.subject),

@@ -33,7 +33,7 @@ pub fn Reply.compose(referee: Referee, letter: Letter, entry: Entry) -> Reply {
     headers: thread_headers(letter),
   }
 
-  finish(mail, entry.judged_at, :reply(letter.key))
+  finish(mail, entry.judged_at, :reply(letter.identity.key))
 }
 
 // Returns none unless a reminder is owed. However often it's composed, it has one Message-ID.

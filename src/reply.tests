@@ -221,7 +221,8 @@ test "a reminder goes to the player alone, with the board, the scores and the fo
 
   played.note_reminder(noon + 31h, is_sent: false)
   second = Reply.reminder(played)?.text else panic("it's still owed")
-  expect second.contains("19:00:00 UTC.") and read_back(second).key == read_back(first).key
+  expect second.contains("19:00:00 UTC.")
+    and read_back(second).identity.key == read_back(first).identity.key
 }
 
 fn next_notice(edit played: Referee) -> Text {
@@ -239,7 +240,7 @@ test "a notice goes to all the players, with the next one's form and deadline" {
   expect notice.contains("Bob's deadline is 2027-01-07 12:00:08 UTC.")
   expect read_back(notice).is_automatic_reply
 
-  expect read_back(next_notice(edit played)).key != read_back(notice).key
+  expect read_back(next_notice(edit played)).identity.key != read_back(notice).identity.key
   last = read_back(next_notice(edit played)).text
   expect last.starts_with("Ann missed a second turn and is out.\n")
   expect last.ends_with("\nX Ann: 1 (out)\nO Bob: 1\n\nVersion 3. Game over: Bob wins.")

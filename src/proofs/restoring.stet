@@ -2,7 +2,7 @@
 part of referee
 
 spec fn Referee.can_replay(self, entry: Entry) -> Bool {
-  (if entry.key is some(key) { not @judged.has(key) })
+  (if entry.key is some(key) { not @judged.keys.has(key) })
     and if entry.move() is some(move) {
       entry.version == @game.version() + 1
         and move.version == @game.version()
