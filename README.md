@@ -82,7 +82,7 @@ write the move at the top. Quoted text is:
 - A line that's marked with `>`, or an HTML blockquote. A Version or Claim line that a mail's HTML
   version has only in a blockquote is quoted, whatever its plain version does.
 - All that's below a copy of a header, as in a forward. That's a From line next to a Date or Sent
-  line, in one of the languages in src/request.stet.
+  line, in one of the languages in src/quoting.stet.
 - All that's below a line that ends in `wrote:`. But if the next thing, blank lines aside, is marked
   with `>` or is a blockquote, only what's marked is quoted, so a move underneath still counts.
 
