@@ -1,36 +1,23 @@
 // What becomes of a message that answers one of the referee's mails.
-import extra/mime
-import ./board { Cell }
 import ./referee { Referee }
-import ./reply { Reply }
 import ./samples {
-  answer_to, email, harbour, let_time_run_out, letter_of, move_text, noon, timed, with_cy,
+  answer_to, as_sent, email, first_line, free_cell, harbour, move_text, noon, read_back, reply_to,
+  send_notice, send_reminder, timed, with_cy,
 }
 import ./setup { Person, Setup }
 
 fn seven_wide() -> Setup { Setup { ..harbour(), side: 7 } }
 
-// Rules on the message, and returns the reply.
-fn Referee.receive(edit self, raw: Str) -> Text {
-  received = letter_of(raw)
-  entry = @judge(received, noon) else panic("it's owed a reply")
-  Reply.compose(self, received, entry).text
-}
-
 fn Referee.answer(edit self, mail: Str, who: Str, text: Str) -> Text {
-  @receive(answer_to(mail, @log.size, who, text))
+  reply_to(edit self, answer_to(mail, @log.size, who, text))
 }
 
 // A new game in which Ann has claimed b2 with all three lines, and the reply to that.
 fn after_b2(game: Setup = seven_wide()) -> (Referee, Text) {
   var played = Referee.new(game)
-  reply = played.receive(email(0, "ann", move_text(0, "b2")))
+  reply = reply_to(edit played, email(0, "ann", move_text(0, "b2")))
   (played, reply)
 }
-
-fn text_of(mail: Str) -> Text { letter_of(mail.cut('\n').1 else "").text }
-
-fn first_line(mail: Str) -> Text { text_of(mail).cut('\n').0 }
 
 const accepted_f6 = "Accepted: Bob claimed f6."
 
@@ -44,11 +31,12 @@ const no_cell =
 
 test "the Claim line is enough, whatever is quoted below it" {
   var (played, copied) = after_b2()
-  (wrote, whole) = ("On Thursday, the referee wrote:", text_of(copied))
+  (wrote, whole) = ("On Thursday, the referee wrote:", read_back(copied).text)
   below = each("", "{wrote}\n{whole}", "{wrote}\n> {whole.replace("\n", "\n> ")}")
   reply = played.answer(copied, "bob", "Claim: f6\n{below}")
   expect first_line(reply) == accepted_f6 and reply.contains("\nCc: Ann <ann@example.org>\n")
-  expect text_of(reply).contains("Version 2. Ann to move") and text_of(reply).ends_with(offer)
+  expect read_back(reply).text.contains("Version 2. Ann to move")
+    and read_back(reply).text.ends_with(offer)
 }
 
 test "a rejection can be answered, and so can the mail before it" {
@@ -78,9 +66,7 @@ test "an answer needs a Claim line of its own, and its own Version line comes fi
     == "Accepted: Ann claimed c3."
 }
 
-fn id_of(mail: Str) -> Text {
-  mime.parse(mail.cut('\n').1 else "", mime.Limits {}).0.headers.get_text("message-id") else ""
-}
+fn id_of(mail: Str) -> Text { as_sent(mail).0.get_text("message-id") else "" }
 
 fn claim_by(who: Str, cell: Str, header: Str) -> Text {
   "From: {who}@example.org\n{header}Subject: [harbour]\n\nClaim: {cell}"
@@ -96,7 +82,7 @@ test "any other message still needs a Version line" {
     "In-Reply-To: {id_of(copied).replace("@example.org", "@example.com")}\n",
     "In-Reply-To: {id_of(copied).replace("reply-", "reply-0")}\n",
   )
-  expect first_line(played.receive(claim_by("bob", "f6", header))) == no_version
+  expect first_line(reply_to(edit played, claim_by("bob", "f6", header))) == no_version
 }
 
 test "a mail that has no form gives no version" {
@@ -114,7 +100,7 @@ test "an answer to several mails is made against the latest form among them" {
   var (played, first) = after_b2()
   (older, newer) = (id_of(first), id_of(played.answer(first, "bob", "Claim: f6")))
   ids = each("{older} {newer}", "{newer} {older}", "<0@example.org>\n {newer} (the referee's)")
-  expect first_line(played.receive(claim_by("ann", "c3", "In-Reply-To: {ids}\n")))
+  expect first_line(reply_to(edit played, claim_by("ann", "c3", "In-Reply-To: {ids}\n")))
     == "Accepted: Ann claimed c3."
 }
 
@@ -137,30 +123,21 @@ fn timed_game(started_at: Moment = noon) -> Referee {
   played
 }
 
-fn Referee.send_reminder(edit self) -> Text {
-  @note_reminder(noon, is_sent: false)
-  Reply.reminder(self)?.text else panic("it's owed")
-}
-
-fn Referee.send_notice(edit self) -> Text {
-  entry = let_time_run_out(edit self)
-  Reply.notice(self, entry).text
-}
-
 test "a notice or a reminder can be answered with a resignation" {
   var played = timed_game()
-  notice = played.send_notice()
-  reminder = played.send_reminder()
+  notice = send_notice(edit played)
+  reminder = send_reminder(edit played)
   reply = played.answer(each(notice, reminder), "bob", "Claim: resign")
   expect first_line(reply) == "Accepted: Bob resigned."
-  expect text_of(reply).ends_with("\nVersion 2. Game over: Ann wins.") and not reply.contains(offer)
+  expect read_back(reply).text.ends_with("\nVersion 2. Game over: Ann wins.")
+    and not reply.contains(offer)
 }
 
 test "an answer to the reminder of a turn that was missed is too late, even in a later turn" {
   var played = timed_game()
-  _ = played.receive(email(0, "ann", move_text(0, "b2")))
-  reminder = played.send_reminder()
-  notice = played.send_notice()
+  _ = reply_to(edit played, email(0, "ann", move_text(0, "b2")))
+  reminder = send_reminder(edit played)
+  notice = send_notice(edit played)
   if each(true, false) { _ = played.answer(notice, "ann", "Claim: c3") }
   expect first_line(played.answer(reminder, "bob", "Claim: f6"))
     == "Rejected: Your time for version 1 ran out."
@@ -168,15 +145,15 @@ test "an answer to the reminder of a turn that was missed is too late, even in a
 
 test "the notice that ends a game gives no version" {
   var played = timed_game()
-  for _ in 0..2 { _ = played.send_notice() }
-  last = played.send_notice()
+  for _ in 0..2 { _ = send_notice(edit played) }
+  last = send_notice(edit played)
   expect first_line(played.answer(last, "bob", "Claim: f6")) == no_version
 }
 
 test "the first reminder can be answered, but not once its turn has been missed" {
   var played = timed_game()
-  (reminder, is_late) = (played.send_reminder(), each(true, false))
-  if is_late { _ = played.send_notice() }
+  (reminder, is_late) = (send_reminder(edit played), each(true, false))
+  if is_late { _ = send_notice(edit played) }
   expect first_line(played.answer(reminder, "ann", "Claim: b2"))
     == if is_late {
       "Rejected: Your time for version 0 ran out."
@@ -187,8 +164,8 @@ test "the first reminder can be answered, but not once its turn has been missed"
 
 test "mail from an earlier game with the same name gives no version" {
   var earlier = timed_game(noon - 24h), played = timed_game()
-  mails = [earlier.send_reminder(), earlier.send_notice(), earlier.send_reminder()]
-  if each(true, false) { _ = played.send_notice() }
+  mails = [send_reminder(edit earlier), send_notice(edit earlier), send_reminder(edit earlier)]
+  if each(true, false) { _ = send_notice(edit played) }
   expect first_line(played.answer(mails[each(0..3)], each("ann", "bob"), "Claim: resign"))
     == no_version
 }
@@ -204,44 +181,35 @@ type Step =
 
 type Steps = List<Step> where it.size <= 25
 
-fn fair_claim(played: Referee) -> Text {
-  position = played.game.current()
-  cell = List
-    .filled_by(25, n => Cell { column: n % 5, row: n / 5 })
-    .first_where(
-      cell => position.board.owner(cell) is none
-        and position.board.touches(cell, position.turn else 0)
-    )
-  "Claim: {cell?.name() else "a1"}"
-}
-
 test "in any game, an answer is ruled on as if it had the Version line of the mail that it answers" (
   steps: Steps,
 ) {
   var played = Referee.new(with_cy(timed("4s"))), mails = List<Text>()
   played.start_clock(none, noon - 1s)
-  var turn_giver = played.send_reminder()
+  var turn_giver = send_reminder(edit played)
   for step in steps {
     if not mails.has(turn_giver) { mails.push(turn_giver) }
     (turn, version) = (played.game.current().turn, played.game.version())
+    claim_line = "Claim: {free_cell(played)?.name() else "a1"}"
     match step {
       :fair_answer => if turn is some(seat) {
-        mails.push(played.answer(turn_giver, played.setup.players[seat].name, fair_claim(played)))
+        mails.push(played.answer(turn_giver, played.setup.players[seat].name, claim_line))
         expect played.game.version() == version + 1
       }
       :any_answer(back, seat, resigns) => {
         (mail, who) = (mails[mails.size - 1 - back % mails.size], ["ann", "bob", "cy"][seat % 3])
-        text = if resigns { "Claim: resign" } else { fair_claim(played) }
+        text = if resigns { "Claim: resign" } else { claim_line }
         line: Text =
-          text_of(mail).lines().first_where(each => each.starts_with("Version: ")) else ""
+          read_back(mail).text.lines().first_where(each => each.starts_with("Version: ")) else ""
         var twin = copy played
-        written_out = twin.receive(email(twin.log.size, who, "Game: harbour\n{line}\n{text}"))
+        written_out =
+          reply_to(edit twin, email(twin.log.size, who, "Game: harbour\n{line}\n{text}"))
         mails.push(played.answer(mail, who, text))
-        expect text_of(mails[mails.size - 1]) == text_of(written_out)
+        expect read_back(mails[mails.size - 1]).text == read_back(written_out).text
       }
-      :stranger => mails.push(played.answer(turn_giver, "eve", fair_claim(played)))
-      :remind => if turn is not none { mails.push(played.send_reminder()) }
-      :miss => if turn is not none { mails.push(played.send_notice()) }
+      :stranger => mails.push(played.answer(turn_giver, "eve", claim_line))
+      :remind => if turn is not none { mails.push(send_reminder(edit played)) }
+      :miss => if turn is not none { mails.push(send_notice(edit played)) }
       :restart => {
         var restored = Referee.restore(played.setup, played.log) else panic("it replays")
         restored.start_clock(played.clock.timer, noon + 1h, played.clock.first_turn_at)
@@ -253,15 +221,18 @@ test "in any game, an answer is ruled on as if it had the Version line of the ma
   }
 
   for mail in mails {
-    expect text_of(mail).contains("such as b2)\n\n{offer}") == text_of(mail).contains("\nVersion: ")
-    expect text_of(mail).count(offer) == text_of(mail).count("\nVersion: ")
+    expect read_back(mail).text.contains("such as b2)\n\n{offer}")
+      == read_back(mail).text.contains("\nVersion: ")
+    expect read_back(mail).text.count(offer) == read_back(mail).text.count("\nVersion: ")
   }
 }
 
 // The first line of the reply when Bob answers his copy with a body of this type.
 fn reply_to_bob(body: Str, content_type: Str = "text/plain") -> Text {
   var (played, copied) = after_b2()
-  first_line(played.receive("Content-Type: {content_type}\n{answer_to(copied, 1, "bob", body)}"))
+  first_line(
+    reply_to(edit played, "Content-Type: {content_type}\n{answer_to(copied, 1, "bob", body)}")
+  )
 }
 
 fn reply_to_both(plain: Str, page: Str) -> Text {

@@ -2,8 +2,9 @@ import codec
 import sha256
 import system { FakeDisk }
 import tasks
-import ./board { Cell, Seat }
-import ./samples { answer_to, answers_in, email, harbour, move_text, noon, stored, timed, with_cy }
+import ./samples {
+  answer_to, answers_in, email, free_cell, harbour, move_text, noon, stored, timed, with_cy,
+}
 import ./wording
 
 with Fs, Disk, FileInfo, FileControl = FakeDisk.new()
@@ -357,7 +358,7 @@ test "whatever happens, nobody misses a turn unfairly, and a silent game still e
         _ = take desk
         desk = Desk.open("game", "in", "out")
       }
-      :fair_move => if free_cell(desk.referee, turn) is some(cell) {
+      :fair_move => if free_cell(desk.referee) is some(cell) {
         post(id, who, move_text(version, cell.name()))
         moved_at.add(version)
       }
@@ -384,13 +385,6 @@ test "whatever happens, nobody misses a turn unfairly, and a silent game still e
   misses = desk.referee.game.moves.count(move => move.action is :misses)
   expect desk.referee.game.current().turn is none
   expect answers().count(answer => answer.contains("missed a")) == misses
-}
-
-fn free_cell(referee: Referee, seat: Seat) -> Cell? {
-  board = referee.game.current().board
-  List
-    .filled_by(25, n => Cell { column: n % 5, row: n / 5 })
-    .first_where(cell => board.owner(cell) is none and board.touches(cell, seat))
 }
 
 fn reminders_for(version: Size) -> Size {

@@ -1,4 +1,4 @@
-fn letter_of(raw: Str) -> Letter { Letter.read(mbox.Message { bytes: copy raw.bytes }) }
+import ./samples { letter_of }
 
 test "the sender, the thread and the text are read" {
   letter = letter_of("""

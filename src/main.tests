@@ -2,14 +2,13 @@
 import file_details
 import sim
 import time
-import extra/mbox
 import extra/tui
 import server/scenarios {
   HostProcess, becomes_true, main_host, power_loss, read_file, run_command, start_command, wait,
   write_file,
 }
 import ./letter { Letter }
-import ./samples { answer_to, answers_in, email, move_text, stored }
+import ./samples { answer_to, answers_in, email, messages_in, move_text, stored }
 
 const new_game =
   "new game --name harbour --from referee@example.org ann@example.org bob@example.org"
@@ -496,9 +495,9 @@ test "a move that's added just as the turn is called missed is played, or the ho
 
 // Presses Reply on the latest mail.
 fn post_answer(id: Int, who: Str, text: Str) {
-  latest = (read_file("out") else "").split_text("\n\nFrom ").last() else ""
-  earlier = read_file("in") else ""
-  write_file("in", "{earlier}{stored(answer_to(latest, id, who, text))}")
+  latest = messages_in(read_file("out") else "").last() else panic("there's no mail to answer")
+  answer = answer_to(stored(latest.bytes.utf8_lossy()), id, who, text)
+  write_file("in", "{read_file("in") else ""}{stored(answer)}")
 }
 
 test "a copy can be answered after the host has sent it, quit and run the game again"
@@ -633,8 +632,7 @@ test "a pause ends when the referee quits" with scenarios {
 }
 
 fn sent_mail() -> List<Letter> {
-  messages = mbox.parse(read_file("out") else "") catch _ { panic("it's a mailbox") }
-  messages.map(message => Letter.read(message))
+  messages_in(read_file("out") else "").map(message => Letter.read(message))
 }
 
 test "a message with no sender is rejected to the host, and shown without one" with scenarios {

@@ -1,7 +1,6 @@
 // What becomes of a message that quotes another.
 import ./referee { Referee }
-import ./reply { Reply }
-import ./samples { email, harbour, letter_of, move_text, noon }
+import ./samples { email, first_line, harbour, letter_of, move_text, noon, reply_if_owed, reply_to }
 import ./setup { Setup }
 
 const wrote = "On Thursday, 7 January 2027 at 12:00:00 GMT, Ann <ann@example.org> wrote:"
@@ -10,19 +9,17 @@ const tagged = "Subject: Re: [harbour] move\n"
 const rich = "Content-Type: text/html\n"
 
 // The first line of the reply to Bob's message, once Ann has claimed b2 on a board of 7 by 7.
-fn answer_to(text: Str, header: Str = "") -> Text? {
+fn ruling_on(text: Str, header: Str = "") -> Text? {
   var played = Referee.new(Setup { ..harbour(), side: 7 })
-  _ = played.judge(letter_of(email(1, "ann", move_text(0, "b2"))), noon)
-  received = letter_of("From: bob@example.org\n{header}\n{text}")
-  entry = try played.judge(received, noon)
-  reply = Reply.compose(played, received, entry).text
-  answer = letter_of(reply.cut('\n').1 else "").text.cut('\n').0
+  _ = reply_to(edit played, email(1, "ann", move_text(0, "b2")))
+  reply = try reply_if_owed(edit played, letter_of("From: bob@example.org\n{header}\n{text}"))
+  ruling = first_line(reply)
 
   // Ann hears of it, and the game moves on, only if it's accepted.
-  is_accepted = answer.starts_with("Accepted")
+  is_accepted = ruling.starts_with("Accepted")
   expect reply.contains("\nTo: bob@example.org\n") and reply.contains("\nCc:") == is_accepted
   expect played.game.version() == if is_accepted { 2 } else { 1 }
-  answer
+  ruling
 }
 
 const accepted_g6 = "Accepted: Bob claimed g6."
@@ -36,34 +33,34 @@ const no_version =
 
 test "a tip that's quoted without any mark isn't played" {
   tip = "No way!\n\n{wrote}\n\nYou should play this:\n{move_text(1, "f6")}"
-  expect answer_to(tip, each("", tagged)) == only_quoted
+  expect ruling_on(tip, each("", tagged)) == only_quoted
 }
 
 test "a move above an unmarked quotation is played" {
-  expect answer_to("{move_text(1, "g6")}\n\n{wrote}\n\n{move_text(0, "b2")}") == accepted_g6
+  expect ruling_on("{move_text(1, "g6")}\n\n{wrote}\n\n{move_text(0, "b2")}") == accepted_g6
 }
 
 test "a move below a marked quotation is played" {
   subject = each("", tagged)
   plain = "{wrote}\n> Game: harbour\n> Version: 0\n> Claim: b2\n\nVersion: 1\nClaim: g6"
-  expect answer_to(plain, subject) == accepted_g6
+  expect ruling_on(plain, subject) == accepted_g6
 
   quoted = "<blockquote>Game: harbour<br>Version: 0<br>Claim: b2</blockquote>"
-  expect answer_to("{wrote}{quoted}<br>Version: 1<br>Claim: g6", rich + subject) == accepted_g6
+  expect ruling_on("{wrote}{quoted}<br>Version: 1<br>Claim: g6", rich + subject) == accepted_g6
 }
 
 test "a blockquote with no words in it still ends the quotation" {
   page = "{wrote}<blockquote><img src=board.png></blockquote>{move_text(1, "g6")}"
-  expect answer_to(page.replace("\n", "<br>"), rich) == accepted_g6
+  expect ruling_on(page.replace("\n", "<br>"), rich) == accepted_g6
 }
 
 test "a marked line can end in wrote: too" {
-  expect answer_to("> {wrote}\n\n> Your turn\n\n{move_text(1, "g6")}") == accepted_g6
-  expect answer_to("> {wrote}\n\n{move_text(1, "g6")}", tagged) == only_quoted
+  expect ruling_on("> {wrote}\n\n> Your turn\n\n{move_text(1, "g6")}") == accepted_g6
+  expect ruling_on("> {wrote}\n\n{move_text(1, "g6")}", tagged) == only_quoted
 }
 
 test "a move between a greeting and a signature is played" {
-  expect answer_to("Nice try!\n\n{move_text(1, "f6")}\n\nBob") == "Accepted: Bob claimed f6."
+  expect ruling_on("Nice try!\n\n{move_text(1, "f6")}\n\nBob") == "Accepted: Bob claimed f6."
 }
 
 test "a forwarded move is answered if it names this game" {
@@ -77,14 +74,14 @@ test "a forwarded move is answered if it names this game" {
 
     {move_text(1, "f6")}
     """
-  expect answer_to(forward) == only_quoted
-  expect answer_to(forward.replace("harbour", "lagoon")) is none
+  expect ruling_on(forward) == only_quoted
+  expect ruling_on(forward.replace("harbour", "lagoon")) is none
 }
 
 test "a form that's filled in inside the quotation gets its own reason" {
   form = "{wrote}\n> Game: harbour\n> Version: 1\n> Claim:"
-  expect answer_to("{form} f6", tagged) == only_quoted
-  expect answer_to("{form} (a cell, such as b2)", tagged) == no_version
+  expect ruling_on("{form} f6", tagged) == only_quoted
+  expect ruling_on("{form} (a cell, such as b2)", tagged) == no_version
 }
 
 // What a line may say, whoever wrote it. The moves to f6 and g6 are both fair.
@@ -142,7 +139,7 @@ fn Passage.lines(self) -> List<Line> {
   }
 }
 
-fn Message.answer(self, header: Str) -> Text? {
+fn Message.ruling(self, header: Str) -> Text? {
   var text = @spell(@above)
   if @below is some((heading, passages)) {
     text.add(match heading {
@@ -154,9 +151,9 @@ fn Message.answer(self, header: Str) -> Text? {
   }
 
   if @is_html {
-    answer_to(text.replace("\n", "<br>"), rich + header)
+    ruling_on(text.replace("\n", "<br>"), rich + header)
   } else {
-    answer_to(text, header)
+    ruling_on(text, header)
   }
 }
 
@@ -189,24 +186,24 @@ test "whatever a message quotes, it plays just what its own words would" (messag
   // Most drawn lines make no move, so each draw is tried with a whole move, or half of one, too.
   added: List<Line> = each([], [:version], [:g6], [:version, :g6])
   sent = Message { ..message, above: message.above + added.map(line => Passage.unmarked(line)) }
-  alone = answer_to(sent.own().map(line => line.text).join("\n"), tagged) else panic("it's tagged")
-  answer = sent.answer(tagged) else panic("it's tagged")
-  expect answer.starts_with(if alone.starts_with("Accepted") { alone } else { "Rejected" })
+  alone = ruling_on(sent.own().map(line => line.text).join("\n"), tagged) else panic("it's tagged")
+  ruling = sent.ruling(tagged) else panic("it's tagged")
+  expect ruling.starts_with(if alone.starts_with("Accepted") { alone } else { "Rejected" })
 }
 
 test "a message that names the game anywhere is answered, and is told if its move is only quoted" (
   message: Message,
 ) {
   (own, quoted, subject) = (message.own(), message.quoted(), each("", tagged))
-  answer = message.answer(subject)
+  ruling = message.ruling(subject)
   names_this_game = subject == tagged or own.has(:this_game) or quoted.has(:this_game)
-  expect (answer is not none) == (names_this_game or own.has(:other_game))
+  expect (ruling is not none) == (names_this_game or own.has(:other_game))
 
-  if answer is none { return }
+  if ruling is none { return }
   if has_claim(quoted) and not has_claim(own) and not own.has(:other_game) {
-    expect answer == only_quoted
+    expect ruling == only_quoted
   } else {
-    expect answer == answer_to(own.map(line => line.text).join("\n"), tagged)
+    expect ruling == ruling_on(own.map(line => line.text).join("\n"), tagged)
   }
 }
 
@@ -253,10 +250,10 @@ test "whatever the plain version makes of a blockquote, a message plays just wha
     }
   }
 
-  alone = answer_to(own.map(line => line.text).join("\n"), tagged) else panic("it's tagged")
-  answer = answer_to(
+  alone = ruling_on(own.map(line => line.text).join("\n"), tagged) else panic("it's tagged")
+  ruling = ruling_on(
     "--b\n\n{plain}--b\n{rich}\n{page}\n--b--\n",
     "{tagged}Content-Type: multipart/alternative; boundary=b\n",
   ) else panic("it's tagged")
-  expect answer.starts_with(if alone.starts_with("Accepted") { alone } else { "Rejected" })
+  expect ruling.starts_with(if alone.starts_with("Accepted") { alone } else { "Rejected" })
 }

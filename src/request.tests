@@ -1,4 +1,3 @@
-import extra/mbox
 import ./samples { letter_of, referee_after }
 import ./wording
 
@@ -6,7 +5,7 @@ const c4 = Request { game: "harbour", wish: :moves(3, :claims(Cell { column: 2, 
 const only_quoted = Request { game: "harbour", wish: :unclear(:only_quoted) }
 
 fn request_in(text: Str, header: Str = "Subject: hello") -> Request? {
-  Request.find(Letter.read(mbox.Message { bytes: copy "{header}\n\n{text}".bytes }), "harbour")
+  Request.find(letter_of("{header}\n\n{text}"), "harbour")
 }
 
 fn flaw_in(text: Str) -> Flaw? {

@@ -3,9 +3,11 @@ import random
 import extra/mbox
 import extra/mime
 import ./board { Board, Cell, PlayerCount, Side }
+import ./game { Position }
 import ./letter { Letter }
 import ./log_entry { Entry }
 import ./referee { Referee }
+import ./reply { Reply }
 import ./setup { Person, Setup }
 import ./time_limit { TimeLimit }
 
@@ -35,20 +37,6 @@ pub fn email(id: Int, who: Str, text: Str) -> Text {
   "From: {who}@example.org\nMessage-ID: <{id}@example.org>\nSubject: my move\n\n{text}\n"
 }
 
-// What a mail program sends when `who` presses Reply on a mail that's as a mailbox holds it.
-pub fn answer_to(mail: Str, id: Int, who: Str, text: Str) -> Text {
-  (root, _) = mime.parse(mail.cut('\n').1 else "", mime.Limits {})
-  """
-    From: {who}@example.org
-    Message-ID: <{id}@example.org>
-    In-Reply-To: {(root.headers.get("message-id") else []).utf8_lossy()}
-    Subject: {(root.headers.get("subject") else []).utf8_lossy()}
-
-    {text}
-
-    """
-}
-
 pub fn letter_of(raw: Str) -> Letter { Letter.read(mbox.Message { bytes: copy raw.bytes }) }
 
 pub fn timed(limit: Str) -> Setup {
@@ -60,7 +48,7 @@ pub fn with_cy(game: Setup) -> Setup {
 }
 
 // Reminds whoever has the turn, and calls it missed at their deadline.
-pub fn let_time_run_out(edit played: Referee) -> Entry {
+fn let_time_run_out(edit played: Referee) -> Entry {
   played.start_clock(played.clock.timer, noon)
   played.note_reminder(noon, is_sent: true)
   now = played.clock.deadline() else panic("the turn has no deadline")
@@ -118,13 +106,76 @@ pub fn replayed_marks(played: Referee, count: Size) -> Text {
   replay.owners.map(owner => ["X", "O", "#", "%", "."][owner else 4]).join("")
 }
 
-// The message as a mailbox holds it.
+// A cell that whoever has the turn may claim.
+pub fn free_cell(played: Referee) -> Cell? {
+  Position { board, turn, .. } = played.game.current()
+  seat = try turn
+  List
+    .filled_by(board.side * board.side, n => Cell { column: n % board.side, row: n / board.side })
+    .first_where(cell => board.owner(cell) is none and board.touches(cell, seat))
+}
+
+// Rules on the letter, and returns any reply. Like all of the referee's mail in these tests, that's
+// as a mailbox holds it.
+pub fn reply_if_owed(edit played: Referee, received: Letter) -> Text? {
+  entry = try played.judge(received, noon)
+  Reply.compose(played, received, entry).text
+}
+
+pub fn reply_to(edit played: Referee, raw: Str) -> Text {
+  reply_if_owed(edit played, letter_of(raw)) else panic("it's owed a reply")
+}
+
+pub fn send_reminder(edit played: Referee, now: Moment = noon) -> Text {
+  played.note_reminder(now, is_sent: false)
+  Reply.reminder(played)?.text else panic("it's owed")
+}
+
+pub fn send_notice(edit played: Referee) -> Text {
+  entry = let_time_run_out(edit played)
+  Reply.notice(played, entry).text
+}
+
+// The message as a mailbox holds it, below a separator line.
 pub fn stored(raw: Str) -> Text { "From someone@example.org Thu Jan  7 12:00:00 2027\n{raw}\n" }
 
-// For each reply in the mailbox, the Message-ID that it answers and its first line.
+pub fn messages_in(mailbox: Str) -> List<mbox.Message> {
+  mbox.parse(mailbox) catch _ { panic("it isn't a mailbox: {mailbox}") }
+}
+
+fn only_message(mail: Str) -> mbox.Message {
+  [message] = messages_in(mail) else panic("it isn't one message: {mail}")
+  message
+}
+
+pub fn read_back(mail: Str) -> Letter { Letter.read(only_message(mail)) }
+
+pub fn first_line(mail: Str) -> Text { read_back(mail).text.cut('\n').0 }
+
+// The mail's header and body just as they were sent, which reading it as a letter would tidy.
+pub fn as_sent(mail: Str) -> (mime.Headers, Text) {
+  message = only_message(mail)
+  (root, _) = mime.parse(message.bytes, mime.Limits {})
+  (root.headers, root.text_lossy())
+}
+
+// What a mail program sends when `who` presses Reply on the mail.
+pub fn answer_to(mail: Str, id: Int, who: Str, text: Str) -> Text {
+  (headers, _) = as_sent(mail)
+  """
+    From: {who}@example.org
+    Message-ID: <{id}@example.org>
+    In-Reply-To: {(headers.get("message-id") else []).utf8_lossy()}
+    Subject: {(headers.get("subject") else []).utf8_lossy()}
+
+    {text}
+
+    """
+}
+
+// For each mail in the mailbox, the Message-ID that it answers and its first line.
 pub fn answers_in(mailbox: Str) -> List<Text> {
-  messages = mbox.parse(mailbox) catch _ { panic("it isn't a mailbox: {mailbox}") }
-  messages.map(message => {
+  messages_in(mailbox).map(message => {
     reply = Letter.read(message)
     "{(reply.references.last() else "").cut('@').0} {reply.text.cut('\n').0}"
   })
