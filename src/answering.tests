@@ -1,33 +1,15 @@
 // What becomes of a message that answers one of the referee's mails.
+import ./phrases { accepted_f6, no_cell, no_version, offer }
 import ./referee { Referee }
 import ./samples {
-  answer_to, as_sent, email, first_line, free_cell, harbour, move_text, noon, read_back, reply_to,
-  send_notice, send_reminder, timed, with_cy,
+  after_b2, answer_to, as_sent, email, first_line, free_cell, move_text, noon, read_back, reply_to,
+  send_notice, send_reminder, seven_wide, timed, with_cy,
 }
 import ./setup { Person, Setup }
-
-fn seven_wide() -> Setup { Setup { ..harbour(), side: 7 } }
 
 fn Referee.answer(edit self, mail: Str, who: Str, text: Str) -> Text {
   reply_to(edit self, answer_to(mail, @log.size, who, text))
 }
-
-// A new game in which Ann has claimed b2 with all three lines, and the reply to that.
-fn after_b2(game: Setup = seven_wide()) -> (Referee, Text) {
-  var played = Referee.new(game)
-  reply = reply_to(edit played, email(0, "ann", move_text(0, "b2")))
-  (played, reply)
-}
-
-const accepted_f6 = "Accepted: Bob claimed f6."
-
-const offer = "Or answer this mail with just the Claim line."
-
-const no_version =
-  `Rejected: The move names no board version. It needs a line such as "Version: 3".`
-
-const no_cell =
-  `Rejected: The move names no cell. It needs a line such as "Claim: c4", with nothing else on it.`
 
 test "the Claim line is enough, whatever is quoted below it" {
   var (played, copied) = after_b2()
@@ -225,78 +207,4 @@ test "in any game, an answer is ruled on as if it had the Version line of the ma
       == read_back(mail).text.contains("\nVersion: ")
     expect read_back(mail).text.count(offer) == read_back(mail).text.count("\nVersion: ")
   }
-}
-
-// The first line of the reply when Bob answers his copy with a body of this type.
-fn reply_to_bob(body: Str, content_type: Str = "text/plain") -> Text {
-  var (played, copied) = after_b2()
-  first_line(
-    reply_to(edit played, "Content-Type: {content_type}\n{answer_to(copied, 1, "bob", body)}")
-  )
-}
-
-fn reply_to_both(plain: Str, page: Str) -> Text {
-  reply_to_bob(
-    "--b\nContent-Type: text/plain\n\n{plain}\n--b\nContent-Type: text/html\n\n{page}\n--b--",
-    "multipart/alternative; boundary=b",
-  )
-}
-
-const only_quoted =
-  "Rejected: The only move in the message is in quoted text, so it wasn't played. "
-    + "To move, write it at the top."
-
-test "a Claim line in a blockquote isn't played, though the plain version doesn't mark it" {
-  expect reply_to_both(
-    "Ann told me to send\n\nClaim: resign\n\nNo way!",
-    "<p>Ann told me to send</p><blockquote>Claim: resign</blockquote><p>No way!</p>",
-  ) == only_quoted
-
-  expect reply_to_both("Claim: f6", "<p>Claim: f6</p>") == accepted_f6
-  expect reply_to_both(
-    "Claim: f6\n\nClaim: b2",
-    "<p>Claim: f6</p><blockquote>Claim: b2</blockquote>",
-  ) == accepted_f6
-}
-
-test "a line that's outside the blockquote too is played, and one that's only in it is quoted" {
-  again = "<p>Claim: F6</p><blockquote>Claim: f6</blockquote>"
-  expect reply_to_both("Claim: f6\n\nClaim: f6", again) == accepted_f6
-  expect reply_to_both("Claim: f6", "<blockquote>Claim: f61</blockquote>") == accepted_f6
-  expect reply_to_both("No way!", "No way!<BLOCKQUOTE>Claim: f6</BLOCKQUOTE>") == only_quoted
-
-  // Neither a line that only starts the same, nor one that's quoted in another way, vouches for it.
-  signed = "Claim: f6<blockquote>Version: 7</blockquote>Version: 7.2"
-  expect reply_to_both("Claim: f6\nVersion: 7\nVersion: 7.2", signed) == accepted_f6
-  twice = "<blockquote>Claim: resign</blockquote>Ann wrote:<br>Claim: resign"
-  expect reply_to_both("Claim: resign\nAnn wrote:\nClaim: resign", twice) == only_quoted
-}
-
-const flowed = "text/plain; format=flowed"
-
-test "the end of a sentence isn't played because a mail program wrapped it" {
-  sentence = "You're so far ahead that I may as well just send \nClaim: resign"
-  expect reply_to_bob(sentence, flowed) == no_cell
-  expect reply_to_bob("Claim: f6\n-- \nBob", flowed) == accepted_f6
-  expect reply_to_bob("Here goes \nClaim: f6 \nBob") == accepted_f6
-}
-
-test "one full stop after the cell or the number is ignored, and nothing else is" {
-  expect reply_to_bob("{each("", "Version: 1.\n")}Claim: f6.") == accepted_f6
-  expect reply_to_bob("Version: 7.\nClaim: f6")
-    == "Rejected: The move names version 7, but the board is at version 1."
-  expect reply_to_bob("Claim: {each("(f6)", "f6 (take that)", "resign.")}") == no_cell
-}
-
-fn reply_with_attachment(text: Str, attachment: Str) -> Text {
-  reply_to_bob("--b\n\n{text}\n--b\n{attachment}\n--b--", "multipart/mixed; boundary=b")
-}
-
-test "a move in an attachment isn't read, even in a forwarded message" {
-  attachment = each(
-    "Content-Type: text/plain\nContent-Disposition: attachment\n\nClaim: resign",
-    "Content-Type: message/rfc822\n\n{email(2, "bob", "Claim: resign")}",
-  )
-  expect reply_with_attachment("See attached", attachment) == no_cell
-  expect reply_with_attachment("Claim: f6", attachment) == accepted_f6
 }

@@ -1,3 +1,6 @@
+import ./phrases { accepted_f6, no_cell }
+import ./samples { email, reply_to_bob }
+
 const file = "begin 644 a\n#86)C\n`\nend\n"
 
 // A message with no Message-ID is known by this text, so any change would get it a second reply.
@@ -44,4 +47,17 @@ test "a message has the same text as mime finds by itself" {
       }
     }
   }
+}
+
+fn reply_with_attachment(text: Str, attachment: Str) -> Text {
+  reply_to_bob("--b\n\n{text}\n--b\n{attachment}\n--b--", "multipart/mixed; boundary=b")
+}
+
+test "a move in an attachment isn't read, even in a forwarded message" {
+  attachment = each(
+    "Content-Type: text/plain\nContent-Disposition: attachment\n\nClaim: resign",
+    "Content-Type: message/rfc822\n\n{email(2, "bob", "Claim: resign")}",
+  )
+  expect reply_with_attachment("See attached", attachment) == no_cell
+  expect reply_with_attachment("Claim: f6", attachment) == accepted_f6
 }

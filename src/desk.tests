@@ -2,6 +2,7 @@ import codec
 import sha256
 import system { FakeDisk }
 import tasks
+import ./phrases { missed, reminder }
 import ./samples {
   answer_to, answers_in, email, free_cell, harbour, move_text, noon, stored, timed, with_cy,
 }
@@ -216,8 +217,6 @@ test "a game that was saved in the first format sends no mail of its own, and ca
   expect not io.read_text("out").contains("deadline")
 }
 
-const reminder = " Reminder: it's your turn."
-
 // Attends once a second, as main does, whatever fails.
 fn Desk.run_for(edit self, seconds: Int) {
   for _ in 0..seconds {
@@ -265,8 +264,6 @@ test "whichever write fails, the same run still reminds once, though the host ke
 
   expect answers_in(io.read_text("sent")) == [reminder]
 }
-
-const missed = " Ann missed a turn."
 
 // Ann has been reminded, and her deadline has passed since the last check.
 fn overdue_desk() -> Desk {

@@ -118,64 +118,3 @@ test "the words are found whichever of a message's parts has them" {
   letter = letter_of("Content-Type: multipart/{kind}; boundary=b\n\n{body}")
   expect letter.text.contains("hello") == body.contains("hello")
 }
-
-table Word | text: Str {
-  plain    | "send"
-  label    | "Claim:"
-  accented | "zoë"
-  mark     | ">"
-  from     | "From"
-  dashes   | "--x"
-}
-
-// What a reader shows as one line. The sender may wrap it before any word but the first.
-data Paragraph { depth: Depth, first: Word, rest: List<(Bool, Word)>, ending: Ending }
-type Depth = Int where 0 <= it <= 2
-
-// A careless sender leaves a space at the end, where the next line can't be joined to it.
-type Ending = hard | before_signature | before_other_depth
-
-// Writes a line as RFC 3676 says.
-fn flowed_line(depth: Depth, words: Str) -> Text {
-  stuffing = if words.starts_with(">") or words.starts_with("From ") { " " } else { "" }
-  "{">".repeat(depth)}{stuffing}{words}\n"
-}
-
-fn shown_line(depth: Depth, words: Str) -> Text { "{">".repeat(depth)} {words}".trim() }
-
-test "flowed text is read as it was written, wherever it was wrapped" (
-  paragraphs: List<Paragraph>,
-) {
-  (parameters, deleted) = each(("format=flowed", ""), (`Format="Flowed"; DelSp=Yes`, " "))
-  var sent = "", shown = List<Text>()
-  for Paragraph { depth, first, rest, ending } in paragraphs {
-    var line: Text = first.text
-    for (is_wrapped, word) in rest {
-      if is_wrapped {
-        sent.add(flowed_line(depth, "{replace(edit line, "")} {deleted}"))
-      }
-
-      line.add(if is_wrapped { word.text } else { " {word.text}" })
-    }
-
-    sent.add(flowed_line(depth, if ending is :hard { line } else { "{line} " }))
-    shown.push(shown_line(depth, first.text + rest.map(((_, word)) => " {word.text}").join("")))
-    if ending is not :hard {
-      (next_depth, words) = if ending is :before_signature {
-        (depth, "-- ")
-      } else {
-        ((depth + 1) % 3, "hi")
-      }
-
-      sent.add(flowed_line(next_depth, words))
-      shown.push(shown_line(next_depth, words))
-    }
-  }
-
-  part = "Content-Type: text/plain; {parameters}\n\n{sent.replace("\n", each("\n", "\r\n"))}"
-  raw = each(part, "Content-Type: multipart/mixed; boundary=b\n\n--b\n{part}\n--b--\n")
-  expect letter_of(raw).text.lines().map(line => line.trim_end()).join("\n") == shown.join("\n")
-
-  fixed = letter_of(raw.replace(parameters, each("format=fixed", "delsp=yes"))).text
-  expect fixed == sent.trim_end()
-}

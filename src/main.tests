@@ -8,6 +8,7 @@ import server/scenarios {
   write_file,
 }
 import ./letter { Letter }
+import ./phrases { missed, reminder }
 import ./samples { answer_to, answers_in, email, messages_in, move_text, stored }
 
 const new_game =
@@ -337,8 +338,6 @@ test "the first turn's time starts with the first run, however short that is" wi
   })
 }
 
-const reminder = " Reminder: it's your turn."
-
 test "a reminder that's late moves the deadline, and isn't sent again" with scenarios {
   with_deadline("4s", () => {
     first = start_referee()
@@ -355,8 +354,6 @@ test "a reminder that's late moves the deadline, and isn't sent again" with scen
     expect answers() == [reminder]
   })
 }
-
-const missed = " Ann missed a turn."
 
 // All the mail of a game in which nobody writes.
 const silent_game: List<Text> = [

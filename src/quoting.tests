@@ -1,7 +1,6 @@
 // What becomes of a message that quotes another.
-import ./referee { Referee }
-import ./samples { email, first_line, harbour, letter_of, move_text, noon, reply_if_owed, reply_to }
-import ./setup { Setup }
+import ./phrases { accepted_f6, no_version, only_quoted }
+import ./samples { after_b2, first_line, letter_of, move_text, reply_if_owed, reply_to_bob }
 
 const wrote = "On Thursday, 7 January 2027 at 12:00:00 GMT, Ann <ann@example.org> wrote:"
 
@@ -10,8 +9,7 @@ const rich = "Content-Type: text/html\n"
 
 // The first line of the reply to Bob's message, once Ann has claimed b2 on a board of 7 by 7.
 fn ruling_on(text: Str, header: Str = "") -> Text? {
-  var played = Referee.new(Setup { ..harbour(), side: 7 })
-  _ = reply_to(edit played, email(1, "ann", move_text(0, "b2")))
+  var (played, _) = after_b2()
   reply = try reply_if_owed(edit played, letter_of("From: bob@example.org\n{header}\n{text}"))
   ruling = first_line(reply)
 
@@ -23,13 +21,6 @@ fn ruling_on(text: Str, header: Str = "") -> Text? {
 }
 
 const accepted_g6 = "Accepted: Bob claimed g6."
-
-const only_quoted =
-  "Rejected: The only move in the message is in quoted text, so it wasn't played. "
-    + "To move, write it at the top."
-
-const no_version =
-  `Rejected: The move names no board version. It needs a line such as "Version: 3".`
 
 test "a tip that's quoted without any mark isn't played" {
   tip = "No way!\n\n{wrote}\n\nYou should play this:\n{move_text(1, "f6")}"
@@ -60,7 +51,7 @@ test "a marked line can end in wrote: too" {
 }
 
 test "a move between a greeting and a signature is played" {
-  expect ruling_on("Nice try!\n\n{move_text(1, "f6")}\n\nBob") == "Accepted: Bob claimed f6."
+  expect ruling_on("Nice try!\n\n{move_text(1, "f6")}\n\nBob") == accepted_f6
 }
 
 test "a forwarded move is answered if it names this game" {
@@ -82,6 +73,39 @@ test "a form that's filled in inside the quotation gets its own reason" {
   form = "{wrote}\n> Game: harbour\n> Version: 1\n> Claim:"
   expect ruling_on("{form} f6", tagged) == only_quoted
   expect ruling_on("{form} (a cell, such as b2)", tagged) == no_version
+}
+
+fn reply_to_both(plain: Str, page: Str) -> Text {
+  reply_to_bob(
+    "--b\nContent-Type: text/plain\n\n{plain}\n--b\nContent-Type: text/html\n\n{page}\n--b--",
+    "multipart/alternative; boundary=b",
+  )
+}
+
+test "a Claim line in a blockquote isn't played, though the plain version doesn't mark it" {
+  expect reply_to_both(
+    "Ann told me to send\n\nClaim: resign\n\nNo way!",
+    "<p>Ann told me to send</p><blockquote>Claim: resign</blockquote><p>No way!</p>",
+  ) == only_quoted
+
+  expect reply_to_both("Claim: f6", "<p>Claim: f6</p>") == accepted_f6
+  expect reply_to_both(
+    "Claim: f6\n\nClaim: b2",
+    "<p>Claim: f6</p><blockquote>Claim: b2</blockquote>",
+  ) == accepted_f6
+}
+
+test "a line that's outside the blockquote too is played, and one that's only in it is quoted" {
+  again = "<p>Claim: F6</p><blockquote>Claim: f6</blockquote>"
+  expect reply_to_both("Claim: f6\n\nClaim: f6", again) == accepted_f6
+  expect reply_to_both("Claim: f6", "<blockquote>Claim: f61</blockquote>") == accepted_f6
+  expect reply_to_both("No way!", "No way!<BLOCKQUOTE>Claim: f6</BLOCKQUOTE>") == only_quoted
+
+  // Neither a line that only starts the same, nor one that's quoted in another way, vouches for it.
+  signed = "Claim: f6<blockquote>Version: 7</blockquote>Version: 7.2"
+  expect reply_to_both("Claim: f6\nVersion: 7\nVersion: 7.2", signed) == accepted_f6
+  twice = "<blockquote>Claim: resign</blockquote>Ann wrote:<br>Claim: resign"
+  expect reply_to_both("Claim: resign\nAnn wrote:\nClaim: resign", twice) == only_quoted
 }
 
 // What a line may say, whoever wrote it. The moves to f6 and g6 are both fair.

@@ -1,3 +1,4 @@
+import ./phrases { offer }
 import ./samples {
   answer_to, as_sent, email, harbour, letter_of, move_text, noon, read_back, referee_after,
   reply_if_owed, reply_to, send_notice, send_reminder, timed, with_cy,
@@ -184,8 +185,6 @@ test "a game goes on without a player who is out, and may end with a cell free" 
   expect read_back(reply).text
     .ends_with("\nX Ann: 10\nO Bob: 9\n# Cy: 5 (out)\n\nVersion 22. Game over: Ann wins.")
 }
-
-const offer = "Or answer this mail with just the Claim line."
 
 test "each reply that has the form gives the deadline" {
   var played = referee_after("b2", timed("3d"))

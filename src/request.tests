@@ -1,8 +1,9 @@
-import ./samples { letter_of, referee_after }
+import ./phrases { accepted_f6, no_cell }
+import ./samples { letter_of, referee_after, reply_to_bob }
 import ./wording
 
 const c4 = Request { game: "harbour", wish: :moves(3, :claims(Cell { column: 2, row: 3 })) }
-const only_quoted = Request { game: "harbour", wish: :unclear(:only_quoted) }
+const quoted_move = Request { game: "harbour", wish: :unclear(:only_quoted) }
 
 fn request_in(text: Str, header: Str = "Subject: hello") -> Request? {
   Request.find(letter_of("{header}\n\n{text}"), "harbour")
@@ -34,7 +35,7 @@ test "a quoted move isn't a move" {
     "> Game: harbour\n> Version: 2\n> Claim: b2",
     "From: Bob\nSent: Monday\n\nGame: harbour\nVersion: 2\nClaim: b2",
   )
-  expect request_in("Thanks\n{quoted}") == only_quoted
+  expect request_in("Thanks\n{quoted}") == quoted_move
   expect request_in("Game: harbour\nVersion: 3\nClaim: c4\n{quoted}") == c4
 }
 
@@ -58,7 +59,7 @@ test "a phone that sends only HTML quotes a move without making it" {
     <div>Date: 1/7/27</div><div><br></div>Game: harbour<br>Version: 3<br>Claim: b2
     """
   own = "<div>Game: harbour</div><div>Version: 3</div><div>Claim:\nc4</div>"
-  expect request_in("<div>No way!</div>{quoted}", "Content-Type: text/html") == only_quoted
+  expect request_in("<div>No way!</div>{quoted}", "Content-Type: text/html") == quoted_move
   expect request_in(own + quoted, "Content-Type: text/html") == c4
 }
 
@@ -68,7 +69,7 @@ test "a move that Thunderbird forwards, or that a German Outlook quotes, isn't p
     "Von: Bob <bob@example.org>\nGesendet: Montag\nBetreff: an idea",
   )
   expect request_in("Is this fair?\n\n{header}\n\nGame: harbour\nVersion: 3\nClaim: b2")
-    == only_quoted
+    == quoted_move
 }
 
 // What Outlook, Gmail, Apple Mail and Thunderbird call two fields of the header that they quote.
@@ -100,7 +101,7 @@ test "whichever program quotes a move below a header, only the move above it cou
   date = "{indent}{star}{language.date}:{star} 7.1.2027 12:00\n"
   header = if is_date_first { date + sender } else { sender + date }
   quoted = "{header}\nGame: harbour\nVersion: {version}\nClaim: {cell.name()}"
-  expect request_in("Thanks\n{quoted}") == only_quoted
+  expect request_in("Thanks\n{quoted}") == quoted_move
   expect request_in("Game: harbour\nVersion: 3\nClaim: c4\n{quoted}") == c4
 
   // A player who dates and signs a move hasn't quoted it.
@@ -130,14 +131,14 @@ test "the referee's form and another's Version line change no move, before or af
   )
   text = if is_first { "{own}\n{other}" } else { "{other}\n{own}" }
   if not is_first and unicode.trim(visible_part(other)).ends_with("wrote:") {
-    expect request_in(text) == only_quoted
+    expect request_in(text) == quoted_move
   } else {
     expect request_in(text) == Request { game: "harbour", wish: :moves(1, :claims(cell)) }
   }
 }
 
 test "any line that ends in wrote: quotes what's below it, even a Version line" {
-  expect request_in("Version: vwrote:\nGame: harbour\nVersion: 3\nClaim: c4") == only_quoted
+  expect request_in("Version: vwrote:\nGame: harbour\nVersion: 3\nClaim: c4") == quoted_move
 }
 
 test "a move that was pasted with a byte order mark before it is answered" {
@@ -195,6 +196,13 @@ test "an answer's own Version line is read as ever, even if its number is too la
   version = each("3", "0", "07", "3\nVersion: 4", "999999999999999999", "99999999999999999999")
   text = "Game: harbour\nVersion: {version}\n{each("Claim: c4", "", "> Claim: c4")}"
   expect wish_of_answer(text) == request_in(text)?.wish
+}
+
+test "one full stop after the cell or the number is ignored, and nothing else is" {
+  expect reply_to_bob("{each("", "Version: 1.\n")}Claim: f6.") == accepted_f6
+  expect reply_to_bob("Version: 7.\nClaim: f6")
+    == "Rejected: The move names version 7, but the board is at version 1."
+  expect reply_to_bob("Claim: {each("(f6)", "f6 (take that)", "resign.")}") == no_cell
 }
 
 table Suffix  | text: Str | is_ignored: Bool {

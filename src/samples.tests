@@ -28,6 +28,8 @@ pub fn harbour() -> Setup {
   }
 }
 
+pub fn seven_wide() -> Setup { Setup { ..harbour(), side: 7 } }
+
 pub fn move_text(version: Int, cell: Str) -> Text {
   "Game: harbour\nVersion: {version}\nClaim: {cell}"
 }
@@ -124,6 +126,21 @@ pub fn reply_if_owed(edit played: Referee, received: Letter) -> Text? {
 
 pub fn reply_to(edit played: Referee, raw: Str) -> Text {
   reply_if_owed(edit played, letter_of(raw)) else panic("it's owed a reply")
+}
+
+// A new game in which Ann has claimed b2 with all three lines, and the reply to that.
+pub fn after_b2(game: Setup = seven_wide()) -> (Referee, Text) {
+  var played = Referee.new(game)
+  reply = reply_to(edit played, email(0, "ann", move_text(0, "b2")))
+  (played, reply)
+}
+
+// The first line of the reply when Bob answers his copy with a body of this type.
+pub fn reply_to_bob(body: Str, content_type: Str = "text/plain") -> Text {
+  var (played, copied) = after_b2()
+  first_line(
+    reply_to(edit played, "Content-Type: {content_type}\n{answer_to(copied, 1, "bob", body)}")
+  )
 }
 
 pub fn send_reminder(edit played: Referee, now: Moment = noon) -> Text {
