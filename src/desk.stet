@@ -10,7 +10,7 @@ import ./letter { Letter }
 import ./log_entry { Entry }
 import ./outbox { Pending }
 import ./referee { Referee }
-import ./reply { Reply }
+import ./outgoing_mail { OutgoingMail }
 import ./setup { Setup, have_own_addresses }
 import ./timer { Timer }
 
@@ -41,7 +41,7 @@ pub type Desk {
   waiting: List<Letter>,  // fetched, but not yet ruled on
   pending: Pending,
   overdue: Overdue?,
-  is_durable: Bool,  // false if a power cut could bring back replies that have been delivered
+  is_durable: Bool,  // false if a power cut could bring back mail that has been delivered
   file: GameFile,
   inbox: Inbox,
   outbox: Path,
@@ -89,7 +89,7 @@ pub fn Desk.attend(edit self) {
   @file.check_in_place()
   @check_mail() catch e {
     // A player is reminded even if their answer couldn't be read yet.
-    if @pending.replies.is_empty() { @remind() }
+    if @pending.mails.is_empty() { @remind() }
     fail e
   }
 
@@ -108,7 +108,7 @@ fn Desk.remind(edit self) {
   has_moved = (@backlog() is some(backlog) and @has_fair_move(backlog)) catch _ { false }
   if has_moved { return }
   @referee.note_reminder(now, is_sent: false)
-  @pending.reminder = Reply.reminder(@referee)
+  @pending.reminder = OutgoingMail.reminder(@referee)
   @deliver()
 }
 
@@ -120,7 +120,7 @@ fn Desk.has_fair_move(self, backlog: Backlog) -> Bool {
 
 // Calls the turn missed if its time has run out, unless mail has to be dealt with first.
 fn Desk.check_deadline(edit self) {
-  proved require @pending.replies.is_empty()
+  proved require @pending.mails.is_empty()
 
   // Nobody misses a turn unless both mailboxes work, and none of the waiting mail is a fair move.
   claim before Desk.save_miss(_, now) {
@@ -149,12 +149,12 @@ fn Desk.check_deadline(edit self) {
 
 // Like a ruling, a miss counts only once it has been saved with its mail.
 fn Desk.save_miss(edit self, now: Moment) {
-  proved require @pending.replies.is_empty(), @referee.clock.is_overdue(now)
+  proved require @pending.mails.is_empty(), @referee.clock.is_overdue(now)
   claim save.calls.size == 1
   claim before save(_, referee, pending) {
     referee.log.last() is some(entry)
       and referee.log == old @referee.log + [entry]
-      and pending.replies == [Reply.notice(referee, entry)]
+      and pending.mails == [OutgoingMail.notice(referee, entry)]
   }
 
   claim if succeeds {
@@ -165,7 +165,7 @@ fn Desk.save_miss(edit self, now: Moment) {
 
   var referee = copy @referee, pending = copy @pending
   entry = referee.call_miss(now)
-  pending.replies.push(Reply.notice(referee, entry))
+  pending.mails.push(OutgoingMail.notice(referee, entry))
   save(edit @file, referee, pending)
   (@referee, @pending) = (referee, pending)
 }
@@ -173,7 +173,7 @@ fn Desk.save_miss(edit self, now: Moment) {
 // Answers any new mail.
 fn Desk.check_mail(edit self) {
   claim if succeeds {
-    @waiting.is_empty() and @pending.replies.is_empty() and @is_durable
+    @waiting.is_empty() and @pending.mails.is_empty() and @is_durable
   }
 
   // No letter that has been fetched is dropped without a ruling, even if this fails.
@@ -197,12 +197,12 @@ spec fn Desk.is_dealing_with(self, letter: Letter) -> Bool {
 
 // This works on a copy, so that the screen never shows a ruling that couldn't be saved.
 fn Desk.judge_waiting(edit self) {
-  proved require @pending.replies.is_empty()
+  proved require @pending.mails.is_empty()
 
   // The one save has each new ruling together with its reply, and has no other reply.
   claim save.calls.size == 1
   claim before save(_, referee, pending) {
-    answers_each_ruling(old @referee.log, referee.log, old @waiting, pending.replies)
+    answers_each_ruling(old @referee.log, referee.log, old @waiting, pending.mails)
   }
 
   // No letter is forgotten until it has a ruling on the disk.
@@ -218,7 +218,7 @@ fn Desk.judge_waiting(edit self) {
   for letter in @waiting {
     // The mailbox may hold two copies of one message.
     entry = referee.judge(letter, Clock.now()) else continue
-    pending.replies.push(Reply.compose(referee, letter, entry))
+    pending.mails.push(OutgoingMail.reply(referee, letter, entry))
   }
 
   save(edit @file, referee, pending)
@@ -230,7 +230,7 @@ spec fn answers_each_ruling(
   earlier: [Entry],
   log: [Entry],
   letters: [Letter],
-  replies: [Reply],
+  replies: [OutgoingMail],
 ) -> Bool {
   earlier.is_prefix_of(log)
     and log.size == earlier.size + replies.size
@@ -238,7 +238,7 @@ spec fn answers_each_ruling(
       any letter in letters {
         letter.identity.key == log[earlier.size + n].key and any then: Referee {
           then.log == log[..=earlier.size + n]
-            and reply == Reply.compose(then, letter, log[earlier.size + n])
+            and reply == OutgoingMail.reply(then, letter, log[earlier.size + n])
         }
       }
     }
@@ -246,21 +246,21 @@ spec fn answers_each_ruling(
 
 fn Desk.deliver(edit self) {
   claim @referee.is_same_but_for_time(old @referee) and @waiting == old @waiting
-  claim if succeeds { @pending.replies.is_empty() and @is_durable }
+  claim if succeeds { @pending.mails.is_empty() and @is_durable }
 
   // Only a delivery changes what's owed, and it's given all of that.
   claim if outbox.deliver never called { @pending == old @pending }
   claim before outbox.deliver(path, owed, _) { path == old @outbox and owed == old @pending }
   claim outbox.deliver returned _ or outbox.is_rest_of(@pending, old @pending)
 
-  // No reply is added to the players' own mail.
+  // Nothing is added to the players' own mail.
   claim before outbox.deliver(path, _, _) {
     last io.is_same_file(first, second) returned false
       and first == old @inbox.path
       and second == path
   }
 
-  // Replies are written only once they're on the disk with their rulings, and with where they go.
+  // Mails are written only once they're on the disk with their entries, and with where they go.
   claim before outbox.add_batch(mailbox, batch) {
     last save(_, saved, noted) returned _
       and saved.log == (old @referee).log
@@ -269,8 +269,8 @@ fn Desk.deliver(edit self) {
   }
 
   // Once they've been written, the disk is told that they're no longer owed.
-  claim if succeeds and (old @pending.replies.size > 0 or not old @is_durable) {
-    last save(_, _, noted) returned _ and noted.replies.is_empty()
+  claim if succeeds and (old @pending.mails.size > 0 or not old @is_durable) {
+    last save(_, _, noted) returned _ and noted.mails.is_empty()
   }
 
   claim if fails and outbox.deliver returned _ { not @is_durable }
@@ -283,11 +283,11 @@ fn Desk.deliver(edit self) {
   }
 
   is_reminding = @referee.clock.owes_reminder()
-  if not @pending.replies.is_empty() or is_reminding {
+  if not @pending.mails.is_empty() or is_reminding {
     // This can't be known at the start, when either file may be missing.
     if io.is_same_file(@inbox.path, @outbox) { fail OneMailbox {} }
     if is_reminding { @referee.note_reminder(Clock.now(), is_sent: false) }
-    reminder = Reply.reminder(@referee)
+    reminder = OutgoingMail.reminder(@referee)
     outbox.deliver(@outbox, edit @pending, noted => save(edit @file, @referee, noted), reminder)
     if is_reminding { @referee.note_reminder(Clock.now(), is_sent: true) }
     @is_durable = false

@@ -44,7 +44,7 @@ Mailboxes is cli.Cli
 
 type Failure { exit_code: u8 = 1, message: LogLine }
 
-// Rulings are made and replies are written only where it's proved that they're saved together.
+// Rulings are made and mail is written only where it's proved that they're saved together.
 claim never uses Referee.judge except [Desk.judge_waiting]
 claim never uses Referee.call_miss except [Desk.save_miss]
 claim never uses io.open_appender except [Desk.deliver, outbox.check_ready]
@@ -114,12 +114,12 @@ fn open_desk(folder: Path, inbox: Path, outbox: Path) -> Desk {
 
 // The referee never gives up on a file, but shows the problem and tries again.
 fn problem_with<E: Shown>(work: fn() fails E) -> Text? {
-  // A signal mustn't come between adding replies and saving that they're in.
+  // A signal mustn't come between adding mail and saving that it's in.
   as_cleanup(() => work()) catch e { return "{e}" }
   none
 }
 
-// `ui.run` would undo an event that panics, and so forget replies that had already been written.
+// `ui.run` would undo an event that panics, and so forget mail that had already been written.
 fn watch(edit current: Desk) -> u8 {
   var state = View {}
   (ending, received) = terminal.full_screen(time_to_stop, screen => with ScreenIo = screen.io() {

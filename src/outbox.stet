@@ -1,15 +1,20 @@
-// Adds replies to the outgoing mailbox, each once, even if an earlier attempt was cut short.
+// Adds each mail to the outgoing mailbox once, even if an earlier attempt was cut short.
 import io
 import json { Json }
 import extra/mbox
 import ./letter { Letter }
-import ./reply { Reply }
+import ./outgoing_mail { OutgoingMail }
 
-// The replies that aren't known to be in the mailbox. `attempt_at` is the mailbox's size when the
-// last attempt to add them began. A reminder is kept apart, since its words change while it waits.
-pub data Pending { replies: List<Reply> = [], reminder: Reply? = none, attempt_at: Size? = none }
+// The replies and notices that aren't known to be in the mailbox. `attempt_at` is the mailbox's
+// size when the last attempt to add them began. A reminder is kept apart, since its words change
+// while it waits.
+pub data Pending {
+  mails: List<OutgoingMail> = [],
+  reminder: OutgoingMail? = none,
+  attempt_at: Size? = none,
+}
 
-pub Pending is Json
+pub Pending is Json { mails as "replies" }
 
 pub data NotAMailbox { path: Text }
 
@@ -17,16 +22,16 @@ pub NotAMailbox is Shown {
   fn text(self) -> LogLine { "{@path} isn't a mailbox in mbox format" }
 }
 
-// Empties `pending` into the mailbox. Before any reply is written, `note` has to save what it's
+// Empties `pending` into the mailbox. Before any mail is written, `note` has to save what it's
 // given, which is what a later run needs to finish the job. A reminder that still has to be written
 // gives way to `fresh_reminder`, which has the deadline as it is now.
 pub fn deliver<E>(
   path: Path,
   edit pending: Pending,
   note: fn(Pending) fails E | io.Error | NotAMailbox,
-  fresh_reminder: Reply? = none,
+  fresh_reminder: OutgoingMail? = none,
 ) fails E | io.Error | NotAMailbox {
-  // A first attempt writes all of the replies. A later one leaves out only those that it has found
+  // A first attempt writes all of the mails. A later one leaves out only those that it has found
   // in the mailbox, and synced.
   claim if succeeds {
     pending == Pending {}
@@ -58,7 +63,7 @@ pub fn deliver<E>(
     // What's found here won't be written again, and that attempt may have ended before its sync.
     mailbox.sync()
     letters = letters_in(mailbox.file)
-    pending.replies.retain(reply => not is_among(reply, letters))
+    pending.mails.retain(mail => not is_among(mail, letters))
     if pending.reminder is some(reminder) and is_among(reminder, letters) {
       pending.reminder = none
     }
@@ -77,12 +82,12 @@ pub fn deliver<E>(
 }
 
 pub spec fn is_rest_of(rest: Pending, whole: Pending) -> Bool {
-  rest.replies == whole.replies or any letters_in(_) returned letters {
-    rest.replies == whole.replies.filter(reply => not is_among(reply, letters))
+  rest.mails == whole.mails or any letters_in(_) returned letters {
+    rest.mails == whole.mails.filter(mail => not is_among(mail, letters))
   }
 }
 
-// Fails if the mailbox couldn't take a reply now.
+// Fails if the mailbox couldn't take mail now.
 pub fn check_ready(path: Path) {
   claim if succeeds { io.open_appender returned _ and check_format returned _ }
   claim never uses io.Appender.add
@@ -113,10 +118,9 @@ fn add_batch(edit mailbox: io.Appender, pending: Pending) {
 }
 
 fn Pending.batch(self) -> Text {
-  claim result.bytes
-    == @replies.flat_map(reply => reply.text.bytes) + (@reminder?.text else "").bytes
+  claim result.bytes == @mails.flat_map(mail => mail.text.bytes) + (@reminder?.text else "").bytes
 
-  @replies.map(reply => reply.text).join("") + (@reminder?.text else "")
+  @mails.map(mail => mail.text).join("") + (@reminder?.text else "")
 }
 
 // Removes the end of the mailbox if that's all or part of the batch. Even a whole one is written
@@ -132,9 +136,9 @@ fn undo_attempt(edit mailbox: io.Appender, start: Size, batch: [u8]) {
   mailbox.cut_to(start)
 }
 
-// A reply's key comes from its Message-ID, and its text shows that it's whole.
-fn is_among(reply: Reply, letters: [Letter]) -> Bool {
-  messages = mbox.parse(reply.text) catch _ { panic("a reply is stored as a mailbox") }
+// A mail's key comes from its Message-ID, and its text shows that it's whole.
+fn is_among(mail: OutgoingMail, letters: [Letter]) -> Bool {
+  messages = mbox.parse(mail.text) catch _ { panic("a mail is stored as a mailbox") }
   sent = Letter.read(messages[0])
   letters.any(letter => letter.identity.key == sent.identity.key and letter.text == sent.text)
 }

@@ -8,7 +8,8 @@ fn message(id: Int) -> Text { stored(email(id, "referee", "reply {id}")) }
 // Delivers replies 2 and 3 to a mailbox that holds `contents`, and returns what it holds then.
 fn after_delivery(contents: Str, attempt_at: Size?) -> Text {
   io.save("out", contents)
-  var pending = Pending { replies: [2, 3].map(id => Reply { text: message(id) }), attempt_at }
+  var pending = Pending { mails: [2, 3].map(id => OutgoingMail { text: message(id) }), attempt_at }
+
   deliver("out", edit pending, noted => { expect noted.attempt_at == io.read("out").size })
   expect pending == Pending {}
   io.read_text("out")
@@ -49,15 +50,16 @@ test "a file that isn't a mailbox is left alone" {
 }
 
 test "nothing is written unless the attempt has been noted" {
-  var pending = Pending { replies: [Reply { text: message(2) }] }
+  var pending = Pending { mails: [OutgoingMail { text: message(2) }] }
   expect deliver("out", edit pending, _ => fail io.error("game", :full)) fails io.Error { .. }
-  expect io.read_text("out") == "" and pending.replies.size == 1
+  expect io.read_text("out") == "" and pending.mails.size == 1
 }
 
 test "a reply that's found in the mailbox isn't forgotten while a power cut could still lose it" {
   // A referee was killed before its sync, and another program has added to the mailbox since.
   io.open_to_write("out").add(message(2) + message(4))
-  var pending = Pending { replies: [Reply { text: message(2) }], attempt_at: 0 }, saved = Pending {}
+  var pending = Pending { mails: [OutgoingMail { text: message(2) }], attempt_at: 0 }
+  var saved = Pending {}
   expect deliver("out", edit pending, noted => {
     saved = noted
     fail io.error("the power", :closed)
@@ -95,7 +97,7 @@ test "a reminder is written once, in its latest words unless it's already in the
     (stale + message(4), stale + message(4)),
   )
   io.save("out", contents)
-  var pending = Pending { reminder: Reply { text: stale }, attempt_at: 0 }
-  deliver("out", edit pending, _ => {}, Reply { text: fresh })
+  var pending = Pending { reminder: OutgoingMail { text: stale }, attempt_at: 0 }
+  deliver("out", edit pending, _ => {}, OutgoingMail { text: fresh })
   expect io.read_text("out") == expected and pending == Pending {}
 }

@@ -7,7 +7,7 @@ import ./game { Position }
 import ./letter { Letter }
 import ./log_entry { Entry }
 import ./referee { Referee }
-import ./reply { Reply }
+import ./outgoing_mail { OutgoingMail }
 import ./setup { Person, Setup }
 import ./time_limit { TimeLimit }
 
@@ -121,7 +121,7 @@ pub fn free_cell(played: Referee) -> Cell? {
 // as a mailbox holds it.
 pub fn reply_if_owed(edit played: Referee, received: Letter) -> Text? {
   entry = try played.judge(received, noon)
-  Reply.compose(played, received, entry).text
+  OutgoingMail.reply(played, received, entry).text
 }
 
 pub fn reply_to(edit played: Referee, raw: Str) -> Text {
@@ -145,12 +145,12 @@ pub fn reply_to_bob(body: Str, content_type: Str = "text/plain") -> Text {
 
 pub fn send_reminder(edit played: Referee, now: Moment = noon) -> Text {
   played.note_reminder(now, is_sent: false)
-  Reply.reminder(played)?.text else panic("it's owed")
+  OutgoingMail.reminder(played)?.text else panic("it's owed")
 }
 
 pub fn send_notice(edit played: Referee) -> Text {
   entry = let_time_run_out(edit played)
-  Reply.notice(played, entry).text
+  OutgoingMail.notice(played, entry).text
 }
 
 // The message as a mailbox holds it, below a separator line.

@@ -198,7 +198,7 @@ test "each reply that has the form gives the deadline" {
 
 test "a reminder goes to the player alone, with the board, the scores and the form" {
   var played = referee_after("b2", timed("2d"))
-  expect Reply.reminder(played) is none
+  expect OutgoingMail.reminder(played) is none
   first = send_reminder(edit played, noon + 30h)
   expect first.contains("\nTo: Bob <bob@example.org>\n") and not first.contains("Cc:")
   expect read_back(first).text == "Reminder: it's your turn.\n\n{wording.report(played).trim_end()}"

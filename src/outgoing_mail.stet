@@ -13,13 +13,13 @@ import ./wording
 // The longest ID that smtp can cite in a header.
 const max_id_bytes = 898
 
-// `text` is the reply as a mailbox holds it.
-pub data Reply { text: Text }
+// A reply, a reminder or a notice. `text` is as a mailbox holds it.
+pub data OutgoingMail { text: Text }
 
-pub Reply is Json
+pub OutgoingMail is Json
 
 // Call this straight after `judge` has returned the entry, since it describes the game as it is.
-pub fn Reply.compose(referee: Referee, letter: Letter, entry: Entry) -> Reply {
+pub fn OutgoingMail.reply(referee: Referee, letter: Letter, entry: Entry) -> OutgoingMail {
   own = referee.setup.referee.mailbox()
 
   // If there's nobody to write back to, the host gets the reply.
@@ -37,7 +37,7 @@ pub fn Reply.compose(referee: Referee, letter: Letter, entry: Entry) -> Reply {
 }
 
 // Returns none unless a reminder is owed. However often it's composed, it has one Message-ID.
-pub fn Reply.reminder(referee: Referee) -> Reply? {
+pub fn OutgoingMail.reminder(referee: Referee) -> OutgoingMail? {
   timer = try referee.clock.timer
   :owed(now) = timer.reminder else return none
   seat = referee.game.current().turn else panic("a finished game has no timer")
@@ -56,7 +56,7 @@ pub fn Reply.reminder(referee: Referee) -> Reply? {
 }
 
 // Call this straight after `call_miss` has returned the entry.
-pub fn Reply.notice(referee: Referee, entry: Entry) -> Reply {
+pub fn OutgoingMail.notice(referee: Referee, entry: Entry) -> OutgoingMail {
   account = wording.account_of_move(referee, entry.version - 1)
   mail = smtp.Mail {
     sender: referee.setup.referee.mailbox(),
@@ -72,14 +72,14 @@ pub fn Reply.notice(referee: Referee, entry: Entry) -> Reply {
   )
 }
 
-fn finish(take mail: smtp.Mail, now: Moment, id: MailId) -> Reply {
+fn finish(take mail: smtp.Mail, now: Moment, id: MailId) -> OutgoingMail {
   // Even mail that answers nothing has this mark, since it's the one that no referee answers.
   mail.headers.push(smtp.Header { name: "Auto-Submitted", value: "auto-replied" })
   mail.text = without_controls(mail.text)
 
   var written = "", stored = List<u8>()
   mail.write(now, id.local_part(), edit written) catch e {
-    panic("a reply's fields are all cleaned, but {e}")
+    panic("a mail's fields are all cleaned, but {e}")
   }
 
   message = mbox.Message {
@@ -89,7 +89,7 @@ fn finish(take mail: smtp.Mail, now: Moment, id: MailId) -> Reply {
   }
 
   mbox.write(message, edit stored)
-  Reply { text: stored.into_text() else panic("a reply is written from text") }
+  OutgoingMail { text: stored.into_text() else panic("a mail is written from text") }
 }
 
 // A reason may repeat a sender's words, and the mail may be read in a terminal.
