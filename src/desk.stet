@@ -98,8 +98,10 @@ pub fn Desk.attend(edit self) {
   @deliver()
 }
 
+// Once a reminder is owed, every delivery tries it until it's written.
 fn Desk.remind(edit self) {
-  claim before Referee.note_reminder(_, _, is_sent) { not is_sent or outbox.deliver returned _ }
+  proved require @pending.mails.is_empty()
+  claim before Referee.mark_reminder_sent(_, _) { outbox.deliver returned _ }
 
   now = Clock.now()
   if not @referee.clock.is_reminder_due(now) { return }
@@ -107,8 +109,8 @@ fn Desk.remind(edit self) {
   // Whoever has moved needs no reminder. If the mail can't be read, they get one in case.
   has_moved = (@backlog() is some(backlog) and @has_fair_move(backlog)) catch _ { false }
   if has_moved { return }
-  @referee.note_reminder(now, is_sent: false)
-  @pending.reminder = OutgoingMail.reminder(@referee)
+  @referee.owe_reminder(now)
+  @pending = Pending {}  // Any earlier attempt was at other mail, all of which is in.
   @deliver()
 }
 
@@ -275,21 +277,11 @@ fn Desk.deliver(edit self) {
 
   claim if fails and outbox.deliver returned _ { not @is_durable }
 
-  // A reminder counts as sent only from a time that was read after its delivery.
-  claim before Referee.note_reminder(_, at, is_sent) {
-    if is_sent {
-      outbox.deliver returned _ and after outbox.deliver returned _ { Clock.now returned at }
-    }
-  }
-
   is_reminding = @referee.clock.owes_reminder()
   if not @pending.mails.is_empty() or is_reminding {
     // This can't be known at the start, when either file may be missing.
     if io.is_same_file(@inbox.path, @outbox) { fail OneMailbox {} }
-    if is_reminding { @referee.note_reminder(Clock.now(), is_sent: false) }
-    reminder = OutgoingMail.reminder(@referee)
-    outbox.deliver(@outbox, edit @pending, noted => save(edit @file, @referee, noted), reminder)
-    if is_reminding { @referee.note_reminder(Clock.now(), is_sent: true) }
+    if is_reminding { @write_reminder() } else { @write_pending(reminder: none) }
     @is_durable = false
   }
 
@@ -297,6 +289,22 @@ fn Desk.deliver(edit self) {
     save(edit @file, @referee, @pending)
     @is_durable = true
   }
+}
+
+fn Desk.write_reminder(edit self) {
+  // A reminder counts as sent only from a time that was read after its delivery.
+  claim before Referee.mark_reminder_sent(_, at) {
+    outbox.deliver returned _ and after outbox.deliver returned _ { Clock.now returned at }
+  }
+
+  // Each try may move the deadline, so the reminder is worded afresh.
+  @referee.owe_reminder(Clock.now())
+  @write_pending(OutgoingMail.reminder(@referee))
+  @referee.mark_reminder_sent(Clock.now())
+}
+
+fn Desk.write_pending(edit self, reminder: OutgoingMail?) {
+  outbox.deliver(@outbox, edit @pending, noted => save(edit @file, @referee, noted), reminder)
 }
 
 fn save(edit file: GameFile, referee: Referee, pending: Pending) {

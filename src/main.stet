@@ -51,7 +51,8 @@ claim never uses io.open_appender except [Desk.deliver, outbox.check_ready]
 
 // Nor is a turn missed, or a reminder counted, except where that's proved to be fair.
 claim never uses Desk.save_miss except [Desk.check_deadline]
-claim never uses Referee.note_reminder except [Desk.remind, Desk.deliver]
+claim never uses Referee.owe_reminder except [Desk.remind, Desk.write_reminder]
+claim never uses Referee.mark_reminder_sent except [Desk.write_reminder]
 
 // A game is saved only where it's proved to replace nothing but itself.
 claim never uses io.save

@@ -5,16 +5,22 @@ import extra/mbox
 import ./letter { Letter }
 import ./outgoing_mail { OutgoingMail }
 
-// The replies and notices that aren't known to be in the mailbox. `attempt_at` is the mailbox's
-// size when the last attempt to add them began. A reminder is kept apart, since its words change
-// while it waits.
 pub data Pending {
+  // The replies and notices that aren't known to be in the mailbox.
   mails: List<OutgoingMail> = [],
-  reminder: OutgoingMail? = none,
+
+  // The words that the last attempt gave a reminder, until they're found in the mailbox. They're
+  // only kept to recognize what it wrote, since the turn's timer says whether a reminder is owed.
+  attempted_reminder: OutgoingMail? = none,
+
+  // The mailbox's size when the last attempt began, if that didn't finish.
   attempt_at: Size? = none,
 }
 
-pub Pending is Json { mails as "replies" }
+pub Pending is Json {
+  mails as "replies"
+  attempted_reminder as "reminder"
+}
 
 pub data NotAMailbox { path: Text }
 
@@ -22,14 +28,14 @@ pub NotAMailbox is Shown {
   fn text(self) -> LogLine { "{@path} isn't a mailbox in mbox format" }
 }
 
-// Empties `pending` into the mailbox. Before any mail is written, `note` has to save what it's
-// given, which is what a later run needs to finish the job. A reminder that still has to be written
-// gives way to `fresh_reminder`, which has the deadline as it is now.
+// Empties `pending` into the mailbox, and adds `reminder` unless an earlier attempt got it there.
+// Before any mail is written, `note` has to save what it's given, which is what a later run needs
+// to finish the job.
 pub fn deliver<E>(
   path: Path,
   edit pending: Pending,
   note: fn(Pending) fails E | io.Error | NotAMailbox,
-  fresh_reminder: OutgoingMail? = none,
+  reminder: OutgoingMail? = none,
 ) fails E | io.Error | NotAMailbox {
   // A first attempt writes all of the mails. A later one leaves out only those that it has found
   // in the mailbox, and synced.
@@ -40,11 +46,13 @@ pub fn deliver<E>(
     is_rest_of(pending, old pending)
   }
 
-  // A reminder is written in its fresh words, unless it's found in the mailbox.
+  // So it is with the reminder, which is written in its latest words.
   claim before add_batch(_, written) {
-    if old pending.reminder is some(reminder) {
-      written.reminder == fresh_reminder
-        or any letters_in(_) returned letters { is_among(reminder, letters) }
+    if old pending.attempt_at is none {
+      written.attempted_reminder == reminder
+    } else if old pending.attempted_reminder is some(attempted) {
+      written.attempted_reminder == reminder
+        or any letters_in(_) returned letters { is_among(attempted, letters) }
     }
   }
 
@@ -59,17 +67,19 @@ pub fn deliver<E>(
   check_format(mailbox)
 
   // The host may have changed the mailbox since that attempt, and so moved what it wrote.
-  if pending.attempt_at is not none {
+  is_retry = pending.attempt_at is not none
+  if is_retry {
     // What's found here won't be written again, and that attempt may have ended before its sync.
     mailbox.sync()
     letters = letters_in(mailbox.file)
     pending.mails.retain(mail => not is_among(mail, letters))
-    if pending.reminder is some(reminder) and is_among(reminder, letters) {
-      pending.reminder = none
+    if pending.attempted_reminder is some(attempted) and is_among(attempted, letters) {
+      pending.attempted_reminder = none
     }
   }
 
-  if pending.reminder is not none { pending.reminder = fresh_reminder }
+  was_reminder_found = is_retry and pending.attempted_reminder is none
+  if not was_reminder_found { pending.attempted_reminder = reminder }
   if mailbox.size > 0 and mailbox.file.read_exact(mailbox.size - 1, 1) != "\n" {
     mailbox.add("\n")
     mailbox.sync()
@@ -118,9 +128,10 @@ fn add_batch(edit mailbox: io.Appender, pending: Pending) {
 }
 
 fn Pending.batch(self) -> Text {
-  claim result.bytes == @mails.flat_map(mail => mail.text.bytes) + (@reminder?.text else "").bytes
+  claim result.bytes
+    == @mails.flat_map(mail => mail.text.bytes) + (@attempted_reminder?.text else "").bytes
 
-  @mails.map(mail => mail.text).join("") + (@reminder?.text else "")
+  @mails.map(mail => mail.text).join("") + (@attempted_reminder?.text else "")
 }
 
 // Removes the end of the mailbox if that's all or part of the batch. Even a whole one is written

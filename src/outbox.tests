@@ -97,7 +97,7 @@ test "a reminder is written once, in its latest words unless it's already in the
     (stale + message(4), stale + message(4)),
   )
   io.save("out", contents)
-  var pending = Pending { reminder: OutgoingMail { text: stale }, attempt_at: 0 }
+  var pending = Pending { attempted_reminder: OutgoingMail { text: stale }, attempt_at: 0 }
   deliver("out", edit pending, _ => {}, OutgoingMail { text: fresh })
   expect io.read_text("out") == expected and pending == Pending {}
 }

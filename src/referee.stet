@@ -149,23 +149,24 @@ pub fn Referee.start_clock(edit self, saved: Timer?, now: Moment, first_turn_at:
   @clock.start(@game, saved, now, first_turn_at)
 }
 
-// Moves the deadline if need be, for a reminder that's about to be written or has been.
-pub fn Referee.note_reminder(edit self, now: Moment, is_sent: Bool) {
-  claim @is_same_but_for_time(old self)
+// Moves the deadline if need be, to leave half the time after a reminder that's written now.
+pub fn Referee.owe_reminder(edit self, now: Moment) {
+  claim @is_same_but_for_time(old self) and @clock.ends_no_earlier_than(old @clock)
 
-  // A deadline never moves earlier.
-  claim if (old @clock).deadline() is some(before) {
-    @clock.deadline() is some(after) and after >= before
-  }
+  // This never counts a reminder as sent.
+  claim @clock == old @clock or @clock.owes_reminder()
 
-  // A reminder counts from no earlier than the caller says, and only once it says that it's sent.
-  claim if @clock.timer != old @clock.timer and @clock.timer?.reminder is some(:sent(at)) {
-    is_sent and at >= now
-  }
+  @clock.owe_reminder(now)
+}
 
-  claim if (old @clock).owes_reminder() { @clock.owes_reminder() == not is_sent }
+pub fn Referee.mark_reminder_sent(edit self, now: Moment) {
+  claim @is_same_but_for_time(old self) and @clock.ends_no_earlier_than(old @clock)
+  claim not @clock.owes_reminder()
 
-  @clock.note_reminder(now, is_sent)
+  // The reminder counts from no earlier than the caller says.
+  claim @clock == old @clock or (@clock.timer?.reminder is some(:sent(at)) and at >= now)
+
+  @clock.mark_reminder_sent(now)
 }
 
 // Calls the turn missed, and returns the log's new entry.

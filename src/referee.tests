@@ -121,12 +121,12 @@ test "a turn is overdue only at its deadline, and half the time after its remind
   expect not referee.clock.is_reminder_due(noon + 1999ms)
     and referee.clock.is_reminder_due(noon + 2s)
   expect not referee.clock.is_overdue(noon + 1h)
-  referee.note_reminder(noon + 10s, is_sent: false)
+  referee.owe_reminder(noon + 10s)
   expect not referee.clock.is_overdue(noon + 1h) and not referee.clock.is_reminder_due(noon + 1h)
 
   // The clock may be set back meanwhile.
   (sent_at, deadline) = each((noon + 11s, noon + 13s), (noon - 1h, noon + 12s))
-  referee.note_reminder(sent_at, is_sent: true)
+  referee.mark_reminder_sent(sent_at)
   expect not referee.clock.is_overdue(deadline - 1ms) and referee.clock.is_overdue(deadline)
 }
 

@@ -52,7 +52,7 @@ pub fn with_cy(game: Setup) -> Setup {
 // Reminds whoever has the turn, and calls it missed at their deadline.
 fn let_time_run_out(edit played: Referee) -> Entry {
   played.start_clock(played.clock.timer, noon)
-  played.note_reminder(noon, is_sent: true)
+  played.mark_reminder_sent(noon)
   now = played.clock.deadline() else panic("the turn has no deadline")
   expect played.clock.is_overdue(now)
   played.call_miss(now)
@@ -144,7 +144,7 @@ pub fn reply_to_bob(body: Str, content_type: Str = "text/plain") -> Text {
 }
 
 pub fn send_reminder(edit played: Referee, now: Moment = noon) -> Text {
-  played.note_reminder(now, is_sent: false)
+  played.owe_reminder(now)
   OutgoingMail.reminder(played)?.text else panic("it's owed")
 }
 

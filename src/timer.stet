@@ -2,9 +2,11 @@
 // stopped.
 import ./time_limit { TimeLimit }
 
-// A reminder is owed until it's known to be in the outgoing mailbox. The moment is the latest at
-// which it was tried, or by which it was in.
-pub type Reminder = not_yet | owed(Moment) | sent(Moment)
+// A turn's reminder goes through these in order, and nothing else says whether it's owed.
+pub type Reminder =
+  | not_yet
+  | owed(Moment)  // It isn't known to be in the outgoing mailbox, and was last tried at this time.
+  | sent(Moment)  // It was in that mailbox by this time.
 
 pub data Timer { started_at: Moment, reminder: Reminder = :not_yet }
 
@@ -26,15 +28,22 @@ pub fn Timer.is_reminder_due(self, limit: TimeLimit, now: Moment) -> Bool {
   @reminder is :not_yet and now >= @started_at + limit.duration() / 2
 }
 
-// The clock may have been set back since the last try.
-pub fn Timer.after_reminding(self, now: Moment, is_sent: Bool) -> Timer {
-  at = match @reminder {
+pub fn Timer.owe_reminder(edit self, now: Moment) {
+  if @reminder_time(now) is some(at) { @reminder = :owed(at) }
+}
+
+pub fn Timer.mark_reminder_sent(edit self, now: Moment) {
+  if @reminder_time(now) is some(at) { @reminder = :sent(at) }
+}
+
+// When the reminder would count from, unless it has been sent. The clock may have been set back
+// since the last try.
+fn Timer.reminder_time(self, now: Moment) -> Moment? {
+  match @reminder {
     :not_yet => now
     :owed(earlier) => max(earlier, now)
-    :sent(_) => return self
+    :sent(_) => none
   }
-
-  Timer { ..self, reminder: if is_sent { :sent(at) } else { :owed(at) } }
 }
 
 pub fn Timer.has_run_out(self, limit: TimeLimit, now: Moment) -> Bool {

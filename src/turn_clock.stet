@@ -54,6 +54,14 @@ pub fn TurnClock.is_reminder_due(self, now: Moment) -> Bool {
 
 pub fn TurnClock.owes_reminder(self) -> Bool { @timer?.reminder is some(:owed(_)) }
 
-pub fn TurnClock.note_reminder(edit self, now: Moment, is_sent: Bool) {
-  @timer = @timer.map(timer => timer.after_reminding(now, is_sent))
+pub fn TurnClock.owe_reminder(edit self, now: Moment) {
+  if edit @timer is some(timer) { timer.owe_reminder(now) }
+}
+
+pub fn TurnClock.mark_reminder_sent(edit self, now: Moment) {
+  if edit @timer is some(timer) { timer.mark_reminder_sent(now) }
+}
+
+pub spec fn TurnClock.ends_no_earlier_than(self, other: TurnClock) -> Bool {
+  if other.deadline() is some(before) { @deadline() is some(after) and after >= before }
 }
