@@ -195,6 +195,8 @@ pub fn Game.play(edit self, move: Move) -> Foul? {
 
 // The version comes before the turn, since a player with an old board can't know whose turn it is.
 pub fn Game.foul(self, move: Move) -> Foul? {
+  claim (result is none) == (move.version == @version() and @current().allows(move))
+
   Position { board, turn, .. } = @current()
   if turn is none { return :game_over }
   if move.seat < @player_count and @current().is_out(move.seat) { return :player_out }

@@ -18,6 +18,10 @@ pub fn mails_of(entry: Entry, setup: Setup) -> List<MailId> {
     result.has(:reply(key)) == (entry.key == key and entry.is_from_player(setup))
   }
 
+  claim if entry.move()?.action == :misses {
+    result.has(:notice(turn_id(setup.name, entry.version, entry.judged_at)))
+  }
+
   var mails = List<MailId>()
   if entry.key is some(key) and entry.is_from_player(setup) { mails.push(:reply(key)) }
   if entry.move() is some(move) {

@@ -88,7 +88,7 @@ pub fn Referee.restore(take setup: Setup, log: [Entry]) -> Referee? {
     invariant referee.log == log[..at] and referee.setup == old setup
 
     prove every saver: Referee {
-      if saver.setup == old setup and saver.log == log { referee.can_replay(entry) }
+      if saver.setup == old setup and saver.log == log { referee.may_come_next(entry) }
     } by {
       next_entry_replays(referee, saver, at)
     }
@@ -106,8 +106,20 @@ pub fn Referee.restore(take setup: Setup, log: [Entry]) -> Referee? {
   referee
 }
 
+// Whether a referee could have written this as the log's next entry.
+spec fn Referee.may_come_next(self, entry: Entry) -> Bool {
+  (if entry.key is some(key) { not @judged.keys.has(key) })
+    and if entry.move() is some(move) {
+      entry.version == @game.version() + 1
+        and move.version == @game.version()
+        and @game.current().allows(move)
+    } else {
+      entry.version == @game.version()
+    }
+}
+
 fn Referee.can_record(self, entry: Entry) -> Bool {
-  claim result == @can_replay(entry)
+  claim result == @may_come_next(entry)
 
   if entry.key is some(key) and @judged.keys.has(key) { return false }
   move = entry.move() else return entry.version == @game.version()
@@ -116,7 +128,7 @@ fn Referee.can_record(self, entry: Entry) -> Bool {
 
 // Every entry takes effect here, whether it's a ruling, a miss or part of a saved log.
 fn Referee.record(edit self, entry: Entry) {
-  proved require @can_replay(entry)
+  proved require @may_come_next(entry)
   claim @log == old @log + [entry] and @setup == old @setup
   claim if entry.move() is some(move) {
     @game.moves == old @game.moves + [move]
@@ -131,7 +143,7 @@ fn Referee.record(edit self, entry: Entry) {
   }
 
   if entry.move() is some(move) {
-    if @game.play(move) is not none { panic("only a move with no foul is recorded") }
+    _ = @game.play(move)  // The claims above show that it's never refused.
     @clock.start_turn(@game, entry.judged_at)
   }
 
@@ -220,6 +232,11 @@ pub fn Referee.owes_reply(self, letter: Letter) -> Bool {
 
 // Returns none if the letter is owed no reply.
 fn Referee.verdict_on(self, letter: Letter) -> Verdict? {
+  claim (result is not none) == @owes_reply(letter)
+  claim if result is some(:accepted(move)) {
+    letter.sender is some(sender) and @setup.seat_of(sender.as_str()) == move.seat
+  }
+
   if @has_judged(letter) { return none }
   ruling.verdict(@game, @setup, letter.sender?.as_str(), try @request_in(letter))
 }

@@ -1,20 +1,9 @@
 // Why a log that a referee wrote always replays.
 part of referee
 
-spec fn Referee.can_replay(self, entry: Entry) -> Bool {
-  (if entry.key is some(key) { not @judged.keys.has(key) })
-    and if entry.move() is some(move) {
-      entry.version == @game.version() + 1
-        and move.version == @game.version()
-        and @game.current().allows(move)
-    } else {
-      entry.version == @game.version()
-    }
-}
-
 proof fn next_entry_replays(partial: Referee, whole: Referee, at: Int) {
   require 0 <= at < whole.log.size, partial.log == whole.log[..at], partial.setup == whole.setup
-  claim partial.can_replay(whole.log[at])
+  claim partial.may_come_next(whole.log[at])
 
   spec entry = whole.log[at]
   prove whole.log == partial.log + [entry] + whole.log[at + 1..]
