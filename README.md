@@ -1,57 +1,99 @@
 # referee
 
-Referees a territory game that 2 to 4 friends play by email. It reads moves from an mbox file, adds
-a reply to each to another, and shows the board full-screen. Fetching and sending the mail is up to
-the host.
+This program referees a territory game that 2 to 4 friends play by email. One person, the host, runs
+it in a terminal. It reads the players' moves from an incoming mailbox, adds a reply to each one to
+an outgoing mailbox, and shows the board full-screen. Both mailboxes are files in mbox format. The
+referee doesn't fetch or send mail itself, so that is one of [the host's duties](#the-hosts-duties).
 
-## Running it
-    stet build -o tmp/referee
+## Running a game
+From the top of this project, build the program, set up a game and run it:
 
-    tmp/referee new tmp/harbour --name harbour --from referee@example.org \
-      'Ann <ann@example.org>' 'Bob <bob@example.org>'
-    tmp/referee run tmp/harbour --inbox tmp/in.mbox --outbox tmp/out.mbox
+```sh
+stet build -o tmp/referee
+tmp/referee new tmp/harbour --name harbour --from referee@example.org \
+  'Ann <ann@example.org>' 'Bob <bob@example.org>'
+touch tmp/in.mbox
+tmp/referee run tmp/harbour --inbox tmp/in.mbox --outbox tmp/out.mbox
+```
 
-`new` saves the game in a folder, and prints the rules and the first board for you to send to the
-players. The players' names must differ by more than ASCII case, and a bare address gives the name
-before its @. Each needs an address that isn't another's or the referee's. `--size` chooses a board
-of 5 to 19 cells a side, in place of 7. `--deadline 3d` sets the time allowed for each turn, as a whole
+In another terminal, in the same folder, post Ann's first move and read the reply:
+
+```sh
+flock tmp/in.mbox cat >> tmp/in.mbox <<'END'
+From ann@example.org Thu Jan  7 12:00:00 2027
+From: Ann <ann@example.org>
+Message-ID: <1@example.org>
+
+Game: harbour
+Version: 0
+Claim: b2
+
+END
+sleep 5
+cat tmp/out.mbox
+```
+
+The reply goes to Ann, with a copy to Bob. Below its header, it says:
+
+```text
+Accepted: Ann claimed b2.
+
+   a b c d e f g
+ 1 X . . . . . .
+ 2 . X . . . . .
+ 3 . . . . . . .
+ 4 . . . . . . .
+ 5 . . . . . . .
+ 6 . . . . . . .
+ 7 . . . . . . O
+
+X Ann: 2
+O Bob: 1
+
+Version 1. Bob to move, by mailing these lines to referee@example.org:
+
+Game: harbour
+Version: 1
+Claim: (a cell, such as b2)
+
+Or answer this mail with just the Claim line.
+```
+
+`new` saves the game in a folder, and prints an invitation that has the rules and the first board.
+The players' names must differ by more than ASCII case, and a bare address gives the name before its
+@. Each player needs an address that isn't another's or the referee's. `--size` chooses a board of 5
+to 19 cells a side, in place of 7. `--deadline 3d` sets the time allowed for each turn, as a whole
 number followed by s, m, h or d, from 2 seconds to 60 days.
 
-`run` carries on wherever the game was, and looks for mail every second. To try it, post a move from
-another terminal:
-
-    cat >> tmp/in.mbox <<'END'
-    From ann@example.org Thu Jan  7 12:00:00 2027
-    From: Ann <ann@example.org>
-    Message-ID: <1@example.org>
-
-    Game: harbour
-    Version: 0
-    Claim: b2
-
-    END
+`run` carries on wherever the game was, and looks for mail every second. The screen shows the board,
+the scores, whose turn it is, and a log of the moves and the rejected messages. On the board, `[X]`
+is the latest claim, and `+` is a cell that the next player may claim.
 
 | Key | What it does |
 |-|-|
-| Left, Right | steps through the versions of the board |
-| Up, Down, Home, End | moves through the log, and End returns to the present |
-| r | shows a rejected message and the reason. Left and Right reach the others, and Esc closes it |
-| p | pauses or resumes. During a pause, mail waits unread and no turn is missed |
-| q | quits |
+| Left, Right | These step through the versions of the board. |
+| Up, Down, Home, End | These move through the log, and End returns to the present. |
+| r | This shows a rejected message and the reason. Left and Right reach the others, and Esc closes it. |
+| p | This pauses or resumes the game. During a pause, mail waits unread and no turn is missed. |
+| q | This quits. |
 
-On the board, `[X]` is the latest claim, and `+` is a cell that the next player may claim.
-
-Give each game an incoming mailbox of its own, since a new game answers all that it finds there.
-Either mailbox may be emptied once its mail has been dealt with. To take the replies, hold `flock` on
-the outgoing one while you read and empty it. Hold it on the incoming one too while you write there,
-or a message that stalls halfway may be taken for a whole one.
-
-A message costs time and memory in proportion to its size, which has no limit. But only the first
-1 MB of a header is read, and the first 10,000 parts of a message, to a depth of 100. In text with
-uuencoded files, only the first 64 bytes of its charset's name are read.
-
-If a game's folder is moved, removed or replaced while its referee runs, the screen says so, and that
-referee rules on nothing more. Put the folder back, or quit and run the game from where it now is.
+## The host's duties
+- Send the invitation to the players.
+- Give each game an incoming mailbox of its own, since a new game answers all that it finds there.
+  Create that file even if it's empty, since a missing one counts as mail that can't be read.
+- Fetch the players' mail into the incoming mailbox, and hold `flock` on it while you write, so that
+  nothing is read meanwhile. Otherwise a message that stalls halfway may be taken for a whole one.
+- Add only whole messages, each below a separator line that has a date, as in the example. Escape
+  any other line that begins with "From " as ">From ", since the referee doesn't use Content-Length.
+- Send the mail in the outgoing mailbox, and hold `flock` on it while you read and empty it. Leave
+  each Message-ID unchanged, since that's how the referee knows which mail a player is answering.
+- Empty either mailbox only once its mail has been dealt with. Don't keep rewriting the incoming
+  one. Doing that every second or so stalls the game, with no warning.
+- Leave the game's folder where it is while the referee runs. If it's moved, removed or replaced,
+  the screen says so and the game waits. Put the folder back, or quit and run the game from where it
+  now is.
+- Don't take a saved game back to an older build, which may refuse it or drop some of what it holds.
+- If your friends would forge a From line, have the mail server check it. The referee believes it.
 
 ## The game
 - Each player starts with a corner, and they move in the order that `new` was given.
@@ -65,30 +107,35 @@ referee rules on nothing more. Put the folder back, or quit and run the game fro
 - If one player is left, they win. Otherwise the game ends when nobody who's still in has a cell to
   claim, and the most cells among them win.
 
-A move is the three lines `Game:`, `Version:` and `Claim:`, anywhere in the sender's own words.
-`[harbour]` in the subject, which every reply has, can stand in for the first, and so can a quoted
-Game line that names this game. One full stop straight after the number or the cell is ignored. A
-Claim line may have nothing else on it, so `Claim: resign.` is rejected.
+### Mailing a move
+A move is the three lines `Game:`, `Version:` and `Claim:`, anywhere in the sender's own words. The
+version says which board the move was made against. It starts at 0, and each accepted move raises it
+by one. The referee's mail gives these three lines for the next move, and this page calls them the
+form.
+
+`[harbour]` in the subject, which every reply has, can stand in for the Game line, and so can a
+quoted Game line that names this game. One full stop straight after the number or the cell is
+ignored. A Claim line may have nothing else on it, so `Claim: resign.` is rejected.
 
 A player who answers one of the referee's mails that has the form, by pressing Reply, needs only the
 Claim line. The move is then made against that form's version, unless it has a Version line of its
-own. That goes for replies, their copies, reminders and notices, but not for the invitation. An answer
-is known by its In-Reply-To header, so send the referee's mail on with its Message-ID unchanged.
+own. That goes for replies, their copies, reminders and notices, but not for the invitation.
 
 Mail that's sent as format=flowed is read with its wrapped lines joined, as a mail reader shows it.
 
 A quoted Version or Claim line is never played. A player whose only Claim line is quoted is told to
-write the move at the top. Quoted text is:
-- A line that's marked with `>`, or an HTML blockquote. A Version or Claim line that a mail's HTML
-  version has only in a blockquote is quoted, whatever its plain version does.
-- All that's below a copy of a header, as in a forward. That's a From line next to a Date or Sent
-  line, in one of the languages in src/quoting.stet.
-- All that's below a line that ends in `wrote:`. But if the next thing, blank lines aside, is marked
-  with `>` or is a blockquote, only what's marked is quoted, so a move underneath still counts.
+write the move at the top. The referee knows three kinds of quotation:
+- A line is quoted if it's marked with `>`, or is in an HTML blockquote. A Version or Claim line
+  that a mail's HTML version has only in a blockquote is quoted, whatever its plain version does.
+- All that's below a copy of a header is quoted, as in a forward. Such a copy is a From line next to
+  a Date or Sent line, in one of the languages that src/quoting.stet lists.
+- All that's below a line that ends in `wrote:` is quoted. But if the next thing, blank lines aside,
+  is marked with `>` or is a blockquote, only what's marked is quoted, so a move underneath still
+  counts.
 
 Any other unmarked quotation is read as the sender's own words, and a move in it can be played.
 
-## Deadlines
+### Deadlines
 In a game with `--deadline`, each mail that has the form gives the deadline, and so does the screen.
 - A turn's time starts when it's given, and the first turn's when the game is first run. It goes on
   while the referee is stopped or paused.
@@ -96,100 +143,123 @@ In a game with `--deadline`, each mail that has the form gives the deadline, and
   time after it.
 - After the deadline they miss the turn. The version rises by one, the turn passes on, and all the
   players get a notice. Whoever misses two of their own turns in a row is out.
-- A fair move that's in the incoming mailbox before the turn is called missed is played, however late.
-- No turn is missed while either mailbox can't be used. So create the incoming one, even if it's empty.
+- A fair move, which is one that the rules allow, is played however late it is, if it's in the
+  incoming mailbox before the turn is called missed.
+- No turn is missed while either mailbox can't be used.
 
-## What's proved, and what isn't
-Proved of the game:
+## Limits
+Besides the limits that the host's duties mention, the referee has these:
+- Hidden HTML is read, and a move in it can be played. Some elements, such as `main` and `aside`,
+  don't break a line as they do in a browser, so a Claim line in one may run into the words beside
+  it.
+- A message that's cut short is ruled on as it is, and its whole copy is then ignored. If the next
+  message is joined on to it, or that message's separator has no date, the two are read as one. The
+  second one's move can then be played as the first sender's.
+- Mail that names no game gets no reply, even if it answers the referee.
+- If two games have their referees at one domain, and both reply to one message, their replies have
+  the same Message-ID. A mail service may then show only one of them.
+- After a long stop, a reply can give a deadline that has passed.
+- A message costs time and memory in proportion to its size, which has no limit. But only the first
+  1 MB of a header is read, and the first 10,000 parts of a message, to a depth of 100. In text with
+  uuencoded files, only the first 64 bytes of its charset's name are read.
+
+NOTES.md has the finer rules, and the two known ways for a mail to be sent twice.
+
+## What is proved, and what is only tested
+A proof covers every game and every message, but a test covers only those that it tries.
+`stet prove --thorough` checks the proofs, and `stet test --thorough --scripts` runs the tests.
+
+### The rules of the game
+These are proved:
 - A move is accepted exactly when it's from the player whose turn it is, names the current version,
-  and either resigns or claims a free cell that touches their territory. It then raises the version by
-  one, and otherwise the game is unchanged.
-- A miss raises the version by one too. Neither a miss nor a resignation changes the board.
+  and either resigns or claims a free cell that touches their territory. It then raises the version
+  by one, and otherwise the game is unchanged.
+- A missed turn raises the version by one too. Neither that nor a resignation changes the board.
 - A player is out exactly when they've resigned or missed two of their own turns in a row, and they
   stay out.
 - A claim takes its own cell and every cell that then has no way to the edge. All the others stay as
   they were.
-- The first player starts, and the turn always passes to the next one who's still in and has a cell to
-  claim.
+- The first player starts, and the turn always passes to the next one who's still in and has a cell
+  to claim.
 - The game is over exactly when one player is left, or nobody who's still in has a cell to claim. If
   nobody is out, that's when the board is full. No game has an endless number of turns.
 - The scores add up to the number of claimed cells, in every version. The leaders are exactly those
-  with the most cells among the players still in. Putting them into words is only tested.
-- Every version of the game is what replaying the log's accepted moves and misses from the start
-  gives, and no clock plays a part in that. Any log that the referee has made does replay, to the same
-  game. Reading it back from disk is only tested.
-- The screen is given the board at the log's selected row, or the latest if none is selected. The keys
-  that select a row, and drawing the board's cells, are only tested.
+  with the most cells among the players still in.
+- Replaying the log from the start gives every version of the game, whatever the time is. Any log
+  that the referee has made can be replayed.
+- The board that's chosen for the screen is the one at the log's selected row, or the latest if no
+  row is selected.
 
-Proved of the mail, once a message's sender and move have been read:
+The players' starting corners, the keys, the drawing of the board and the announcing of the winner
+are only tested. So is reading a saved game back from the disk, even one that an older build saved.
+Each time that a game is opened, its log is replayed, and it's refused if that fails.
+
+### Ruling on mail
+These proofs start once the referee has worked out who sent a message, what it asks for and whether
+it's a copy of an earlier one:
 - A new message changes the game exactly when it names this game, the current version and a move
   that's allowed, and comes from the address of the player whose turn it is. Only then does the log
   show it as accepted.
-- No game is run in which two players share an address.
-- No game is created in which two players share a name, or one has the referee's address. It's only
-  tested that `new` accepts players who break none of these rules.
 - A new message that names a game is ruled on, unless it's a bounce or an automatic reply. The log
   never has two rulings on one message.
-- A message that has been fetched is kept until its ruling is saved, even if a save fails.
-- Each new ruling is saved together with exactly one reply, which was composed for that message.
-- A reply is written only after it has been saved. It stays owed until it has been added to the
-  outgoing mailbox and synced, or is found there after an attempt that was cut short. No mail is ruled
-  on meanwhile.
-- Replies are written only after a check that the two mailboxes aren't the same file.
-- A game is saved only after a check that its file holds what this referee last read or wrote. A file
-  that's swapped in during the save itself isn't noticed.
-- Looking for the move in a message's text, and playing it, always finish without a panic. That sets
-  no limit on time or memory, and doesn't cover getting the text out of the message.
+- No game is run in which two players share an address. None is created in which two share a name,
+  or one has the referee's address.
+- While the game goes on, an answer to the reply or notice that gave the turn is matched with the
+  current version, even after the log has been replayed.
+- An answer never takes a version from a reply other than the one that the board had at that reply.
+- Answering a mail makes a difference only to a message that would otherwise be rejected for naming
+  no version. That includes one whose Version line isn't just a number, such as `Version: three`.
 
-Proved of answers, once the IDs in a message's In-Reply-To have been read:
-- While the game goes on, the reply or notice that gave the turn stands for the current version, after
-  a replay of the log too. It's only tested that this version then fills in for a missing Version line.
-- An answer to a reply never takes any version from it but the one that the board had at that reply.
-- Answering a mail makes a difference only to a message that would otherwise be rejected for naming no
-  version. That includes one whose Version line isn't just a number, such as `Version: three`.
+It's also proved that looking for the move in a message's text, and playing it, always finish
+without a crash. That sets no limit on time or memory.
 
-Proved of deadlines, by the host's clock:
-- A turn's time starts when a move or a miss gives that turn, and rejected mail doesn't restart it. A
-  reminder never moves the deadline earlier. A finished game has no deadline, and nor does one
-  without `--deadline`.
-- A turn is missed only after its deadline. By then the player has had the whole time, and half of it
-  since the referee marked their reminder as sent. It does that only after a delivery to the outgoing
-  mailbox, but it's only tested that the reminder is in that delivery.
-- Before a miss, the outgoing mailbox has been opened and the incoming one read, and none of the
-  messages found there was a fair move. No message can cause a miss.
-- A miss is saved together with exactly one notice, which is then delivered as a reply is.
+These are only tested:
+- The referee finds each message in the incoming mailbox, even while the host rewrites it, and reads
+  its sender, its game and its move. It recognizes bounces and automatic replies.
+- It tells quoted text from the sender's own words, and so never plays a quoted move.
+- It knows when two messages, or two spellings of an address, are the same, even after an upgrade.
+- It recognizes which of its mails is being answered, and that mail's version fills in for a missing
+  Version line. That goes for reminders too, and for mail that an older build sent. An answer to an
+  old notice is rejected, and a mail that's from another game or has no form gives no version.
+- No message crashes the referee as its text is taken out or its reply is written, or takes time or
+  memory out of proportion to its size. The tests of cost try long headers with busy bodies.
+- `new` accepts players who break none of the rules above.
 
-The proofs about saving and writing cover one check for mail at a time, and not what happens after a
-crash.
+### Saving the game and writing mail
+These are proved of each check for mail, but the proofs don't cover what happens after a crash:
+- Once a message has been taken from the incoming mailbox, it's kept until its ruling has been
+  saved, even if a save fails.
+- Each ruling is saved together with exactly one reply, which was written for that message. Each
+  missed turn is saved together with exactly one notice.
+- A reply or a notice goes into the outgoing mailbox only after it has been saved. The referee keeps
+  it until it's safely on the disk in that mailbox, and rules on no more mail meanwhile.
+- Before the referee writes mail, it checks that the two mailboxes aren't the same file.
+- Before it saves the game, it checks that the game's file still holds what it last read or wrote
+  there. It doesn't notice a file that's swapped in during the save itself.
 
-Only tested:
-- Finding the messages in the incoming mailbox, even while the host rewrites it, reading each one's
-  sender and move, and telling whether two messages, or two spellings of an address, are the same.
-  That includes recognizing a message that an earlier release answered.
-- Telling whether a message names a game, and whether it's a bounce or an automatic reply.
-- Telling quoted text from the sender's own words. So it's only tested that a quoted move is never
-  played, and that a game which is named in a quotation is noticed.
-- That each reply reaches the outgoing mailbox exactly once across a restart, and that finishing an
-  attempt recognizes what was already written. The tests try a kill, a power cut and a disk error at
-  each point where the simulator offers one in two rounds of replies, one fault at a time.
-  `slow/faults.py` checks that none was left out, and then combines them for five minutes. They also
-  try a SIGTERM at each file operation. NOTES.md has the known ways to get a reply twice.
-- That a referee whose folder is moved, removed or replaced stops, and leaves any other game alone.
-- That a message's cost is in proportion to its size, for the kinds in test/costly_mail.py.
-- That `--deadline` is read as the right length of time, that reminders and misses do come when
-  they're due, that a pause holds them up, and that a turn's time outlasts a restart.
-- That each reminder and notice reaches the outgoing mailbox exactly once, under the same faults as
-  replies, and that a host who takes the lock can't add a move while a miss is being saved.
-- What the replies, reminders and notices say and where they go, that they pass on no control
-  characters, and that no message makes reading it or composing its reply crash.
-- That a mail's Message-ID is recognized when it comes back, even if an earlier release sent it, and
-  that one from another game, or of a mail with no form, gives no version. So it's only tested that
-  pressing Reply is enough.
-- Answers to reminders, and that an answer to an old notice is rejected.
-- That games which were saved before there were deadlines, or answers, still open.
-- Which corner each player starts in.
+These are only tested:
+- Each reply, reminder and notice reaches the outgoing mailbox exactly once, even across a restart.
+  The tests try a kill, a power cut and a disk error, one at a time, at each point of a few
+  simulated deliveries. They also try a SIGTERM at each step of writing replies. `slow/faults.py`
+  combines the faults for five minutes.
+- Each mail says the right thing, goes to the right people and passes on no control characters.
+- A referee whose folder is moved, removed or replaced leaves any other game alone, and carries on
+  if the folder is put back.
 
-Checked at run time: a saved game is replayed when it's opened, and refused if it doesn't replay.
+### Keeping time
+These are proved, by the host's clock:
+- A turn's time starts when a move or a missed turn gives that turn, and rejected mail doesn't
+  restart it. A reminder never moves the deadline earlier.
+- A finished game has no deadline, and nor does one without `--deadline`.
+- A turn is missed only after its deadline. By then the player has had the whole time, and half of
+  it since the referee counted their reminder as sent. It does that only after it has written to the
+  outgoing mailbox.
+- Before a turn is missed, the referee has opened the outgoing mailbox and read the incoming one,
+  and none of the messages that it found there was a fair move. No message can make a player miss a
+  turn.
 
-The referee believes a message's From line. If your friends would forge one, have the mail server
-check it.
+These are only tested:
+- A reminder that's counted as sent was among the mail that was written.
+- `--deadline` is read as the right length of time, and a turn's time outlasts a restart.
+- Reminders and missed turns do come when they're due, and a pause holds them up.
+- A host who takes the lock can't add a move while a missed turn is being saved.
