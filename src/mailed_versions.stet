@@ -39,7 +39,15 @@ pub fn MailedVersions.add(edit self, entry: Entry, setup: Setup) {
       == if mails_of(entry, setup).has(mail) { entry.version } else { (old @by_mail).get(mail) }
   }
 
-  for mail in mails_of(entry, setup) { @by_mail[mail] = entry.version }
+  mails = mails_of(entry, setup)
+  for at, mail in mails {
+    // Without this, the proof takes a long search.
+    invariant every id: MailId {
+      @by_mail.get(id) == if mails[..at].has(id) { entry.version } else { (old @by_mail).get(id) }
+    }
+
+    @by_mail[mail] = entry.version
+  }
 }
 
 // Whoever answers several forms at once has seen the latest of them.

@@ -311,6 +311,9 @@ pub fn Referee.judge(edit self, letter: Letter, now: Moment) -> Entry? {
     has_standard_key: true,
   }
 
+  // This is why the reply to an accepted move has the form.
+  prove if entry.verdict is :accepted(_) { entry.is_from_player(@setup) }
+
   @record(entry)
   entry
 }
