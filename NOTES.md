@@ -5,31 +5,38 @@ None.
 
 ## Rules that must always hold
 1. A move is accepted exactly when it's fair: it's my turn, I name the current board version, and I
-either resign or claim a free cell that touches my territory. 2. An accepted move or a missed turn
-raises the version by exactly one, and a rejected move changes nothing. 3. Only a claim changes the
-board. It takes its own cell and every cell that it encloses, and no other. 4. Every message that
-names a game, or names this one in a quotation, gets one reply, unless it's a bounce or an automatic
-reply. No reply, reminder or notice is lost or sent twice, however often the mailbox is read and
-whenever the referee is stopped or upgraded. There are two exceptions:
+   either resign or claim a free cell that touches my territory.
+2. An accepted move or a missed turn raises the version by exactly one, and a rejected move changes
+   nothing.
+3. Only a claim changes the board. It takes its own cell and every cell that it encloses, and no
+   other.
+4. Every message that names a game, or names this one in a quotation, gets one reply, unless it's a
+   bounce or an automatic reply. No reply, reminder or notice is lost or sent twice, however often
+   the mailbox is read and whenever the referee is stopped or upgraded. There are two exceptions:
    - A rare second copy, with the same Message-ID, is better than none. It's added if the referee is
      killed after it has begun to add mail and before it has saved that it's in, and the host takes
      that mail before it runs again. So it is if that save keeps failing until it's stopped.
    - HTML mail with no Message-ID that the very first release answered may be answered once more, if
-     it's still in the incoming mailbox after an upgrade. 5. The scores add up to the number of
-     claimed cells. 6. Replaying the log from the start, misses and resignations included, gives the
-     game on screen, whatever the clock says. 7. Nobody who's still in and has a cell to claim is
-     passed over. The game ends exactly when one player is left, or nobody who's still in has a cell
-     to claim. 8. A version, a cell or a resignation that I only quoted, in one of the ways that
-     README.md lists, is never played as my move. 9. I'm out only if I resign, or miss two of my own
-     turns in a row. I then never have the turn again, and can't win or tie. 10. I never miss a turn
-     before my deadline, or before I've had half the time since my reminder went into the outgoing
-     mailbox. Nor do I miss one while my fair move waits in the mailbox, during a pause, or while
-     mail can't be read or written. 11. A deadline never moves earlier. A finished game, or one that
-     was made without `--deadline`, has no deadline, reminder or miss. 12. When I get the mail that
-     gives me the turn, answering it with a fair Claim line is enough, across restarts and upgrades
-     too. If my move has its own Version line, it's ruled on the same whatever mail it answers. 13.
-     A move that was accepted is never lost, and a referee never changes a game other than the one
-     it opened.
+     it's still in the incoming mailbox after an upgrade.
+5. The scores add up to the number of claimed cells.
+6. Replaying the log from the start, misses and resignations included, gives the game on screen,
+   whatever the clock says.
+7. Nobody who's still in and has a cell to claim is passed over. The game ends exactly when one
+   player is left, or nobody who's still in has a cell to claim.
+8. A version, a cell or a resignation that I only quoted, in one of the ways that README.md lists,
+   is never played as my move.
+9. I'm out only if I resign, or miss two of my own turns in a row. I then never have the turn again,
+   and can't win or tie.
+10. I never miss a turn before my deadline, or before I've had half the time since my reminder went
+    into the outgoing mailbox. Nor do I miss one while my fair move waits in the mailbox, during a
+    pause, or while mail can't be read or written.
+11. A deadline never moves earlier. A finished game, or one that was made without `--deadline`, has
+    no deadline, reminder or miss.
+12. When I get the mail that gives me the turn, answering it with a fair Claim line is enough,
+    across restarts and upgrades too. If my move has its own Version line, it's ruled on the same
+    whatever mail it answers.
+13. A move that was accepted is never lost, and a referee never changes a game other than the one it
+    opened.
 
 ## Other rules
 ### Which messages are ruled on
